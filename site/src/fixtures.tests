@@ -1,0 +1,16 @@
+// What the tests share. They all take place in 2027, whose January 8 is a Friday.
+import time
+import ./calendar { Day, Span }
+
+pub fn day(text: Str) -> Day {
+  (time.Date.parse(text) else panic("not a date")).day_number()
+}
+
+pub fn jan(n: Int) -> Day { day("2027-01-01") + n - 1 }
+
+pub fn feb(n: Int) -> Day { jan(31 + n) }
+
+// The times are written as on a 24-hour clock, so 930 is half past nine.
+pub fn span(on: Day, from: Int, to: Int) -> Span {
+  Span { day: on, start: from / 100 * 60 + from % 100, end: to / 100 * 60 + to % 100 }
+}
