@@ -1,4 +1,5 @@
 // When the court sits, and the stretches of time that can be booked.
+import json { Json }
 import time
 
 // Days are numbered from January 1, 1970, so that a delay is a subtraction.
@@ -39,6 +40,7 @@ pub table Closure  | label: Str {
 
 // A stretch of one day. It includes its start but not its end, so another may begin as it ends.
 pub data Span { day: Day, start: Minute, end: Minute } where start < end
+pub Span is Json
 
 pub fn Span.minutes(self) -> Int { @end - @start }
 

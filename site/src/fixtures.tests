@@ -1,6 +1,8 @@
 // What the tests share. They all take place in 2027, whose January 8 is a Friday.
 import time
 import ./calendar { Day, Span }
+import ./cases { Case }
+import ./lawyers { Lawyer }
 
 pub fn day(text: Str) -> Day {
   (time.Date.parse(text) else panic("not a date")).day_number()
@@ -13,4 +15,17 @@ pub fn feb(n: Int) -> Day { jan(31 + n) }
 // The times are written as on a 24-hour clock, so 930 is half past nine.
 pub fn span(on: Day, from: Int, to: Int) -> Span {
   Span { day: on, start: from / 100 * 60 + from % 100, end: to / 100 * 60 + to % 100 }
+}
+
+// A case with 60 of its 90 days left.
+pub fn case(surname: Str, prosecutor: Lawyer, defender: Lawyer) -> Case {
+  Case {
+    first_name: "Nora",
+    surname,
+    charge: "Theft",
+    prosecutor,
+    defender,
+    allowance: 90,
+    used: 30,
+  }
 }

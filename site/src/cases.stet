@@ -1,0 +1,80 @@
+// A case, its hearings, and how this court counts its days.
+import json { Json }
+import ./calendar { Day, Span }
+import ./lawyers { Lawyer }
+
+pub type CaseNumber = Int where 100 <= it <= 999
+
+pub table Purpose | label: Str | spoken: Str {
+  status          | "Status"   | "a status conference"
+  plea            | "Plea"     | "a plea hearing"
+  bail            | "Bail"     | "a bail review"
+  motion          | "Motion"   | "a motion hearing"
+  trial           | "Trial"    | "trial"
+}
+
+pub Purpose is Json
+
+// Why the judge allowed a date beyond the allowance.
+pub type Reason = Text where not it.is_blank()
+
+pub data Hearing {
+  span: Span,
+  purpose: Purpose = :status,
+  // Whether the wait for this hearing counts against the case's allowance.
+  is_counted: Bool = true,
+  override: Reason? = none,
+}
+
+pub Hearing is Json
+
+pub data Case {
+  first_name: Text,
+  surname: Text,
+  charge: Text,
+  prosecutor: Lawyer,
+  defender: Lawyer,
+  // The most days that may be counted before the case reaches trial.
+  allowance: u16,
+  // The days that have been counted, up to and including today.
+  used: u32,
+  // Its hearings up to and including today's, from the earliest.
+  heard: List<Hearing> = [],
+  next: Hearing? = none,
+}
+
+pub Case is Json
+
+pub fn Case.title(self) -> Text { "State v. {@surname}" }
+
+pub fn Case.needs(self, lawyer: Lawyer) -> Bool { lawyer == @prosecutor or lawyer == @defender }
+
+pub fn Case.has_reached_trial(self) -> Bool { @heard.any(hearing => hearing.purpose == :trial) }
+
+pub fn Case.awaits_date(self) -> Bool { @next is none and not @has_reached_trial() }
+
+// What would be left of the allowance on the day of a hearing. It's negative if that's too late.
+pub fn Case.days_left_on(self, day: Day, today: Day, is_counted: Bool) -> Int {
+  claim if is_counted { result + (day - today) + @used == @allowance }
+  claim if not is_counted { result + @used == @allowance }
+
+  in_hand = Int(@allowance) - Int(@used)
+  if is_counted { in_hand - (day - today) } else { in_hand }
+}
+
+// What's left of the allowance, after the wait for the next hearing if it has one.
+pub fn Case.days_left(self, today: Day) -> Int {
+  hearing = @next else return @days_left_on(today, today, false)
+  @days_left_on(hearing.span.day, today, hearing.is_counted)
+}
+
+// Lets the days up to `until` go by. They were paid for at booking, so they cost nothing more.
+pub fn Case.after_waiting(self, today: Day, until: Day) -> Case {
+  require today < until
+  claim result.days_left(until) == @days_left(today)
+
+  hearing = @next else return self
+  used = if hearing.is_counted { u32(Int(@used) + until - today) } else { @used }
+  if hearing.span.day != until { return Case { ..self, used } }
+  Case { ..self, used, heard: @heard + [hearing], next: none }
+}

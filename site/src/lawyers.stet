@@ -1,0 +1,34 @@
+// The lawyers who appear in this court, and where else they have to be.
+import json { Json }
+import ./calendar { Span }
+
+pub table Lawyer | title: Str {
+  adeyemi        | "Ms. Adeyemi"
+  brandt         | "Mr. Brandt"
+  castillo       | "Ms. Castillo"
+  dunmore        | "Mr. Dunmore"
+  lindqvist      | "Ms. Lindqvist"
+  mehta          | "Mr. Mehta"
+  nakamura       | "Ms. Nakamura"
+  oyelaran       | "Mr. Oyelaran"
+  pike           | "Mr. Pike"
+  quill          | "Ms. Quill"
+}
+
+pub Lawyer is Json
+
+pub table Duty   | whereabouts: Str {
+  juvenile_court | "in Juvenile Court"
+  traffic_court  | "in Traffic Court"
+  grand_jury     | "with the grand jury"
+  jail_visits    | "at the county jail"
+  appeal         | "arguing an appeal"
+  other_trial    | "in another trial"
+  leave          | "on leave"
+}
+
+pub Duty is Json
+
+// Time that a lawyer has promised elsewhere. It includes getting there and back.
+pub data Engagement { lawyer: Lawyer, span: Span, duty: Duty }
+pub Engagement is Json
