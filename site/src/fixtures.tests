@@ -1,8 +1,9 @@
 // What the tests share. They all take place in 2027, whose January 8 is a Friday.
 import time
 import ./calendar { Day, Span }
-import ./cases { Case }
-import ./lawyers { Lawyer }
+import ./cases { Case, CaseNumber, Hearing }
+import ./diary { Diary, Draft }
+import ./lawyers { Duty, Engagement, Lawyer }
 
 pub fn day(text: Str) -> Day {
   (time.Date.parse(text) else panic("not a date")).day_number()
@@ -28,4 +29,22 @@ pub fn case(surname: Str, prosecutor: Lawyer, defender: Lawyer) -> Case {
     allowance: 90,
     used: 30,
   }
+}
+
+// Four cases that await a date on Friday, January 8. Ferreira has only 12 days left.
+pub fn small_diary() -> Diary {
+  var diary = Diary(jan(8))
+  _ = diary.file(412, case("Hartley", :adeyemi, :pike))
+  _ = diary.file(415, Case { ..case("Ferreira", :brandt, :quill), used: 78 })
+  _ = diary.file(420, case("Harlow", :castillo, :mehta))
+  _ = diary.file(433, case("Voss", :dunmore, :nakamura))
+  diary
+}
+
+pub fn book(edit diary: Diary, number: CaseNumber, span: Span) {
+  diary.book(number, Hearing { span }, Draft {})
+}
+
+pub fn engage(edit diary: Diary, lawyer: Lawyer, span: Span, duty: Duty = :leave) -> Bool {
+  diary.engage(Engagement { lawyer, span, duty })
 }

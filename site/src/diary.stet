@@ -1,0 +1,119 @@
+// The court's diary. Its claims are the rules of the court, and only this file can change one.
+import json { Json }
+import ./calendar { Day, Span }
+import ./cases { Case, CaseNumber, Hearing }
+import ./lawyers { Engagement }
+
+// What the clerk has entered for one case.
+pub data Draft {
+  line: Text = "",
+  is_counted: Bool = true,
+  // How many workable sessions she has passed over.
+  passes: Size = 0,
+}
+
+pub Draft is Json
+
+// A booking that was made today, with all that it takes to undo it.
+pub data Order { number: CaseNumber, replaced: Hearing?, draft: Draft }
+pub Order is Json
+
+pub type Refusal = no_such_case | reached_trial | not_free | beyond_allowance
+
+pub type Diary {
+  pub readonly today: Day,
+  pub readonly cases: Map<CaseNumber, Case> = Map(),
+  pub readonly engagements: List<Engagement> = [],
+  pub readonly orders: List<Order> = [],
+}
+  // Every booking is for a later day, and inside one session that the court holds.
+  claim every _, case in @cases {
+    if case.next is some(hearing) { hearing.span.day > @today and hearing.span.is_in_session() }
+  }
+  // The court hears one case at a time.
+  // allow(slow-guard): A diary has a few hundred cases and engagements.
+  claim every number, case in @cases {
+    every other_number, other in @cases {
+      if number != other_number and other.next is some(hearing) { not holds(case, hearing.span) }
+    }
+  }
+  // No lawyer is due here while engaged elsewhere.
+  // allow(slow-guard): As above.
+  claim every _, case in @cases {
+    every away in @engagements { not (case.needs(away.lawyer) and holds(case, away.span)) }
+  }
+  // No lawyer has two engagements at once.
+  // allow(slow-guard): As above.
+  claim every later in 0..@engagements.size {
+    every earlier in 0..later { not clash(@engagements[earlier], @engagements[later]) }
+  }
+  // A date beyond the allowance has its override beside it.
+  claim every _, case in @cases {
+    if case.next is some(hearing) { case.days_left(@today) >= 0 or hearing.override is not none }
+  }
+
+pub Diary is Json
+
+pub fn Diary.new(today: Day) -> Diary { Diary { today } }
+
+// Whether the case's next hearing takes up any of the span.
+fn holds(case: Case, span: Span) -> Bool {
+  case.next is some(hearing) and hearing.span.overlaps(span)
+}
+
+fn clash(a: Engagement, b: Engagement) -> Bool { a.lawyer == b.lawyer and a.span.overlaps(b.span) }
+
+// Whether the court could hear a case then. Its own booking is no obstacle, since that would move.
+pub fn Diary.has_room(self, number: CaseNumber, span: Span) -> Bool {
+  span.day > @today
+    and span.is_in_session()
+    and @cases.all((other_number, other) => other_number == number or not holds(other, span))
+}
+
+pub fn Diary.are_lawyers_free(self, case: Case, span: Span) -> Bool {
+  not @engagements.any(away => away.span.overlaps(span) and case.needs(away.lawyer))
+}
+
+pub fn Diary.is_workable(self, number: CaseNumber, span: Span) -> Bool {
+  case = @cases.get(number) else return false
+  @has_room(number, span) and @are_lawyers_free(case, span)
+}
+
+// Why a hearing can't be booked, or none if it can.
+pub fn Diary.refusal(self, number: CaseNumber, hearing: Hearing) -> Refusal? {
+  case = @cases.get(number) else return :no_such_case
+  if case.has_reached_trial() { return :reached_trial }
+  if not @is_workable(number, hearing.span) { return :not_free }
+  days_left = case.days_left_on(hearing.span.day, @today, hearing.is_counted)
+  if days_left < 0 and hearing.override is none { :beyond_allowance } else { none }
+}
+
+// Gives a case its next hearing, in place of any that it had.
+pub fn Diary.book(edit self, number: CaseNumber, hearing: Hearing, draft: Draft) {
+  claim fails == (old @refusal(number, hearing) is not none)
+  claim if fails { identical(self, old self) }
+  claim if succeeds {
+    @cases.get(number) == Case { ..old @cases[number], next: hearing }
+  }
+
+  claim every other, case in old @cases { other == number or @cases.get(other) == case }
+
+  if @refusal(number, hearing) is some(refusal) { fail refusal }
+  @orders.push(Order { number, replaced: @cases[number].next, draft })
+  @cases[number].next = hearing
+}
+
+// Adds a case that has no date yet. Returns false if it has one, or if its number is taken.
+pub fn Diary.file(edit self, number: CaseNumber, case: Case) -> Bool {
+  if @cases.has(number) or case.next is not none { return false }
+  @cases[number] = case
+  true
+}
+
+// Notes that a lawyer will be elsewhere. Returns false if they're already spoken for.
+pub fn Diary.engage(edit self, away: Engagement) -> Bool {
+  if @engagements.any(other => clash(other, away)) { return false }
+  if @cases.any((_, case) => case.needs(away.lawyer) and holds(case, away.span)) { return false }
+  @engagements.push(away)
+  true
+}

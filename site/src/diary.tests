@@ -1,0 +1,63 @@
+import json
+import ./fixtures { book, engage, jan, small_diary, span }
+
+test "two cases can follow each other, but can't share a minute" {
+  var diary = small_diary()
+  book(edit diary, 412, span(jan(11), 930, 1000))
+  expect book(edit diary, 420, span(jan(11), 955, 1030)) fails Refusal.not_free
+  book(edit diary, 420, span(jan(11), 1000, 1030))
+}
+
+test "nothing is booked today, on a closed day or past the end of a session" {
+  var diary = small_diary()
+  wanted = each(span(jan(8), 1100, 1130), span(jan(18), 930, 1000), span(jan(11), 1205, 1235))
+  expect book(edit diary, 412, wanted) fails Refusal.not_free
+}
+
+test "either lawyer's engagement blocks a hearing, but only for their own cases" {
+  var diary = small_diary()
+  expect engage(edit diary, each(:adeyemi, :pike), span(jan(11), 900, 1100))
+  expect book(edit diary, 412, span(jan(11), 1045, 1115)) fails Refusal.not_free
+  book(edit diary, 412, span(jan(11), 1100, 1130))
+  book(edit diary, 420, span(jan(11), 930, 1000))
+}
+
+test "a lawyer who is spoken for can't be engaged elsewhere" {
+  var diary = small_diary()
+  book(edit diary, 412, span(jan(11), 930, 1000))
+  expect not engage(edit diary, :pike, span(jan(11), 900, 1100))
+  expect engage(edit diary, :pike, span(jan(11), 1000, 1100))
+  expect not engage(edit diary, :pike, span(jan(11), 1030, 1200))
+}
+
+test "the last day of the allowance is in time, and the next needs an override" {
+  var diary = small_diary()
+  book(edit diary, 415, span(jan(20), 930, 1000))
+  late = Hearing { span: span(jan(21), 930, 1000) }
+  expect diary.book(415, late, Draft {}) fails Refusal.beyond_allowance
+  expect diary.refusal(415, Hearing { ..late, is_counted: false }) is none
+  diary.book(415, Hearing { ..late, override: "witness abroad" }, Draft {})
+  expect diary.cases[415].days_left(diary.today) == -1
+}
+
+test "booking a case again moves it, and frees its old time and days" {
+  var diary = small_diary()
+  book(edit diary, 412, span(jan(29), 930, 1230))
+  book(edit diary, 412, span(jan(11), 930, 1000))
+  expect diary.cases[412].days_left(diary.today) == 57
+  book(edit diary, 420, span(jan(29), 930, 1230))
+}
+
+test "an unknown case is refused" {
+  var diary = small_diary()
+  expect book(edit diary, 999, span(jan(11), 930, 1000)) fails Refusal.no_such_case
+}
+
+test "a saved diary reads back, unless it has been edited to break a rule" {
+  var diary = small_diary()
+  book(edit diary, 412, span(jan(11), 930, 1000))
+  book(edit diary, 420, span(jan(11), 1000, 1030))
+  saved = json.encode(diary)
+  expect json.try_decode<Diary>(saved) == diary
+  expect json.try_decode<Diary>(saved.replace(`"start":600`, `"start":595`)) is none
+}
