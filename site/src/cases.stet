@@ -72,6 +72,14 @@ pub fn Case.days_left(self, today: Day) -> Int {
 pub fn Case.after_waiting(self, today: Day, until: Day) -> Case {
   require today < until
   claim result.days_left(until) == @days_left(today)
+  claim result.prosecutor == @prosecutor and result.defender == @defender
+
+  // A hearing whose day has come goes on the record as it was booked, with any override.
+  claim if @next is some(due) and due.span.day == until {
+    result.next is none and result.heard == @heard + [due]
+  } else {
+    identical(result.next, @next) and result.heard == @heard
+  }
 
   hearing = @next else return self
   used = if hearing.is_counted { u32(Int(@used) + until - today) } else { @used }

@@ -103,6 +103,70 @@ pub fn Diary.book(edit self, number: CaseNumber, hearing: Hearing, draft: Draft)
   @cases[number].next = hearing
 }
 
+// Takes back today's latest order, and returns it.
+pub fn Diary.undo(edit self) -> Order? {
+  claim if result is none { identical(self, old self) }
+
+  order = copy try @orders.last()
+
+  // Only a saved diary that has been tampered with could have an order that fails these tests.
+  if not @cases.has(order.number) { return none }
+  if order.replaced is some(hearing) and @refusal(order.number, hearing) is not none { return none }
+
+  @cases[order.number].next = order.replaced
+  @orders.pop()
+}
+
+// The next day on which anything is to be heard.
+pub fn Diary.next_sitting(self) -> Day? {
+  claim if result is some(day) { day > @today }
+  claim every _, case in @cases {
+    if case.next is some(hearing) { result is some(day) and day <= hearing.span.day }
+  }
+
+  @cases.values().filter_map(case => case.next?.span.day).min()
+}
+
+// The court stays until every case has a date, so that no allowance runs out unseen.
+pub fn Diary.can_rise(self) -> Bool {
+  @next_sitting() is not none and not @cases.any((_, case) => case.awaits_date())
+}
+
+// Ends the day, which makes its orders final, and opens the next sitting.
+pub fn Diary.rise(edit self) -> Bool {
+  claim result == old @can_rise()
+  claim if result { @today == old @next_sitting() } else { identical(self, old self) }
+  claim every number, case in old @cases {
+    @cases.has(number) and @cases[number].days_left(@today) == case.days_left(old @today)
+  }
+
+  if not @can_rise() { return false }
+  day = @next_sitting() else return false
+  prove every _, case in @cases {
+    if case.next is some(hearing) { day <= hearing.span.day }
+  }
+
+  var cases = Map<CaseNumber, Case>()
+  for number, case in @cases {
+    invariant every done, later in cases {
+      @cases.has(done) and identical(later, @cases[done].after_waiting(@today, day))
+    }
+
+    invariant every other, _ in @cases { _rest.has(other) or cases.has(other) }
+
+    cases[number] = case.after_waiting(@today, day)
+  }
+
+  prove every number, case in cases {
+    if case.next is some(hearing) {
+      identical(case.next, @cases[number].next) and hearing.span.day > day
+    }
+  }
+
+  self = Diary { ..self, today: day, cases, orders: [] }
+  true
+}
+
 // Adds a case that has no date yet. Returns false if it has one, or if its number is taken.
 pub fn Diary.file(edit self, number: CaseNumber, case: Case) -> Bool {
   if @cases.has(number) or case.next is not none { return false }

@@ -61,3 +61,33 @@ test "a saved diary reads back, unless it has been edited to break a rule" {
   expect json.try_decode<Diary>(saved) == diary
   expect json.try_decode<Diary>(saved.replace(`"start":600`, `"start":595`)) is none
 }
+
+test "undo takes back each order in turn, and puts a moved hearing where it was" {
+  var diary = small_diary()
+  book(edit diary, 412, span(jan(29), 930, 1230))
+  first = copy diary
+  book(edit diary, 412, span(jan(11), 930, 1000))
+  book(edit diary, 420, span(jan(29), 930, 1230))
+  expect diary.undo()?.number == 420
+  expect diary.undo()?.number == 412
+  expect diary == first
+  expect diary.undo()?.number == 412
+  expect diary.undo() is none
+  expect diary == small_diary()
+}
+
+test "the court rises once every case has a date, and a case that reaches trial is done" {
+  var diary = small_diary()
+  late = Hearing { span: span(jan(21), 930, 1030), purpose: :trial, override: "witness abroad" }
+  diary.book(415, late, Draft {})
+  book(edit diary, 412, span(jan(29), 930, 1000))
+  book(edit diary, 420, span(jan(21), 1400, 1430))
+  expect not diary.rise()
+
+  book(edit diary, 433, span(jan(22), 930, 1000))
+  expect diary.rise()
+  expect diary.today == jan(21) and diary.undo() is none
+  expect diary.cases[420].awaits_date() and not diary.cases[433].awaits_date()
+  expect diary.cases[415].heard == [late]
+  expect book(edit diary, 415, span(jan(25), 930, 1000)) fails Refusal.reached_trial
+}
