@@ -1,0 +1,77 @@
+// How dates, times and orders are written and spoken. The court speaks English, whatever the
+// device.
+import zone
+import ./calendar { Day, Minute, Span, date_of }
+import ./cases { Case, CaseNumber, Hearing }
+
+fn format(pattern: Str, day: Day) -> Text { zone.format(pattern, date_of(day).start_of_day()) }
+
+pub fn short_weekday(day: Day) -> Text { format("%a", day) }
+
+pub fn short_date(day: Day) -> Text { format("%a %b %-d", day) }
+
+pub fn month_and_year(day: Day) -> Text { format("%B %Y", day) }
+
+pub fn full_date(day: Day) -> Text { format("%A, %B %-d, %Y", day) }
+
+// The year is only given if it isn't this one.
+pub fn long_date(day: Day, today: Day) -> Text {
+  if date_of(day).year == date_of(today).year { format("%A, %B %-d", day) } else { full_date(day) }
+}
+
+pub fn clock(minute: Minute) -> Text { "{(minute / 60 + 11) % 12 + 1}:{(minute % 60).zero_pad(2)}" }
+
+pub fn hours_of(span: Span) -> Text { "{clock(span.start)}–{clock(span.end)}" }
+
+pub fn spoken_time(minute: Minute) -> Text {
+  "{clock(minute)} in the {if minute < 12 * 60 { "morning" } else { "afternoon" }}"
+}
+
+pub fn short_length(minutes: Int) -> Text {
+  match (minutes / 60, minutes % 60) {
+    (0, rest) => "{rest}m"
+    (hours, 0) => "{hours}h"
+    (hours, rest) => "{hours}h{rest.zero_pad(2)}"
+  }
+}
+
+pub fn spoken_length(minutes: Int) -> Text {
+  match (minutes / 60, minutes % 60) {
+    (0, 30) => "half an hour"
+    (0, rest) => "{rest} minutes"
+    (1, 0) => "an hour"
+    (1, 30) => "an hour and a half"
+    (hours, 0) => "{hours} hours"
+    (hours, rest) => "{hours.with_noun("hour", "hours")} and {rest} minutes"
+  }
+}
+
+pub fn days(count: Int) -> Text { count.with_noun("day", "days") }
+
+pub fn balance(days_left: Int) -> Text {
+  if days_left < 0 { "{days(-days_left)} over" } else { "{days(days_left)} left" }
+}
+
+// What the clerk reads to the room. It's in parts so that the date can stand out.
+pub data Announcement { opening: Text, date: Text, closing: Text, allowance: Text }
+
+pub fn announce(number: CaseNumber, case: Case, hearing: Hearing, today: Day) -> Announcement {
+  defendant = "{case.first_name} {case.surname}"
+  Announcement {
+    opening: "Case {number}, the State against {defendant}, is set for {hearing.purpose.spoken} on ",
+    date: "{long_date(hearing.span.day, today)}, at {spoken_time(hearing.span.start)}",
+    closing: ", for {spoken_length(hearing.span.minutes())}.",
+    allowance: announce_allowance(case, hearing, today),
+  }
+}
+
+fn announce_allowance(case: Case, hearing: Hearing, today: Day) -> Text {
+  effect = if hearing.is_counted { "counts against" } else { "is excluded from" }
+  ruling = "The delay of {days(hearing.span.day - today)} {effect} the allowance"
+  days_left = case.days_left_on(hearing.span.day, today, hearing.is_counted)
+  if days_left < 0 and hearing.override is some(reason) {
+    return "{ruling}. The case is {balance(days_left)}, which the court allows: {reason.strip_suffix(".") else reason}."
+  }
+
+  "{ruling}, leaving {days(days_left)}."
+}
