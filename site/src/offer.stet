@@ -1,0 +1,133 @@
+// Turns what the clerk has typed into a hearing that she can book, or says what's in the way.
+import ./calendar { Day, Span }
+import ./cases { Case, CaseNumber, Hearing }
+import ./diary { Diary, Draft }
+import ./margin { Note }
+import ./search { Wish }
+import ./shorthand { Entry, Mistake }
+import ./wording
+
+const days_ahead = 366
+
+pub data Offer {
+  number: CaseNumber,
+  hearing: Hearing,
+  // What would be left of the allowance. It's negative if the date is beyond it.
+  days_left: Int,
+  notes: List<Note>,
+  // If the date is beyond the allowance, this is the last workable day that isn't.
+  last_day_in_time: Day?,
+}
+
+// It fills in as the line grows, so that the diary can follow each word.
+pub data Answer {
+  number: CaseNumber? = none,
+  asked_for: Day? = none,
+  offer: Offer? = none,
+  // Why Enter wouldn't book anything.
+  objection: Text? = none,
+}
+
+pub fn last_open_day(diary: Diary) -> Day { diary.today + days_ahead }
+
+pub fn answer(diary: Diary, draft: Draft) -> Answer {
+  var found = Answer {}
+  entry = shorthand.read(draft.line)
+  objection = found.fill_in(diary, entry, draft)
+
+  // A fault in an earlier word matters more than a later word that can't be read.
+  found.objection = objection else entry.mistake.map(explain) else still_needed(entry, found.offer)
+  found
+}
+
+// Goes as far as the entry does, and says what's wrong if the diary can't go along with it.
+fn Answer.fill_in(edit self, diary: Diary, entry: Entry, draft: Draft) -> Text? {
+  typed_number = try entry.number
+  number = CaseNumber.of(typed_number) else return "A case number has three digits."
+  case = diary.cases.get(number) else return "There is no case {number}."
+  @number = number
+  if case.has_reached_trial() {
+    return "{case.title()} has reached trial, and needs no more dates."
+  }
+
+  day = (try entry.when).day(diary.today) else return "There is no such date in the coming year."
+  if day > last_open_day(diary) { return "The diary only runs a year ahead." }
+  @asked_for = day
+
+  wish = try wish_in(entry)
+  span =
+    find(diary, wish, day, draft.passes) else return "No session in the coming year suits that."
+  @offer = make_offer(diary, wish, day, hearing_for(diary, case, entry, span, draft.is_counted))
+  none
+}
+
+fn wish_in(entry: Entry) -> Wish? {
+  Wish {
+    number: try CaseNumber.of(try entry.number),
+    length: try entry.length,
+    only_session: entry.only_session,
+    only_weekday: entry.only_weekday,
+  }
+}
+
+// Whether two lines search the same sessions, as they do if only the purpose or a reason differs.
+pub fn is_same_search(line: Str, other_line: Str) -> Bool {
+  (entry, other) = (shorthand.read(line), shorthand.read(other_line))
+  entry.when == other.when and wish_in(entry) == wish_in(other)
+}
+
+fn find(diary: Diary, wish: Wish, first: Day, passes: Size) -> Span? {
+  var span = try search.first_between(diary, wish, first, last_open_day(diary))
+  for _ in 0..passes {
+    span = try search.first_after(diary, wish, span, last_open_day(diary))
+  }
+
+  span
+}
+
+fn hearing_for(diary: Diary, case: Case, entry: Entry, span: Span, is_counted: Bool) -> Hearing {
+  // The only override is one that the clerk typed, and it's only noted if it was needed.
+  claim result.override
+    == if case.days_left_on(span.day, diary.today, is_counted) < 0 { entry.override } else { none }
+
+  // A hearing that's being moved keeps its purpose, so that a trial doesn't quietly stop being one.
+  purpose = entry.purpose else case.next?.purpose else :status
+  var hearing = Hearing { span, purpose, is_counted }
+  if case.days_left_on(span.day, diary.today, is_counted) < 0 { hearing.override = entry.override }
+  hearing
+}
+
+fn make_offer(diary: Diary, wish: Wish, asked_for: Day, hearing: Hearing) -> Offer {
+  span = hearing.span
+  days_left = diary.cases[wish.number].days_left_on(span.day, diary.today, hearing.is_counted)
+  would_sooner_help = days_left < 0 and hearing.is_counted
+  Offer {
+    number: wish.number,
+    hearing,
+    days_left,
+    notes: margin.notes(diary, wish, asked_for, span),
+    last_day_in_time: if would_sooner_help {
+      search.latest_day(diary, wish, span.day + days_left)
+    } else {
+      none
+    },
+  }
+}
+
+fn explain(mistake: Mistake) -> Text {
+  match mistake {
+    :case(_) => "Start with a case number, or type a name and pick its case."
+    :when(word) => "“{word}” isn’t an interval. Try 10d, 3w, 2m or feb12."
+    :length(word) => "“{word}” isn’t a length. Try 15, 45 or 1h30, in fives up to 3h."
+    :wish(word) => "“{word}” isn’t in the shorthand. Try plea, bail, motion, trial, am, pm or tue."
+    :repeated(word) => "“{word}” clashes with an earlier word on the line."
+  }
+}
+
+fn still_needed(entry: Entry, offer: Offer?) -> Text? {
+  if entry.number is none { return "Type a case number first." }
+  if entry.when is none { return "Back when? Add an interval: 10d, 3w, 2m or feb12." }
+  made = offer else return "For how long? Add a length: 15, 30, 1h or 1h30."
+  if made.days_left >= 0 or made.hearing.override is not none { return none }
+  "That is {wording.days(-made.days_left)} beyond the allowance. To override, add ! and the judge’s reason."
+}

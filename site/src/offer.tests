@@ -1,0 +1,58 @@
+import ./fixtures { jan, small_diary, span }
+
+fn ask(line: Str, is_counted: Bool = true, passes: Size = 0) -> Answer {
+  answer(small_diary(), Draft { line, is_counted, passes })
+}
+
+test "the answer grows with the line" {
+  expect ask("412").number == 412 and ask("412").asked_for is none
+  expect ask("412 3w").asked_for == jan(29) and ask("412 3w").offer is none
+  expect ask("412 3w 30").offer?.hearing == Hearing { span: span(jan(29), 930, 1000) }
+  expect ask("412 3w 30").objection is none
+}
+
+test "days are counted to the date that's offered, and not the one that was asked for" {
+  expect ask("412 8d 30").offer?.days_left == 49
+  expect ask("412 8d 30", passes: 2).offer?.days_left == 48
+  expect ask("412 8d 30", is_counted: false).offer?.days_left == 60
+}
+
+test "each line that can't be booked says why" {
+  (line, objection) = each(
+    ("", "Type a case number first."),
+    ("41", "A case number has three digits."),
+    ("999 soon", "There is no case 999."),
+    ("hartley", "Start with a case number"),
+    ("412", "Back when?"),
+    ("412 3", "“3” isn’t an interval."),
+    ("412 feb30 30", "There is no such date"),
+    ("412 30m 3w", "The diary only runs a year ahead."),
+    ("412 3w", "For how long?"),
+    ("412 3w 4h", "“4h” isn’t a length."),
+    ("412 3w 30 soon", "“soon” isn’t in the shorthand."),
+    ("412 3w 30 am pm", "“pm” clashes"),
+    ("412 3w 3h pm", "No session in the coming year"),
+    ("412 3w 30 sat", "No session in the coming year"),
+    ("415 13d 30", "That is 1 day beyond the allowance."),
+    ("415 3w 30 !", "That is 9 days beyond the allowance."),
+  )
+  expect ask(line).objection is some(text) and text.starts_with(objection)
+}
+
+test "a late date comes with the last one that's in time" {
+  expect ask("415 3w 30").offer?.last_day_in_time == jan(20)
+  expect ask("415 3w 30 mon").offer?.last_day_in_time == jan(11)
+  expect ask("415 12d 30").offer?.last_day_in_time is none
+}
+
+test "an override is only noted where it's needed" {
+  expect ask("415 3w 30 ! witness abroad").offer?.hearing.override == "witness abroad"
+  expect ask("415 12d 30 ! witness abroad").offer?.hearing.override is none
+}
+
+test "a trial that's moved is still a trial" {
+  var diary = small_diary()
+  diary.book(412, Hearing { span: span(jan(11), 930, 1230), purpose: :trial }, Draft {})
+  expect answer(diary, Draft { line: "412 3w 3h" }).offer?.hearing.purpose == :trial
+  expect answer(diary, Draft { line: "412 3w 15 status" }).offer?.hearing.purpose == :status
+}
