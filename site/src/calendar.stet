@@ -21,6 +21,8 @@ pub table Session | label: Str  | opens: Minute | closes: Minute {
   afternoon       | "Afternoon" | 14 * 60       | 16 * 60 + 30
 }
 
+pub fn Session.minutes(self) -> Int { @closes - @opens }
+
 pub type Weekday = monday | tuesday | wednesday | thursday | friday | saturday | sunday
 
 pub table Closure  | label: Str {

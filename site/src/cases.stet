@@ -49,6 +49,10 @@ pub fn Case.title(self) -> Text { "State v. {@surname}" }
 
 pub fn Case.needs(self, lawyer: Lawyer) -> Bool { lawyer == @prosecutor or lawyer == @defender }
 
+pub fn Case.hearings(self) -> List<Hearing> {
+  if @next is some(hearing) { @heard + [hearing] } else { @heard }
+}
+
 pub fn Case.has_reached_trial(self) -> Bool { @heard.any(hearing => hearing.purpose == :trial) }
 
 pub fn Case.awaits_date(self) -> Bool { @next is none and not @has_reached_trial() }

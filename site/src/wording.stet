@@ -8,6 +8,8 @@ fn format(pattern: Str, day: Day) -> Text { zone.format(pattern, date_of(day).st
 
 pub fn short_weekday(day: Day) -> Text { format("%a", day) }
 
+pub fn short_month(day: Day) -> Text { format("%b", day) }
+
 pub fn short_date(day: Day) -> Text { format("%a %b %-d", day) }
 
 pub fn month_and_year(day: Day) -> Text { format("%B %Y", day) }

@@ -1,0 +1,35 @@
+.desk {
+  display: grid;
+  grid-template: auto 1fr / minmax(0, 1fr);
+  gap: 0.6rem;
+  max-width: 104rem;
+  min-height: 100dvh;
+  margin: 0 auto;
+  padding: 0.6rem 1rem 1rem;
+}
+
+.masthead {
+  display: flex;
+  flex-wrap: wrap;
+  align-items: center;
+  gap: 0.2rem 1.25rem;
+  color: #cdd6c8;
+}
+
+.masthead h1 {
+  display: flex;
+  align-items: center;
+  gap: 0.5rem;
+  color: var(--brass);
+  font-size: 1.35rem;
+  font-weight: 500;
+  letter-spacing: 0.02em;
+}
+
+.masthead b {
+  color: var(--paper);
+}
+
+main {
+  display: grid;
+}

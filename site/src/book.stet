@@ -1,0 +1,59 @@
+// The diary as an open book, with a week to each pair of pages.
+import icons { Icon }
+import ./calendar { Day, Session, closure, date_of, day_closure }
+import ./desk
+import ./listings
+import ./session_column { SessionColumn }
+import ./wording
+
+pub view Book() {
+  <section class="book" aria-label="Diary">
+    <div class="leaf left" key={desk.monday}>
+      <header class="week">
+        <h2>{wording.month_and_year(desk.monday)}</h2>
+      </header>
+      for day in desk.monday..desk.monday + 2 { <DayRow day={day}/> }
+    </div>
+    <div class="leaf right" key={desk.monday}>
+      for day in desk.monday + 2..desk.monday + 5 { <DayRow day={day}/> }
+    </div>
+    <nav aria-label="Turn the pages">
+      <button class="ghost icon small" aria-label="Previous week" on.click={desk.turn(-1)}>
+        <Icon name={icons.chevron_left}/>
+      </button>
+      <button class="ghost icon small" aria-label="Next week" on.click={desk.turn(1)}>
+        <Icon name={icons.chevron_right}/>
+      </button>
+    </nav>
+  </section>
+}
+
+view DayRow(day: Day) {
+  live listed = listings.on_day(desk.diary, day)
+
+  <article class="day" aria-label={wording.short_date(day)} class.past={day < desk.diary.today}>
+    <h3>
+      <span>{wording.short_weekday(day)}</span>
+      <b>"{date_of(day).day}"</b>
+      if date_of(day).month != date_of(desk.monday).month {
+        <span>{wording.short_month(day)}</span>
+      }
+    </h3>
+    if day_closure(day) is some(holiday) {
+      <p class="holiday">{holiday.label}<small>"The court does not sit"</small></p>
+    } else {
+      <div class="sessions">
+        for session in Session.all {
+          <SessionColumn
+            day={day}
+            session={session}
+            listed={@listed.filter(it => it.hearing.span.is_within(session))}
+          />
+        }
+      </div>
+    }
+    <div class="margin">
+      if day == desk.diary.today { <p class="today">"Today"</p> }
+    </div>
+  </article>
+}

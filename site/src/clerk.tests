@@ -1,0 +1,17 @@
+// The steps that page tests share.
+import json
+import test_tabs { BrowserTab, css, open_tab }
+import ./diary { Diary }
+
+pub fn open_with(diary: Diary) -> BrowserTab {
+  tab = open_tab("/")
+  tab.store(:local, "diary", json.encode(diary))
+  tab
+}
+
+pub fn shown(tab: BrowserTab, selector: Str) -> List<Text> { tab.texts(css(selector)) }
+
+// What matches the selector within one day of the diary, such as "Mon Jan 11".
+pub fn on_day(tab: BrowserTab, day: Str, selector: Str) -> List<Text> {
+  shown(tab, "[aria-label='{day}'] {selector}")
+}
