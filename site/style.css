@@ -23,7 +23,7 @@
   --green-ink: #1d6045;
   --highlight: #fbe49a;
   --prosecution: #35609c;
-  --defense: #a8600f;
+  --defense: #98560c;
 
   --background: var(--paper);
   --card: var(--paper-bright);
@@ -34,6 +34,13 @@
 body {
   background: radial-gradient(ellipse at 50% 20%, #2b4b40, var(--leather) 75%) fixed var(--leather);
   color: var(--ink);
+}
+
+p,
+h2,
+h3,
+h4 {
+  margin: 0;
 }
 
 code,
@@ -59,4 +66,19 @@ kbd {
   color: var(--red-ink);
   font-style: italic;
   overflow-wrap: anywhere;
+}
+
+/* Each side has a color, which its engagements also have in the diary. */
+.prosecution {
+  color: var(--prosecution);
+}
+
+.defense {
+  color: var(--defense);
+}
+
+button kbd {
+  background: none;
+  color: inherit;
+  opacity: 0.85;
 }

@@ -6,6 +6,8 @@
   min-height: 100dvh;
   margin: 0 auto;
   padding: 0.6rem 1rem 1rem;
+  background: none;
+  color: var(--ink);
 }
 
 .masthead {
@@ -32,4 +34,6 @@
 
 main {
   display: grid;
+  grid-template: auto 1fr / minmax(0, 1fr);
+  gap: 0.75rem;
 }

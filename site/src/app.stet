@@ -1,6 +1,7 @@
 import icons { Icon }
 import ./book { Book }
 import ./desk
+import ./slip { Slip }
 import ./wording
 
 view Page() {
@@ -10,6 +11,7 @@ view Page() {
       <p>"Wrenfield County Court, sitting on " <b>{wording.full_date(desk.diary.today)}</b></p>
     </header>
     <main>
+      <Slip/>
       <Book/>
     </main>
   </div>

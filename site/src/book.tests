@@ -10,6 +10,9 @@ test "a day shows its hearings in order, and the room that's left in each sessio
   book(edit diary, 420, span(jan(12), 930, 1000))
   book(edit diary, 433, span(jan(12), 1400, 1630))
   tab = open_with(diary)
+
+  // The diary opens at the latest booking, which is in the week after today's.
+  tab.click("Previous week")
   expect shown(tab, ".day h3 b") == ["4", "5", "6", "7", "8"]
   expect on_day(tab, "Fri Jan 8", ".margin") == ["Today"]
 

@@ -15,3 +15,10 @@ pub fn shown(tab: BrowserTab, selector: Str) -> List<Text> { tab.texts(css(selec
 pub fn on_day(tab: BrowserTab, day: Str, selector: Str) -> List<Text> {
   shown(tab, "[aria-label='{day}'] {selector}")
 }
+
+pub const line = "Case, interval and length"
+
+pub fn enter(tab: BrowserTab, text: Str) {
+  tab.type(line, text)
+  tab.press("enter")
+}

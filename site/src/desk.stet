@@ -1,8 +1,10 @@
-// The clerk's desk: the diary that's saved in this browser, and the week at which it lies open.
+// The clerk's desk: the diary that's saved in this browser, her line, and the week that lies open.
 import locale
 import storage
 import time
 import ./calendar { Day, monday_of }
+import ./diary { Draft }
+import ./listings
 import ./offer
 import ./sample
 
@@ -10,12 +12,54 @@ var opened_on = real_today()
 live saved = storage.slot("diary", sample.diary_for(@opened_on))
 pub live diary = @saved.value
 
-// This is none unless the clerk has turned the pages by hand.
+pub var draft = Draft {}
+
+// Whether Enter has been refused for the draft as it stands.
+pub var was_refused = false
+pub live answer = offer.answer(@diary, @draft)
+pub live case = if @answer.number is some(number) { @diary.cases.get(number) } else { none }
+pub live last_order = listings.last_ordered(@diary)
+
+// The diary follows the line, until the clerk turns its pages by hand.
 var turned_to: Day? = none
-pub live monday = @turned_to else monday_of(@diary.today)
+
+live followed_day =
+  @answer.offer?.hearing.span.day else @answer.asked_for else @last_order?.hearing.span.day
+
+pub live monday = @turned_to else monday_of(@followed_day else @diary.today)
 
 fn real_today() -> Day {
   (locale.local_date(Clock.now()) else time.date(Clock.now())).day_number()
+}
+
+fn set_draft(take next: Draft) {
+  @draft = next
+  @was_refused = false
+  @turned_to = none
+}
+
+pub fn type_line(line: Str) { set_draft(Draft { ..@draft, line }) }
+
+pub fn toggle_counting() {
+  set_draft(Draft { ..@draft, is_counted: not @draft.is_counted })
+}
+
+// Books the hearing that's on offer. If there's an objection, the line stays as it is.
+pub fn book() {
+  if @draft.line.is_blank() { return }
+  @was_refused = @answer.objection is not none
+  if @was_refused { return }
+
+  offered = copy (@answer.offer else return)
+  entered = copy @draft
+  @saved.change(it => it.book(offered.number, offered.hearing, entered)) catch _ {
+    // Another tab took the time a moment ago.
+    @saved.read_again()
+    @was_refused = true
+    return
+  }
+
+  set_draft(Draft {})
 }
 
 pub fn turn(weeks: Int) {

@@ -17,3 +17,10 @@ pub fn on_day(diary: Diary, day: Day) -> List<Listing> {
   found.sort_by(listing => listing.hearing.span.start)
   found
 }
+
+// The hearing that was booked most recently today.
+pub fn last_ordered(diary: Diary) -> Listing? {
+  number = (try diary.orders.last()).number
+  case = try diary.cases.get(number)
+  Listing { number, case, hearing: try case.next }
+}

@@ -1,0 +1,19 @@
+form {
+  display: flex;
+  flex-wrap: wrap;
+  gap: 0.5rem;
+}
+
+input {
+  flex: 99 1 16rem;
+  width: auto;
+  height: 2.75rem;
+  padding-inline: 0.75rem;
+  background: var(--paper-bright);
+  font: 1.3rem var(--font-typed);
+}
+
+button {
+  flex: 1 0 auto;
+  height: 2.75rem;
+}

@@ -1,0 +1,98 @@
+// The slip of paper above the diary: the line, and what the clerk can tell the room.
+import ./cases { Case }
+import ./desk
+import ./line { Line }
+import ./listings { Listing }
+import ./wording
+
+pub view Slip() {
+  <section class="slip paper" aria-label="Next date">
+    <Line/>
+    <div class="reply" aria-live="polite">
+      if not desk.draft.line.is_blank() {
+        <Proposal/>
+      } else if desk.last_order is some(listing) {
+        <ReadAloud listing={listing}/>
+      } else {
+        <Welcome/>
+      }
+    </div>
+  </section>
+}
+
+view Welcome() {
+  <div class="welcome">
+    <div>
+      <p class="caption">"The judge says"</p>
+      <p class="quote">"“Back in three weeks, half an hour.”"</p>
+    </div>
+    <div>
+      <p class="caption">"You type"</p>
+      <p class="example">
+        <span><code>"412"</code>" case "</span>
+        <span><code>"3w"</code>" interval "</span>
+        <span><code>"30"</code>" minutes"</span>
+      </p>
+    </div>
+  </div>
+}
+
+view ReadAloud(listing: Listing) {
+  words = wording.announce(listing.number, listing.case, listing.hearing, desk.diary.today)
+
+  <div class="read-aloud">
+    <p class="caption">"Booked. Read to the room"</p>
+    <p class="sentence">{words.opening}<strong>{words.date}</strong>{words.closing}</p>
+    <p class="ruling">{words.allowance}</p>
+  </div>
+}
+
+view Proposal() {
+  <div class="proposal">
+    if desk.case is some(case) { <CaseHeading case={case}/> }
+    if desk.answer.offer?.hearing is some(hearing) {
+      <p class="date">
+        <strong>
+          "{wording.long_date(hearing.span.day, desk.diary.today)} at {wording.clock(hearing.span.start)}"
+        </strong>
+        " "
+        <span>"{hearing.purpose.label}, {wording.spoken_length(hearing.span.minutes())}"</span>
+      </p>
+    }
+    <Prompt/>
+  </div>
+}
+
+view CaseHeading(case: Case) {
+  <p class="case">
+    <b>{case.title()}</b>
+    <i>" {case.charge} "</i>
+    <span class="prosecution">"{case.prosecutor.title} "</span>
+    <span class="defense">{case.defender.title}</span>
+  </p>
+  if case.next is some(hearing) {
+    <p class="moving">
+      "Already set for {wording.short_date(hearing.span.day)} at {wording.clock(hearing.span.start)}. Booking moves it."
+    </p>
+  }
+}
+
+// An objection is only a hint while the clerk is typing. It becomes a refusal when she presses
+// Enter.
+view Prompt() {
+  if desk.was_refused {
+    <p id="prompt" class="refusal" role="alert">
+      <b>"Not booked. "</b>
+      {
+        desk.answer.objection
+          else "The diary has just changed. Check this date, and press Enter again."
+      }
+    </p>
+  } else if desk.answer.objection is some(objection) {
+    <p id="prompt">{objection}</p>
+  } else if desk.answer.offer?.hearing.override is some(reason) {
+    <p id="prompt" class="override">"Enter books it beyond the allowance, noting: {reason}"</p>
+  } else {
+    <p id="prompt">"The court has room, and both lawyers are free."</p>
+  }
+}

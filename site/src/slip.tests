@@ -1,0 +1,88 @@
+import json
+import test_tabs { open_tab, role }
+import ./clerk { enter, line, on_day, open_with, shown }
+import ./fixtures { book, jan, small_diary, span }
+
+with test_tabs
+
+test "a line offers a date, and Enter books it, sets out the sentence and readies the line" {
+  tab = open_with(small_diary())
+  expect tab.is_focused(line)
+  tab.type(line, "412 3w 30")
+  expect shown(tab, ".case") == ["State v. Hartley Theft Ms. Adeyemi Mr. Pike"]
+  expect shown(tab, ".date") == ["Friday, January 29 at 9:30 Status, half an hour"]
+
+  tab.press("enter")
+  expect shown(tab, ".sentence") == [
+    "Case 412, the State against Nora Hartley, is set for a status conference on Friday, January 29, at 9:30 in the morning, for half an hour.",
+  ]
+  expect shown(tab, ".ruling")
+    == ["The delay of 21 days counts against the allowance, leaving 39 days."]
+  expect on_day(tab, "Fri Jan 29", "li") == ["9:30 Hartley 412 30m"]
+  expect tab.value(line) == "" and tab.is_focused(line)
+}
+
+test "a second Enter does nothing, and a reload keeps the booking and its sentence" {
+  tab = open_with(small_diary())
+  enter(tab, "412 3w 30")
+  tab.press("enter")
+  expect shown(tab, ".refusal").is_empty()
+  tab.reload()
+  expect shown(tab, ".sentence strong") == ["Friday, January 29, at 9:30 in the morning"]
+  expect on_day(tab, "Fri Jan 29", "li") == ["9:30 Hartley 412 30m"]
+}
+
+test "a refused entry keeps the typing, and the refusal goes when it's corrected" {
+  tab = open_with(small_diary())
+  typed = each("999 3w 30", "412 3x 30", "412 3w", "412 3w 4h", "412 3w 30 soon", "415 3w 30 !")
+  enter(tab, typed)
+  tab.press("enter")
+  expect tab.value(line) == typed and tab.is_focused(line)
+  expect tab.has_text(role(:alert), "Not booked.")
+  expect tab.stored(:local, "diary") == json.encode(small_diary())
+  tab.type(line, "412 3w 30")
+  expect shown(tab, ".refusal").is_empty()
+}
+
+test "a late date needs a reason, which stays beside it" {
+  tab = open_with(small_diary())
+  enter(tab, "415 3w 30")
+  expect shown(tab, ".refusal") == [
+    "Not booked. That is 9 days beyond the allowance. To override, add ! and the judge’s reason.",
+  ]
+  enter(tab, "415 3w 30 ! witness abroad")
+  tab.reload()
+  expect on_day(tab, "Fri Jan 29", "li") == ["9:30 Ferreira 415 30m Override: witness abroad"]
+}
+
+test "a case that has a date says so, and is moved" {
+  tab = open_with(small_diary())
+  enter(tab, "412 3w 30")
+  tab.type(line, "412 jan26 45")
+  expect shown(tab, ".moving") == ["Already set for Fri Jan 29 at 9:30. Booking moves it."]
+  tab.press("enter")
+  expect shown(tab, ".session li") == ["9:30 Hartley 412 45m"]
+}
+
+test "two tabs that are offered the same time don't both get it" {
+  first = open_with(small_diary())
+  second = open_tab("/")
+  first.type(line, "412 3w 30")
+  second.type(line, "420 3w 30")
+  first.press("enter")
+  expect shown(second, ".date strong") == ["Friday, January 29 at 10:00"]
+  second.press("enter")
+  expect on_day(first, "Fri Jan 29", "li") == ["9:30 Hartley 412 30m", "10:00 Harlow 420 30m"]
+}
+
+test "a time that another tab took unheard is refused, and a new one is offered" {
+  tab = open_with(small_diary())
+  tab.type(line, "412 3w 30")
+  var elsewhere = small_diary()
+  book(edit elsewhere, 420, span(jan(29), 930, 1000))
+  tab.store(:local, "diary", json.encode(elsewhere), is_heard: false)
+  tab.press("enter")
+  expect tab.has_text(role(:alert), "The diary has just changed.")
+  expect tab.value(line) == "412 3w 30"
+  expect shown(tab, ".date strong") == ["Friday, January 29 at 10:00"]
+}
