@@ -51,6 +51,8 @@ nav {
 }
 
 .week {
+  display: flex;
+  flex-direction: column;
   padding: 0.6rem 1.4rem 0.5rem 0.9rem;
 }
 
@@ -140,7 +142,10 @@ nav {
   border-left-width: 3px;
 }
 
-.today {
+.today,
+.asked {
+  font-size: 0.9rem;
+  line-height: 1;
   color: var(--green-ink);
   font-style: italic;
   font-weight: 600;

@@ -3,6 +3,7 @@ import icons { Icon }
 import ./calendar { Day, Session, closure, date_of, day_closure }
 import ./desk
 import ./listings
+import ./margin_notes { DayNotes, EarlierNotes }
 import ./session_column { SessionColumn }
 import ./wording
 
@@ -11,6 +12,7 @@ pub view Book() {
     <div class="leaf left" key={desk.monday}>
       <header class="week">
         <h2>{wording.month_and_year(desk.monday)}</h2>
+        <EarlierNotes/>
       </header>
       for day in desk.monday..desk.monday + 2 { <DayRow day={day}/> }
     </div>
@@ -54,6 +56,8 @@ view DayRow(day: Day) {
     }
     <div class="margin">
       if day == desk.diary.today { <p class="today">"Today"</p> }
+      if day == desk.answer.asked_for { <p class="asked">"Asked for"</p> }
+      <DayNotes day={day}/>
     </div>
   </article>
 }

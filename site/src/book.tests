@@ -1,6 +1,6 @@
 import test_tabs { css }
-import ./clerk { on_day, open_with, shown }
-import ./fixtures { book, jan, small_diary, span }
+import ./clerk { enter, line, on_day, open_with, shown }
+import ./fixtures { book, engage, jan, small_diary, span }
 
 with test_tabs
 
@@ -32,4 +32,49 @@ test "closed sessions and holidays are named" {
   expect on_day(tab, "Fri Jan 22", ".afternoon .shut") == ["Judge in chambers"]
   for _ in 0..3 { tab.click("Previous week") }
   expect shown(tab, ".week h2") == ["December 2026"]
+}
+
+test "the diary opens at the offer, with a note for each day that it skipped" {
+  var diary = small_diary()
+  expect engage(edit diary, :pike, span(jan(15), 900, 1700))
+  book(edit diary, 420, span(jan(19), 930, 1215))
+  expect engage(edit diary, :adeyemi, span(jan(19), 1300, 1700), duty: :grand_jury)
+  tab = open_with(diary)
+  tab.type(line, "412 1w 30")
+  expect shown(tab, ".earlier li") == [
+    "Fri Jan 15, morning: Mr. Pike on leave",
+    "Fri Jan 15, afternoon: Judge in chambers",
+    "Sat Jan 16 to Sun Jan 17: Weekend",
+  ]
+  expect on_day(tab, "Mon Jan 18", ".note") == ["Martin Luther King Day"]
+  expect on_day(tab, "Tue Jan 19", ".note")
+    == ["Morning: Longest gap is 15m", "Afternoon: Ms. Adeyemi with the grand jury"]
+  expect on_day(tab, "Wed Jan 20", ".note").is_empty()
+  expect on_day(tab, "Wed Jan 20", ".morning.offered li") == ["9:30 Hartley 412 30m"]
+  expect tab.count(css(".offered")) == 1
+
+  tab.click("Previous week")
+  expect on_day(tab, "Fri Jan 15", ".asked") == ["Asked for"]
+}
+
+test "the offer is pencilled in among the other hearings, over its lawyers' engagements" {
+  var diary = small_diary()
+  book(edit diary, 420, span(jan(11), 930, 945))
+  book(edit diary, 433, span(jan(11), 1200, 1230))
+  expect engage(edit diary, :pike, span(jan(11), 900, 1015))
+  expect engage(edit diary, :brandt, span(jan(11), 900, 1700))
+  tab = open_with(diary)
+  tab.type(line, "412 3d 1h30")
+  expect shown(tab, ".offered li")
+    == ["9:30 Harlow 420 15m", "10:15 Hartley 412 1h30", "12:00 Voss 433 30m"]
+  expect tab.attribute(css("i.pencilled"), "style") == "left: 25%; width: 50%;"
+  expect tab.attribute(css(".away.defense i"), "style") == "left: 0%; width: 25%;"
+  expect tab.count(css(".away.prosecution i")) == 0
+}
+
+test "a hearing that would be moved is struck through" {
+  tab = open_with(small_diary())
+  enter(tab, "412 3w 30")
+  tab.type(line, "412 jan26 45")
+  expect on_day(tab, "Fri Jan 29", ".vacated") == ["9:30 Hartley 412 30m"]
 }

@@ -18,6 +18,7 @@ pub var draft = Draft {}
 pub var was_refused = false
 pub live answer = offer.answer(@diary, @draft)
 pub live case = if @answer.number is some(number) { @diary.cases.get(number) } else { none }
+pub live notes = @answer.offer?.notes else []
 pub live last_order = listings.last_ordered(@diary)
 
 // The diary follows the line, until the clerk turns its pages by hand.

@@ -44,7 +44,7 @@ h4 {
 }
 
 ol {
-  margin: 0.25rem 0 0;
+  margin: 1px 0 0;
   padding: 0;
   list-style: none;
 }
@@ -74,4 +74,32 @@ em {
 .override {
   grid-column: 1 / -1;
   line-height: 1.15;
+}
+
+.lane.away {
+  height: 3px;
+  margin-top: 1px;
+}
+
+.offered {
+  background: #fbe49a88;
+  box-shadow: inset 0 0 0 1.5px #c99b2d;
+}
+
+.pencilled,
+.fresh {
+  color: var(--green-ink);
+  font-weight: 700;
+}
+
+li.pencilled {
+  margin-inline: -0.2rem;
+  padding-inline: 0.2rem;
+  background: var(--paper-bright);
+  border-radius: 3px;
+  outline: 1px dashed var(--green-ink);
+}
+
+.vacated {
+  text-decoration: line-through var(--red-ink);
 }

@@ -1,12 +1,16 @@
 // One session on a page of the diary.
 import ./calendar { Day, Session, Span, closure }
+import ./desk
+import ./lawyers { Lawyer }
 import ./listings { Listing }
+import ./margin
 import ./wording
 
 pub view SessionColumn(day: Day, session: Session, listed: List<Listing>) {
   live free = session.minutes() - listed.sum(listing => listing.hearing.span.minutes())
+  live pencilled = pencilled_in(day, session)
 
-  <div class="session {session.name}">
+  <div class="session {session.name}" class.offered={@pencilled is not none}>
     <h4>
       <span>{session.label}</span>
       if closure(day, session) is none {
@@ -20,12 +24,55 @@ pub view SessionColumn(day: Day, session: Session, listed: List<Listing>) {
     } else {
       <div class="lane court" aria-hidden="true">
         for listing in listed { <Bar span={listing.hearing.span} session={session}/> }
+        if @pencilled is some(listing) {
+          <Bar span={listing.hearing.span} session={session} class="pencilled"/>
+        }
       </div>
-      <ol>
-        for listing in listed { <Line listing={listing}/> }
-      </ol>
+      <AwayLane lawyer={desk.case?.prosecutor} day={day} session={session} class="prosecution"/>
+      <AwayLane lawyer={desk.case?.defender} day={day} session={session} class="defense"/>
+      <Lines listed={listed} pencilled={@pencilled}/>
     }
   </div>
+}
+
+// The hearing that's on offer, if it's in this session.
+fn pencilled_in(day: Day, session: Session) -> Listing? {
+  offer = try desk.answer.offer
+  if offer.hearing.span.day != day or not offer.hearing.span.is_within(session) { return none }
+  Listing { number: offer.number, case: try desk.case, hearing: offer.hearing }
+}
+
+// Marks the times at which one of the typed case's lawyers is elsewhere.
+view AwayLane(lawyer: Lawyer?, day: Day, session: Session, ...div) {
+  live engagements =
+    desk.diary.engagements.filter(away => away.span.day == day and away.lawyer == lawyer)
+
+  <div class="lane away" aria-hidden="true" ...>
+    for index, away in @engagements key index {
+      <Bar span={away.span} session={session} title={margin.absence(away, session)}/>
+    }
+  </div>
+}
+
+view Lines(listed: List<Listing>, pencilled: Listing?) {
+  place =
+    listed.count(listing => listing.hearing.span.start < (pencilled?.hearing.span.start else 0))
+
+  <ol>
+    for listing in listed[..place] { <InkedLine listing={listing}/> }
+    if pencilled is some(listing) { <Line listing={listing} class="pencilled"/> }
+    for listing in listed[place..] { <InkedLine listing={listing}/> }
+  </ol>
+}
+
+view InkedLine(listing: Listing) {
+  is_upcoming = listing.hearing.span.day > desk.diary.today
+
+  <Line
+    listing={listing}
+    class.vacated={is_upcoming and listing.number == desk.answer.offer?.number}
+    class.fresh={is_upcoming and listing.number == desk.last_order?.number}
+  />
 }
 
 // Draws the part of a span that falls in the session, on a lane that stands for the whole of it.

@@ -1,0 +1,41 @@
+.note {
+  margin: 0;
+  color: var(--red-ink);
+  font-size: 0.88rem;
+  font-style: italic;
+  line-height: 1.15;
+}
+
+.note.closed,
+.note.not_wanted {
+  color: var(--faint-ink);
+}
+
+.note b {
+  font-weight: 600;
+}
+
+p.note {
+  rotate: -1.5deg;
+}
+
+/* A long search scrolls here, and doesn't stretch the page. */
+.earlier {
+  flex: 1 1 3.4rem;
+  height: 3.4rem;
+  margin: 0;
+  padding: 0;
+  overflow-y: auto;
+  list-style: none;
+}
+
+.earlier li {
+  line-height: 1.25;
+}
+
+@media (width <= 56rem) {
+  .earlier {
+    flex: none;
+    height: auto;
+  }
+}

@@ -1,0 +1,34 @@
+// The notes in red ink, which explain the days that were skipped.
+import ./calendar { Day }
+import ./desk
+import ./margin { Note, Run }
+import ./wording
+
+pub view DayNotes(day: Day) {
+  for index, note in desk.notes.filter(it => it.day == day) key index {
+    <p class="note {note.obstacle.name}">
+      if note.session is some(session) { <b>"{session.label}: "</b> }
+      {note.text}
+    </p>
+  }
+}
+
+// The notes for days before the week that's open, so that the clerk needn't turn back for them.
+pub view EarlierNotes() {
+  live runs = margin.runs(desk.notes.filter(note => note.day < desk.monday))
+
+  if not @runs.is_empty() {
+    <p class="caption">"Skipped before this week"</p>
+    <ul class="earlier" aria-label="Skipped before this week">
+      for index, run in @runs key index {
+        <li class="note {run.note.obstacle.name}"><b>"{dates_of(run)}: "</b>{run.note.text}</li>
+      }
+    </ul>
+  }
+}
+
+fn dates_of(run: Run) -> Text {
+  first = wording.short_date(run.note.day)
+  if run.note.session is some(session) { return "{first}, {session.name}" }
+  if run.last == run.note.day { first } else { "{first} to {wording.short_date(run.last)}" }
+}
