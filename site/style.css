@@ -37,6 +37,7 @@ body {
 }
 
 p,
+h1,
 h2,
 h3,
 h4 {

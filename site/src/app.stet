@@ -1,11 +1,12 @@
 import icons { Icon }
 import ./book { Book }
 import ./desk
+import ./keys
 import ./slip { Slip }
 import ./wording
 
 view Page() {
-  <div class="desk light">
+  <div class="desk light" on.keydown={keys.press(event)}>
     <header class="masthead">
       <h1><Icon name={icons.scale}/>"Next Hearing Diary"</h1>
       <p>"Wrenfield County Court, sitting on " <b>{wording.full_date(desk.diary.today)}</b></p>

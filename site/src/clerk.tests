@@ -22,3 +22,10 @@ pub fn enter(tab: BrowserTab, text: Str) {
   tab.type(line, text)
   tab.press("enter")
 }
+
+// Adds to the line, where `type` would clear it first.
+pub fn type_more(tab: BrowserTab, text: Str) {
+  for character in text.chars {
+    tab.press(if character == ' ' { "space" } else { "{character}" })
+  }
+}

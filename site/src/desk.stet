@@ -7,6 +7,7 @@ import ./diary { Draft }
 import ./listings
 import ./offer
 import ./sample
+import ./shorthand
 
 var opened_on = real_today()
 live saved = storage.slot("diary", sample.diary_for(@opened_on))
@@ -39,7 +40,27 @@ fn set_draft(take next: Draft) {
   @turned_to = none
 }
 
-pub fn type_line(line: Str) { set_draft(Draft { ..@draft, line }) }
+pub fn type_line(line: Str) {
+  // A ruling on one case's delay mustn't carry over to another case.
+  leaves_case = @answer.number is some(number) and shorthand.read(line).number != number
+  passes = if offer.is_same_search(line, @draft.line) { @draft.passes } else { 0 }
+  set_draft(Draft { line, is_counted: @draft.is_counted or leaves_case, passes })
+}
+
+pub fn clear() { set_draft(Draft {}) }
+
+pub fn offer_later() {
+  later = Draft { ..@draft, passes: @draft.passes + 1 }
+  if offer.answer(@diary, later).offer is not none { set_draft(later) }
+}
+
+pub fn offer_earlier() {
+  if @draft.passes > 0 {
+    set_draft(Draft { ..@draft, passes: @draft.passes - 1 })
+  } else if @answer.offer?.last_day_in_time is some(day) {
+    type_line(shorthand.with_day(@draft.line, day))
+  }
+}
 
 pub fn toggle_counting() {
   set_draft(Draft { ..@draft, is_counted: not @draft.is_counted })

@@ -17,3 +17,11 @@ button {
   flex: 1 0 auto;
   height: 2.75rem;
 }
+
+.counting {
+  min-width: 10.5rem;
+}
+
+.counting.excluded {
+  background: var(--highlight);
+}

@@ -1,8 +1,14 @@
 // The line on which the clerk types.
 import ./desk
+import ./keys
 
 pub view Line() {
-  <form on.submit={desk.book()}>
+  <form
+    on.submit={
+      desk.book()
+      Window.focus("line")
+    }
+  >
     <input
       id="line"
       aria-label="Case, interval and length"
@@ -16,6 +22,15 @@ pub view Line() {
       value={desk.draft.line}
       on.input={desk.type_line(value)}
     />
+    <button
+      type="button"
+      class="counting"
+      class.excluded={not desk.draft.is_counted}
+      on.click={keys.run(:toggle_counting)}
+    >
+      if desk.draft.is_counted { "Delay counts" } else { "Delay excluded" }
+      <kbd aria-hidden="true">"="</kbd>
+    </button>
     <button class="primary">"Book"<kbd aria-hidden="true">"Enter"</kbd></button>
   </form>
 }

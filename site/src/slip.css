@@ -106,6 +106,10 @@
   color: var(--red-ink);
 }
 
+.other-dates {
+  margin: 0.15rem 0 0 -0.6rem;
+}
+
 @media (width <= 40rem) {
   .date strong,
   .quote,

@@ -1,6 +1,8 @@
 // The slip of paper above the diary: the line, and what the clerk can tell the room.
+import ./allowance { Allowance }
 import ./cases { Case }
 import ./desk
+import ./keys { Action }
 import ./line { Line }
 import ./listings { Listing }
 import ./wording
@@ -11,6 +13,7 @@ pub view Slip() {
     <div class="reply" aria-live="polite">
       if not desk.draft.line.is_blank() {
         <Proposal/>
+        if desk.case is some(case) { <Allowance case={case}/> }
       } else if desk.last_order is some(listing) {
         <ReadAloud listing={listing}/>
       } else {
@@ -60,6 +63,7 @@ view Proposal() {
       </p>
     }
     <Prompt/>
+    <OtherDates/>
   </div>
 }
 
@@ -95,4 +99,23 @@ view Prompt() {
   } else {
     <p id="prompt">"The court has room, and both lawyers are free."</p>
   }
+}
+
+view OtherDates() {
+  offer = desk.answer.offer else return
+
+  <div class="other-dates">
+    <ArrowButton arrow="↓" runs={:later} label="Next session"/>
+    if desk.draft.passes > 0 {
+      <ArrowButton arrow="↑" runs={:earlier} label="Previous session"/>
+    } else if offer.last_day_in_time is some(day) {
+      <ArrowButton arrow="↑" runs={:earlier} label="Last day in time: {wording.short_date(day)}"/>
+    }
+  </div>
+}
+
+view ArrowButton(arrow: Str, runs: Action, label: Str) {
+  <button class="ghost small" on.click={keys.run(runs)}>
+    <kbd aria-hidden="true">{arrow}</kbd>{label}
+  </button>
 }

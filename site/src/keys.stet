@@ -1,0 +1,57 @@
+// The keys that work the desk. The buttons run the same actions.
+import widgets/shortcuts { Command }
+import ./desk
+
+pub type Action = toggle_counting | later | earlier | next_week | previous_week | clear
+
+pub const commands: List<Command<Action>> = [
+  Command { id: :toggle_counting, label: "Count or exclude this delay", keys: "=" },
+  Command { id: :later, label: "Offer the next workable session", keys: "down" },
+  Command { id: :earlier, label: "Step back, or to the last day in time", keys: "up" },
+  Command { id: :previous_week, label: "Turn back a week", keys: "pageup" },
+  Command { id: :next_week, label: "Turn on a week", keys: "pagedown" },
+  Command { id: :clear, label: "Clear the line", keys: "escape" },
+]
+
+pub fn run(chosen: Action) {
+  match chosen {
+    :toggle_counting => desk.toggle_counting()
+    :later => desk.offer_later()
+    :earlier => desk.offer_earlier()
+    :next_week => desk.turn(1)
+    :previous_week => desk.turn(-1)
+    :clear => desk.clear()
+  }
+
+  Window.focus("line")
+}
+
+// A shortcuts.Listener would leave most of these keys to the text field, where the clerk always is.
+pub fn press(event: KeyEvent) {
+  pressed = shortcuts.keys_of(event) else return
+  if commands.first_where(command => command.keys == pressed) is some(command) {
+    event.prevent_default()
+    if not event.repeat or may_repeat(command.id) { run(command.id) }
+  } else if not event.in_text_field {
+    redirect_to_line(event, pressed)
+  }
+}
+
+fn may_repeat(chosen: Action) -> Bool { chosen is :later | :next_week | :previous_week }
+
+// A stray click takes the focus off the line, but the clerk's next keys are still meant for it.
+fn redirect_to_line(event: KeyEvent, pressed: Str) {
+  is_on_a_control = not event.target_is_self
+  if pressed is "enter" | "space" and is_on_a_control { return }
+  if pressed == "enter" {
+    desk.book()
+  } else if event.key.char_count() == 1 and not (event.ctrl or event.meta or event.alt) {
+    desk.type_line(desk.draft.line + event.key)
+  } else {
+    return
+  }
+
+  event.prevent_default()
+  Window.focus("line")
+  Window.place_caret("line", desk.draft.line)
+}

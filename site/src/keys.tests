@@ -1,0 +1,85 @@
+import test_tabs { css }
+import ./clerk { enter, line, open_with, shown, type_more }
+import ./fixtures { small_diary }
+
+with test_tabs
+
+test "one key excludes the delay, and the next case starts out counted" {
+  tab = open_with(small_diary())
+  tab.type(line, "412 18d 30")
+  expect shown(tab, ".allowance p") == ["42 days left of 90", "30 used so far, and 18 more counted"]
+  expect tab.attribute(css(".meter .used"), "style") == "width: 33.3%;"
+  expect tab.attribute(css(".meter .delay"), "style") == "width: 20%;"
+
+  tab.key_down("=")
+  tab.key_repeat("=")
+  tab.key_up("=")
+  expect tab.value(line) == "412 18d 30"
+  expect shown(tab, ".allowance p")
+    == ["60 days left of 90", "30 used so far, and 18 more excluded"]
+  expect tab.attribute(css(".meter .delay"), "style") == "width: 0%;"
+  tab.press("enter")
+  expect shown(tab, ".ruling")
+    == ["The delay of 18 days is excluded from the allowance, leaving 60 days."]
+  expect tab.is_visible("Delay counts")
+}
+
+test "an exclusion doesn't follow the clerk to another case" {
+  tab = open_with(small_diary())
+  tab.click("Delay counts")
+  tab.type(line, "412 3w 30")
+  expect tab.is_visible("Delay excluded")
+  tab.type(line, "420 3w 30")
+  expect tab.is_visible("Delay counts")
+}
+
+test "the arrows step through workable sessions, until the search changes" {
+  tab = open_with(small_diary())
+  tab.type(line, "412 3w 30")
+  for key in ["down", "down", "down", "up"] { tab.press(key) }
+  expect shown(tab, ".date strong") == ["Monday, February 1 at 2:00"]
+  type_more(tab, " plea")
+  expect shown(tab, ".date strong") == ["Monday, February 1 at 2:00"]
+  tab.type(line, "412 3w 45 plea")
+  tab.press("up")
+  expect shown(tab, ".date strong") == ["Friday, January 29 at 9:30"]
+}
+
+test "the down arrow stops at the diary's last session" {
+  tab = open_with(small_diary())
+  tab.type(line, "412 52w 30")
+  tab.press("down")
+  expect shown(tab, ".date strong") == ["Friday, January 7, 2028 at 9:30"]
+}
+
+test "from a late date, the up arrow goes to the last day in time" {
+  tab = open_with(small_diary())
+  enter(tab, "415 3w 30 plea")
+  expect shown(tab, ".balance") == ["9 days over its 90"]
+  expect tab.attribute(css(".meter .limit"), "style") == "left: 90.9%;"
+  expect tab.is_visible("Last day in time: Wed Jan 20")
+  tab.press("up")
+  expect tab.value(line) == "415 jan20 30 plea"
+  expect shown(tab, ".balance") == ["0 days left of 90"]
+}
+
+test "turning the pages leaves the offer alone, and Escape clears the line" {
+  tab = open_with(small_diary())
+  tab.type(line, "412 3w 30")
+  for key in ["pagedown", "pagedown", "pageup"] { tab.press(key) }
+  expect shown(tab, ".day h3 b") == ["1", "2", "3", "4", "5"]
+  expect shown(tab, ".date strong") == ["Friday, January 29 at 9:30"]
+  tab.press("escape")
+  expect tab.value(line) == "" and tab.is_visible("Today")
+}
+
+test "typing and Enter still reach the line after a stray click" {
+  tab = open_with(small_diary())
+  tab.type(line, "412 3w 3")
+  tab.click(css(".week h2"))
+  tab.press("0")
+  expect tab.value(line) == "412 3w 30" and tab.is_focused(line)
+  tab.click(css(".week h2"))
+  tab.press("enter")
+  expect tab.is_visible("Booked. Read to the room")
+}
