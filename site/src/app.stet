@@ -1,4 +1,5 @@
 import icons { Icon }
+import widgets/toasts
 import ./book { Book }
 import ./desk
 import ./keys
@@ -15,5 +16,6 @@ view Page() {
       <Slip/>
       <Book/>
     </main>
+    <toasts.ToastList/>
   </div>
 }

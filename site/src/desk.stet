@@ -2,12 +2,14 @@
 import locale
 import storage
 import time
+import widgets/toasts
 import ./calendar { Day, monday_of }
 import ./diary { Draft }
 import ./listings
 import ./offer
 import ./sample
 import ./shorthand
+import ./wording
 
 var opened_on = real_today()
 live saved = storage.slot("diary", sample.diary_for(@opened_on))
@@ -17,6 +19,11 @@ pub var draft = Draft {}
 
 // Whether Enter has been refused for the draft as it stands.
 pub var was_refused = false
+
+// The line that undo last put back, which another undo may replace without losing any typing.
+var returned_line = ""
+pub live has_new_typing = not @draft.line.is_blank() and @draft.line != @returned_line
+
 pub live answer = offer.answer(@diary, @draft)
 pub live case = if @answer.number is some(number) { @diary.cases.get(number) } else { none }
 pub live notes = @answer.offer?.notes else []
@@ -82,6 +89,14 @@ pub fn book() {
   }
 
   set_draft(Draft {})
+}
+
+pub fn undo() {
+  order = @saved.change(it => it.undo()) else return
+  toasts.show(wording.undone(@diary.cases[order.number], @diary.today))
+  if @has_new_typing { return }
+  @returned_line = order.draft.line
+  set_draft(order.draft)
 }
 
 pub fn turn(weeks: Int) {

@@ -2,7 +2,7 @@
 import widgets/shortcuts { Command }
 import ./desk
 
-pub type Action = toggle_counting | later | earlier | next_week | previous_week | clear
+pub type Action = toggle_counting | later | earlier | next_week | previous_week | clear | undo
 
 pub const commands: List<Command<Action>> = [
   Command { id: :toggle_counting, label: "Count or exclude this delay", keys: "=" },
@@ -11,6 +11,7 @@ pub const commands: List<Command<Action>> = [
   Command { id: :previous_week, label: "Turn back a week", keys: "pageup" },
   Command { id: :next_week, label: "Turn on a week", keys: "pagedown" },
   Command { id: :clear, label: "Clear the line", keys: "escape" },
+  Command { id: :undo, label: "Undo the last booking, from a clear line", keys: "mod+z" },
 ]
 
 pub fn run(chosen: Action) {
@@ -21,6 +22,7 @@ pub fn run(chosen: Action) {
     :next_week => desk.turn(1)
     :previous_week => desk.turn(-1)
     :clear => desk.clear()
+    :undo => desk.undo()
   }
 
   Window.focus("line")
@@ -30,6 +32,8 @@ pub fn run(chosen: Action) {
 pub fn press(event: KeyEvent) {
   pressed = shortcuts.keys_of(event) else return
   if commands.first_where(command => command.keys == pressed) is some(command) {
+    // She's undoing a slip of the finger, and not a date that the room has already heard.
+    if command.id == :undo and desk.has_new_typing { return }
     event.prevent_default()
     if not event.repeat or may_repeat(command.id) { run(command.id) }
   } else if not event.in_text_field {

@@ -25,3 +25,7 @@ button {
 .counting.excluded {
   background: var(--highlight);
 }
+
+.undo {
+  min-width: 9rem;
+}

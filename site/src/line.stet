@@ -1,4 +1,5 @@
 // The line on which the clerk types.
+import widgets/shortcuts
 import ./desk
 import ./keys
 
@@ -32,5 +33,15 @@ pub view Line() {
       <kbd aria-hidden="true">"="</kbd>
     </button>
     <button class="primary">"Book"<kbd aria-hidden="true">"Enter"</kbd></button>
+    <button
+      type="button"
+      class="undo"
+      aria-label="Undo"
+      disabled={desk.last_order is none}
+      on.click={keys.run(:undo)}
+    >
+      "Undo"
+      if not desk.has_new_typing { <shortcuts.KeyCaps keys="mod+z"/> }
+    </button>
   </form>
 }

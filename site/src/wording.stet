@@ -77,3 +77,13 @@ fn announce_allowance(case: Case, hearing: Hearing, today: Day) -> Text {
 
   "{ruling}, leaving {days(days_left)}."
 }
+
+pub fn undone(case: Case, today: Day) -> Text {
+  standing = if case.next is some(hearing) {
+    "is back on {short_date(hearing.span.day)}, with"
+  } else {
+    "has no date, and"
+  }
+
+  "Undone. {case.title()} {standing} {balance(case.days_left(today))}."
+}
