@@ -34,6 +34,12 @@
 
 main {
   display: grid;
-  grid-template: auto 1fr / minmax(0, 1fr);
+  grid-template: auto 1fr / 14rem minmax(0, 1fr);
   gap: 0.75rem;
+}
+
+@media (width <= 74rem) {
+  main {
+    grid-template-columns: minmax(0, 1fr);
+  }
 }

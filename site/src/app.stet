@@ -1,6 +1,8 @@
 import icons { Icon }
+import widgets/dialog
 import widgets/toasts
 import ./book { Book }
+import ./call_list { CallList }
 import ./desk
 import ./keys
 import ./slip { Slip }
@@ -15,7 +17,9 @@ view Page() {
     <main>
       <Slip/>
       <Book/>
+      <CallList/>
     </main>
+    <dialog.ConfirmDialog/>
     <toasts.ToastList/>
   </div>
 }

@@ -2,6 +2,7 @@
 import icons { Icon }
 import ./calendar { Day, Session, closure, date_of, day_closure }
 import ./desk
+import ./keys
 import ./listings
 import ./margin_notes { DayNotes, EarlierNotes }
 import ./session_column { SessionColumn }
@@ -20,10 +21,14 @@ pub view Book() {
       for day in desk.monday + 2..desk.monday + 5 { <DayRow day={day}/> }
     </div>
     <nav aria-label="Turn the pages">
-      <button class="ghost icon small" aria-label="Previous week" on.click={desk.turn(-1)}>
+      <button
+        class="ghost icon small"
+        aria-label="Previous week"
+        on.click={keys.run(:previous_week)}
+      >
         <Icon name={icons.chevron_left}/>
       </button>
-      <button class="ghost icon small" aria-label="Next week" on.click={desk.turn(1)}>
+      <button class="ghost icon small" aria-label="Next week" on.click={keys.run(:next_week)}>
         <Icon name={icons.chevron_right}/>
       </button>
     </nav>

@@ -53,6 +53,8 @@ pub fn Case.hearings(self) -> List<Hearing> {
   if @next is some(hearing) { @heard + [hearing] } else { @heard }
 }
 
+pub fn Case.latest_override(self) -> Reason? { @hearings().last()?.override }
+
 pub fn Case.has_reached_trial(self) -> Bool { @heard.any(hearing => hearing.purpose == :trial) }
 
 pub fn Case.awaits_date(self) -> Bool { @next is none and not @has_reached_trial() }

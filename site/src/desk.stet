@@ -2,8 +2,10 @@
 import locale
 import storage
 import time
+import widgets/dialog
 import widgets/toasts
 import ./calendar { Day, monday_of }
+import ./cases { CaseNumber }
 import ./diary { Draft }
 import ./listings
 import ./offer
@@ -14,6 +16,8 @@ import ./wording
 var opened_on = real_today()
 live saved = storage.slot("diary", sample.diary_for(@opened_on))
 pub live diary = @saved.value
+pub live call = listings.on_day(@diary, @diary.today)
+pub live waiting = @call.filter(listing => listing.case.awaits_date())
 
 pub var draft = Draft {}
 
@@ -52,6 +56,15 @@ pub fn type_line(line: Str) {
   leaves_case = @answer.number is some(number) and shorthand.read(line).number != number
   passes = if offer.is_same_search(line, @draft.line) { @draft.passes } else { 0 }
   set_draft(Draft { line, is_counted: @draft.is_counted or leaves_case, passes })
+}
+
+pub fn call_case(number: CaseNumber) {
+  type_line("{number} ")
+  Window.focus("line")
+}
+
+pub fn call_next_case() {
+  if @waiting.first()?.number is some(number) { call_case(number) }
 }
 
 pub fn clear() { set_draft(Draft {}) }
@@ -102,4 +115,20 @@ pub fn undo() {
 pub fn turn(weeks: Int) {
   day = @monday + 7 * weeks
   if day <= offer.last_open_day(@diary) { @turned_to = day }
+}
+
+pub action rise() {
+  skip if running
+
+  if not @diary.can_rise() { return }
+  today = @diary.today
+  next = wording.long_date(@diary.next_sitting() else return, today)
+  detail = "The diary moves on to {next}, and today’s bookings can no longer be undone."
+  if await dialog.confirm("Rise for the day?", detail: detail, accept: "Rise") {
+    // Another tab may have risen while the question was open.
+    _ = @saved.change(it => it.today == today and it.rise())
+    clear()
+  }
+
+  Window.focus("line")
 }

@@ -2,9 +2,19 @@
 import widgets/shortcuts { Command }
 import ./desk
 
-pub type Action = toggle_counting | later | earlier | next_week | previous_week | clear | undo
+pub type Action =
+  | call_next
+  | toggle_counting
+  | later
+  | earlier
+  | next_week
+  | previous_week
+  | clear
+  | undo
+  | rise
 
 pub const commands: List<Command<Action>> = [
+  Command { id: :call_next, label: "Call the next case, from a clear line", keys: "space" },
   Command { id: :toggle_counting, label: "Count or exclude this delay", keys: "=" },
   Command { id: :later, label: "Offer the next workable session", keys: "down" },
   Command { id: :earlier, label: "Step back, or to the last day in time", keys: "up" },
@@ -12,10 +22,12 @@ pub const commands: List<Command<Action>> = [
   Command { id: :next_week, label: "Turn on a week", keys: "pagedown" },
   Command { id: :clear, label: "Clear the line", keys: "escape" },
   Command { id: :undo, label: "Undo the last booking, from a clear line", keys: "mod+z" },
+  Command { id: :rise, label: "Rise for the day, once the call is done", keys: "f4" },
 ]
 
 pub fn run(chosen: Action) {
   match chosen {
+    :call_next => desk.call_next_case()
     :toggle_counting => desk.toggle_counting()
     :later => desk.offer_later()
     :earlier => desk.offer_earlier()
@@ -23,6 +35,7 @@ pub fn run(chosen: Action) {
     :previous_week => desk.turn(-1)
     :clear => desk.clear()
     :undo => desk.undo()
+    :rise => desk.rise()
   }
 
   Window.focus("line")
@@ -32,8 +45,7 @@ pub fn run(chosen: Action) {
 pub fn press(event: KeyEvent) {
   pressed = shortcuts.keys_of(event) else return
   if commands.first_where(command => command.keys == pressed) is some(command) {
-    // She's undoing a slip of the finger, and not a date that the room has already heard.
-    if command.id == :undo and desk.has_new_typing { return }
+    if not applies(command.id, event) { return }
     event.prevent_default()
     if not event.repeat or may_repeat(command.id) { run(command.id) }
   } else if not event.in_text_field {
@@ -41,12 +53,22 @@ pub fn press(event: KeyEvent) {
   }
 }
 
+fn applies(chosen: Action, event: KeyEvent) -> Bool {
+  match chosen {
+    :call_next => desk.draft.line.is_empty() and not is_on_a_button(event)
+    // While she types, she's undoing a slip of the finger, and not a date that the room has heard.
+    :undo => not desk.has_new_typing
+    else => true
+  }
+}
+
+fn is_on_a_button(event: KeyEvent) -> Bool { not event.in_text_field and not event.target_is_self }
+
 fn may_repeat(chosen: Action) -> Bool { chosen is :later | :next_week | :previous_week }
 
 // A stray click takes the focus off the line, but the clerk's next keys are still meant for it.
 fn redirect_to_line(event: KeyEvent, pressed: Str) {
-  is_on_a_control = not event.target_is_self
-  if pressed is "enter" | "space" and is_on_a_control { return }
+  if pressed is "enter" | "space" and is_on_a_button(event) { return }
   if pressed == "enter" {
     desk.book()
   } else if event.key.char_count() == 1 and not (event.ctrl or event.meta or event.alt) {

@@ -13,6 +13,10 @@ input {
   font: 1.3rem var(--font-typed);
 }
 
+input::placeholder {
+  font: italic 1.1rem var(--font-sans);
+}
+
 button {
   flex: 1 0 auto;
   height: 2.75rem;

@@ -15,7 +15,7 @@ pub view Line() {
       aria-label="Case, interval and length"
       aria-describedby="prompt"
       aria-invalid={desk.was_refused}
-      placeholder="case  interval  length"
+      placeholder={invitation()}
       autofocus
       autocomplete="off"
       autocapitalize="none"
@@ -44,4 +44,9 @@ pub view Line() {
       if not desk.has_new_typing { <shortcuts.KeyCaps keys="mod+z"/> }
     </button>
   </form>
+}
+
+fn invitation() -> Text {
+  next = desk.waiting.first() else return "Type a case to move its date"
+  "Space for {next.number} {next.case.surname}, or type a case"
 }

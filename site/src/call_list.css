@@ -1,0 +1,107 @@
+aside {
+  display: flex;
+  flex-direction: column;
+}
+
+header {
+  display: flex;
+  align-items: baseline;
+  justify-content: space-between;
+  padding: 0.8rem 0.75rem 0.5rem;
+  border-bottom: 3px double var(--rule);
+}
+
+h2 {
+  color: var(--oxblood);
+  font-size: 1.25rem;
+  font-weight: 500;
+}
+
+.progress,
+footer p {
+  color: var(--faint-ink);
+  font-size: 0.88rem;
+  font-style: italic;
+  line-height: 1.25;
+}
+
+ol {
+  margin: 0;
+  padding: 0;
+  list-style: none;
+}
+
+li {
+  margin: 0;
+  border-bottom: 1px solid var(--rule);
+}
+
+li button {
+  display: grid;
+  grid-template-columns: 2rem minmax(0, 1fr) auto;
+  align-items: baseline;
+  gap: 0 0.15rem;
+  width: 100%;
+  padding: 0.5rem 0.75rem;
+  border-radius: 0;
+  line-height: 1.25;
+  text-align: left;
+  white-space: normal;
+  opacity: 1;
+}
+
+li button:hover:enabled {
+  background: var(--paper-bright);
+}
+
+li button[aria-current="true"]:enabled {
+  background: var(--highlight);
+}
+
+code {
+  padding: 0;
+  background: none;
+  font-size: 0.9rem;
+}
+
+.settled b {
+  font-weight: 400;
+}
+
+small,
+i {
+  color: var(--faint-ink);
+  font-size: 0.78rem;
+}
+
+small.short {
+  color: var(--red-ink);
+  font-weight: 700;
+}
+
+.detail {
+  grid-column: 2 / -1;
+  font-size: 0.86rem;
+}
+
+.set {
+  color: var(--green-ink);
+}
+
+footer {
+  display: grid;
+  padding: 0.75rem;
+}
+
+@media (width > 74rem) {
+  aside {
+    grid-area: 1 / 1 / span 2;
+  }
+}
+
+@media (width <= 74rem) {
+  ol {
+    display: grid;
+    grid-template-columns: repeat(auto-fill, minmax(15rem, 1fr));
+  }
+}

@@ -1,0 +1,71 @@
+// Today's calendar call, which the clerk works down until every case has its next date.
+import ./cases { Case }
+import ./desk
+import ./keys
+import ./listings { Listing }
+import ./wording
+
+// A case with fewer days than this can't take the usual three weeks and a little slippage.
+const few_days = 25
+
+pub view CallList() {
+  <aside class="paper" aria-label="Today’s call">
+    <header>
+      <h2>"Today’s call"</h2>
+      <p class="progress">
+        if desk.waiting.is_empty() { "all done" } else { "{desk.waiting.size} to go" }
+      </p>
+    </header>
+    <ol class="call">
+      for listing in desk.call { <Row listing={listing}/> }
+    </ol>
+    <footer>
+      if desk.diary.can_rise() and desk.diary.next_sitting() is some(day) {
+        <button class="primary" on.click={keys.run(:rise)}>
+          "Rise until {wording.short_date(day)}"<kbd aria-hidden="true">"F4"</kbd>
+        </button>
+      } else if desk.waiting.is_empty() {
+        <p>"Every case has reached trial."</p>
+      } else {
+        <p>"The court rises once every case has its next date."</p>
+      }
+    </footer>
+  </aside>
+}
+
+view Row(listing: Listing) {
+  case = listing.case
+
+  <li class.settled={not case.awaits_date()}>
+    <button
+      class="plain"
+      aria-current={listing.number == desk.answer.number}
+      disabled={case.has_reached_trial()}
+      on.click={desk.call_case(listing.number)}
+    >
+      <code>"{listing.number} "</code>
+      <b>"{case.surname} "</b>
+      <Standing case={case}/>
+    </button>
+  </li>
+}
+
+view Standing(case: Case) {
+  days_left = case.days_left(desk.diary.today)
+
+  if case.has_reached_trial() {
+    <small>"on trial"</small>
+  } else {
+    <small class.short={days_left < few_days}>{wording.balance(days_left)}</small>
+  }
+  if case.next is some(hearing) {
+    <span class="detail set">
+      " ✓ {wording.short_date(hearing.span.day)}, {wording.clock(hearing.span.start)}"
+    </span>
+  } else {
+    <i class="detail">" {case.charge}"</i>
+  }
+  if case.latest_override() is some(reason) {
+    <span class="detail override">" Override: {reason}"</span>
+  }
+}

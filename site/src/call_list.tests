@@ -1,0 +1,74 @@
+import test_tabs { css, open_tab }
+import ./clerk { enter, line, on_day, open_with, shown, type_more }
+import ./diary { Diary }
+import ./fixtures { book, jan, small_diary, span }
+
+with test_tabs
+
+// It's Monday, January 11, so each case has used three more days.
+fn monday_call() -> Diary {
+  var diary = small_diary()
+  book(edit diary, 412, span(jan(11), 1000, 1030))
+  book(edit diary, 415, span(jan(11), 930, 1000))
+  book(edit diary, 420, span(jan(26), 930, 1000))
+  book(edit diary, 433, span(jan(26), 1000, 1030))
+  _ = diary.rise()
+  diary
+}
+
+test "the clerk works down the call with the space bar, and undo puts a case back on it" {
+  tab = open_with(monday_call())
+  expect shown(tab, ".call li")
+    == ["415 Ferreira 9 days left Theft", "412 Hartley 57 days left Theft"]
+  expect shown(tab, ".short") == ["9 days left"]
+  type_more(tab, " 1w 15")
+  tab.press("enter")
+  expect shown(tab, ".call .settled") == ["415 Ferreira 1 day left ✓ Tue Jan 19, 9:30"]
+  expect shown(tab, ".progress") == ["1 to go"]
+  expect tab.attribute(line, "placeholder") == "Space for 412 Hartley, or type a case"
+
+  tab.press("ctrl+z")
+  expect shown(tab, ".call small") == ["9 days left", "57 days left"]
+  expect shown(tab, ".progress") == ["2 to go"]
+}
+
+test "a click on a case starts its line" {
+  tab = open_with(monday_call())
+  tab.click(css(".call li:nth-child(2) button"))
+  expect tab.value(line) == "412 " and tab.is_focused(line)
+}
+
+test "the court rises only when the call is done, and an override outlasts its day" {
+  tab = open_with(monday_call())
+  enter(tab, "415 2w 2h trial ! witness abroad")
+  tab.press("f4")
+  expect not tab.is_visible("Rise")
+
+  enter(tab, "412 3w 30")
+  tab.press("f4")
+  tab.press("escape")
+  expect shown(tab, ".masthead b") == ["Monday, January 11, 2027"]
+  tab.click("Rise until Mon Jan 25")
+  tab.click("Rise")
+  expect shown(tab, ".masthead b") == ["Monday, January 25, 2027"]
+  expect shown(tab, ".call li") == ["415 Ferreira on trial Theft Override: witness abroad"]
+  expect tab.is_disabled("Undo") and tab.is_focused(line)
+  enter(tab, "415 1w 30")
+  expect shown(tab, ".refusal")
+    == ["Not booked. State v. Ferreira has reached trial, and needs no more dates."]
+
+  tab.press("f4")
+  tab.click("Rise")
+  expect shown(tab, ".call small") == ["42 days left", "42 days left"]
+  expect on_day(tab, "Mon Jan 25", ".override") == ["Override: witness abroad"]
+}
+
+test "two tabs that both rise only end one day" {
+  first = open_with(monday_call())
+  enter(first, "415 2d 2h trial")
+  enter(first, "412 3w 30")
+  second = open_tab("/")
+  for tab in [first, second] { tab.press("f4") }
+  for tab in [first, second] { tab.click("Rise") }
+  expect shown(first, ".masthead b") == ["Wednesday, January 13, 2027"]
+}
