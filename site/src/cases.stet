@@ -47,6 +47,8 @@ pub Case is Json
 
 pub fn Case.title(self) -> Text { "State v. {@surname}" }
 
+pub fn Case.defendant(self) -> Text { "{@first_name} {@surname}" }
+
 pub fn Case.needs(self, lawyer: Lawyer) -> Bool { lawyer == @prosecutor or lawyer == @defender }
 
 pub fn Case.hearings(self) -> List<Hearing> {

@@ -1,9 +1,24 @@
 // The line on which the clerk types.
+import widgets/combobox
 import widgets/shortcuts
 import ./desk
 import ./keys
+import ./listings
 
 pub view Line() {
+  live matches = listings.named(desk.diary, desk.draft.line)
+  live list = combobox.choices(@matches, mode: :in_text, on.pick: desk.call_case(value.number))
+
+  // While names are on offer, the list has first claim on the keys, and a space picks one too.
+  fn press(event: KeyEvent) {
+    if event.key == " " and @list.is_showing and @list.active is some(index) {
+      event.prevent_default()
+      @list.pick(index)
+    } else if @list.press(event) {
+      event.stop_propagation()
+    }
+  }
+
   <form
     on.submit={
       desk.book()
@@ -13,6 +28,9 @@ pub view Line() {
     <input
       id="line"
       aria-label="Case, interval and length"
+      aria-autocomplete="list"
+      aria-controls={@list.id}
+      aria-activedescendant={@list.active_id}
       aria-describedby="prompt"
       aria-invalid={desk.was_refused}
       placeholder={invitation()}
@@ -21,8 +39,16 @@ pub view Line() {
       autocapitalize="none"
       spellcheck="false"
       value={desk.draft.line}
-      on.input={desk.type_line(value)}
+      on.input={
+        desk.type_line(value)
+        @list.start_over()
+      }
+      on.keydown={press(event)}
+      on.blur={@list.close()}
     />
+    <combobox.Listbox list={@list} popup_label="Cases">
+      view row(found) { "{found.number} {found.name}" }
+    </combobox.Listbox>
     <button
       type="button"
       class="counting"

@@ -1,7 +1,9 @@
-// What's written on the diary's pages.
+// Looks up hearings and cases in the diary.
 import ./calendar { Day }
 import ./cases { Case, CaseNumber, Hearing }
 import ./diary { Diary }
+
+const most_matches = 6
 
 pub data Listing { key number: CaseNumber, case: Case, hearing: Hearing }
 
@@ -23,4 +25,17 @@ pub fn last_ordered(diary: Diary) -> Listing? {
   number = (try diary.orders.last()).number
   case = try diary.cases.get(number)
   Listing { number, case, hearing: try case.next }
+}
+
+pub data Match { number: CaseNumber, name: Text }
+
+// The cases whose surname begins with what's typed. Those that await a date come first.
+pub fn named(diary: Diary, typed: Str) -> List<Match> {
+  if typed.is_empty() { return [] }
+  start = typed.lower_ascii()
+  var found = diary.cases.keys()
+    .filter(number => diary.cases[number].surname.lower_ascii().starts_with(start))
+  found.sort_by(number => (not diary.cases[number].awaits_date(), diary.cases[number].surname[..]))
+  found.truncate(most_matches)
+  found.map(number => Match { number, name: diary.cases[number].defendant() })
 }

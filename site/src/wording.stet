@@ -58,9 +58,8 @@ pub fn balance(days_left: Int) -> Text {
 pub data Announcement { opening: Text, date: Text, closing: Text, allowance: Text }
 
 pub fn announce(number: CaseNumber, case: Case, hearing: Hearing, today: Day) -> Announcement {
-  defendant = "{case.first_name} {case.surname}"
   Announcement {
-    opening: "Case {number}, the State against {defendant}, is set for {hearing.purpose.spoken} on ",
+    opening: "Case {number}, the State against {case.defendant()}, is set for {hearing.purpose.spoken} on ",
     date: "{long_date(hearing.span.day, today)}, at {spoken_time(hearing.span.start)}",
     closing: ", for {spoken_length(hearing.span.minutes())}.",
     allowance: announce_allowance(case, hearing, today),
