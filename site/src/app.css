@@ -32,6 +32,19 @@
   color: var(--paper);
 }
 
+nav {
+  margin-left: auto;
+}
+
+nav button {
+  color: var(--paper);
+  outline-color: var(--brass);
+}
+
+nav button:hover {
+  background: #fff2;
+}
+
 main {
   display: grid;
   grid-template: auto 1fr / 14rem minmax(0, 1fr);

@@ -5,6 +5,7 @@ import ./book { Book }
 import ./call_list { CallList }
 import ./desk
 import ./keys
+import ./panels { OpenPanel }
 import ./slip { Slip }
 import ./wording
 
@@ -13,12 +14,18 @@ view Page() {
     <header class="masthead">
       <h1><Icon name={icons.scale}/>"Next Hearing Diary"</h1>
       <p>"Wrenfield County Court, sitting on " <b>{wording.full_date(desk.diary.today)}</b></p>
+      <nav>
+        <button class="ghost small" on.click={keys.run(:open_register)}>
+          "All cases"<kbd aria-hidden="true">"F2"</kbd>
+        </button>
+      </nav>
     </header>
     <main>
       <Slip/>
       <Book/>
       <CallList/>
     </main>
+    <OpenPanel/>
     <dialog.ConfirmDialog/>
     <toasts.ToastList/>
   </div>

@@ -1,6 +1,7 @@
 // The keys that work the desk. The buttons run the same actions.
 import widgets/shortcuts { Command }
 import ./desk
+import ./panels
 
 pub type Action =
   | call_next
@@ -12,6 +13,7 @@ pub type Action =
   | clear
   | undo
   | rise
+  | open_register
 
 pub const commands: List<Command<Action>> = [
   Command { id: :call_next, label: "Call the next case, from a clear line", keys: "space" },
@@ -23,6 +25,7 @@ pub const commands: List<Command<Action>> = [
   Command { id: :clear, label: "Clear the line", keys: "escape" },
   Command { id: :undo, label: "Undo the last booking, from a clear line", keys: "mod+z" },
   Command { id: :rise, label: "Rise for the day, once the call is done", keys: "f4" },
+  Command { id: :open_register, label: "List all the cases", keys: "f2" },
 ]
 
 pub fn run(chosen: Action) {
@@ -36,6 +39,7 @@ pub fn run(chosen: Action) {
     :clear => desk.clear()
     :undo => desk.undo()
     :rise => desk.rise()
+    :open_register => panels.open(:register)
   }
 
   Window.focus("line")

@@ -1,0 +1,38 @@
+import test_tabs { css }
+import ./clerk { enter, line, open_with, shown, type_more }
+import ./fixtures { small_diary }
+
+with test_tabs
+
+test "the register lists every case by the days that it has left, with any override" {
+  tab = open_with(small_diary())
+  enter(tab, "420 2w 30 plea")
+  enter(tab, "415 3w 30 ! witness abroad")
+  tab.press("f2")
+  expect shown(tab, "tbody td:last-child")
+    == ["9 days over", "46 days left", "60 days left", "60 days left"]
+  expect shown(tab, "tbody .wrap") == [
+    "Status, Fri Jan 29 Override: witness abroad",
+    "Plea, Fri Jan 22",
+    "Needs a date",
+    "Needs a date",
+  ]
+}
+
+test "it opens ready to search, and picking a case starts its line" {
+  tab = open_with(small_diary())
+  tab.press("f2")
+  type_more(tab, "ms. nakamura")
+  test_tabs.wait(1s)
+  expect tab.count(css("tbody tr")) == 1
+  tab.click("Voss, Nora")
+  expect tab.value(line) == "433 " and tab.is_focused(line)
+}
+
+test "closing it with Escape leaves a half-typed line alone" {
+  tab = open_with(small_diary())
+  tab.type(line, "412 3w")
+  tab.click("All cases")
+  tab.press("escape")
+  expect tab.value(line) == "412 3w" and tab.is_focused(line)
+}
