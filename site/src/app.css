@@ -32,6 +32,10 @@
   color: var(--paper);
 }
 
+.alert {
+  flex-basis: 100%;
+}
+
 nav {
   margin-left: auto;
 }

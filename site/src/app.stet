@@ -18,7 +18,15 @@ view Page() {
         <button class="ghost small" on.click={keys.run(:open_register)}>
           "All cases"<kbd aria-hidden="true">"F2"</kbd>
         </button>
+        <button class="ghost small" on.click={keys.run(:open_guide)}>
+          "Guide"<kbd aria-hidden="true">"F1"</kbd>
+        </button>
       </nav>
+      if desk.is_unreadable {
+        <p class="alert warning" role="alert">
+          "The saved diary couldn’t be read, so this is a new one."
+        </p>
+      }
     </header>
     <main>
       <Slip/>

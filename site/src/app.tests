@@ -1,5 +1,5 @@
 import test_tabs { css, open_tab }
-import ./clerk { shown }
+import ./clerk { enter, line, shown }
 
 with test_tabs
 
@@ -8,4 +8,27 @@ test "a first visit opens a made-up diary at today's date" {
   tab = open_tab("/")
   expect shown(tab, ".masthead b") == ["Monday, March 1, 2027"]
   expect tab.count(css(".session li")) > 15
+}
+
+test "the guide's example can be booked, and a new diary is only started after asking" {
+  tab = open_tab("/")
+  tab.press("f1")
+  example = shown(tab, ".guide p code")[0]
+  tab.press("escape")
+  enter(tab, example)
+  for (reply, progress) in [("Cancel", "5 to go"), ("Start afresh", "6 to go")] {
+    tab.click("Guide")
+    tab.click("Start a new diary")
+    tab.click(reply)
+    expect shown(tab, ".progress") == [progress] and tab.is_focused(line)
+  }
+}
+
+test "a saved diary that can't be read is reported, and a copy of it is kept" {
+  tab = open_tab("/")
+  tab.store(:local, "diary", "torn pages")
+  tab.reload()
+  expect tab.is_visible("The saved diary couldn’t be read, so this is a new one.")
+  enter(tab, "412 3w 30")
+  expect tab.stored(:local, "diary.unread") == "torn pages"
 }

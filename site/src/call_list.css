@@ -93,6 +93,15 @@ footer {
   padding: 0.75rem;
 }
 
+.shorthand {
+  display: grid;
+  gap: 0.35rem;
+  margin-top: auto;
+  padding: 0.6rem 0.75rem 0.75rem;
+  border-top: 3px double var(--rule);
+  font-size: 0.84rem;
+}
+
 @media (width > 74rem) {
   aside {
     grid-area: 1 / 1 / span 2;

@@ -1,6 +1,7 @@
 // Today's calendar call, which the clerk works down until every case has its next date.
 import ./cases { Case }
 import ./desk
+import ./guide { Crib }
 import ./keys
 import ./listings { Listing }
 import ./wording
@@ -30,6 +31,7 @@ pub view CallList() {
         <p>"The court rises once every case has its next date."</p>
       }
     </footer>
+    <div class="shorthand"><h3 class="caption">"Shorthand"</h3><Crib/></div>
   </aside>
 }
 

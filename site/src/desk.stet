@@ -16,6 +16,7 @@ import ./wording
 var opened_on = real_today()
 live saved = storage.slot("diary", sample.diary_for(@opened_on))
 pub live diary = @saved.value
+pub live is_unreadable = @saved.is_unreadable
 pub live call = listings.on_day(@diary, @diary.today)
 pub live waiting = @call.filter(listing => listing.case.awaits_date())
 
@@ -127,6 +128,23 @@ pub action rise() {
   if await dialog.confirm("Rise for the day?", detail: detail, accept: "Rise") {
     // Another tab may have risen while the question was open.
     _ = @saved.change(it => it.today == today and it.rise())
+    clear()
+  }
+
+  Window.focus("line")
+}
+
+pub action start_afresh() {
+  skip if running
+
+  detail = "Every booking in this one will be lost."
+  if await dialog.confirm(
+    "Start a new diary?",
+    detail: detail,
+    accept: "Start afresh",
+    is_destructive: true,
+  ) {
+    @saved.set(sample.diary_for(real_today()))
     clear()
   }
 

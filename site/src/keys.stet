@@ -14,6 +14,7 @@ pub type Action =
   | undo
   | rise
   | open_register
+  | open_guide
 
 pub const commands: List<Command<Action>> = [
   Command { id: :call_next, label: "Call the next case, from a clear line", keys: "space" },
@@ -26,6 +27,7 @@ pub const commands: List<Command<Action>> = [
   Command { id: :undo, label: "Undo the last booking, from a clear line", keys: "mod+z" },
   Command { id: :rise, label: "Rise for the day, once the call is done", keys: "f4" },
   Command { id: :open_register, label: "List all the cases", keys: "f2" },
+  Command { id: :open_guide, label: "Show this guide", keys: "f1" },
 ]
 
 pub fn run(chosen: Action) {
@@ -40,6 +42,7 @@ pub fn run(chosen: Action) {
     :undo => desk.undo()
     :rise => desk.rise()
     :open_register => panels.open(:register)
+    :open_guide => panels.open(:guide)
   }
 
   Window.focus("line")

@@ -1,17 +1,19 @@
 // The sheets that can be laid over the desk, one at a time.
 import widgets/dialog
 import ./desk
+import ./guide { Guide }
 import ./register { Register }
 
 pub table Panel | title: Str {
   register      | "All cases"
+  guide         | "The clerk’s guide"
 }
 
 var shown: Panel? = none
 
 pub fn open(panel: Panel) { @shown = panel }
 
-pub fn close() {
+fn close() {
   @shown = none
   Window.focus("line")
 }
@@ -22,6 +24,12 @@ pub view OpenPanel() {
   <dialog.Dialog class="panel" aria-label={panel.title} on.close={close()}>
     <h2>{panel.title}</h2>
     match panel {
+      :guide => <Guide
+        on.start_afresh={
+          close()
+          desk.start_afresh()
+        }
+      />
       :register => <Register
         on.pick={
           close()

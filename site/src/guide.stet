@@ -1,0 +1,57 @@
+// The shorthand, the keys and this court's rules.
+import widgets/shortcuts
+import ./keys
+
+pub view Guide(on.start_afresh) {
+  <div class="guide" tabindex="-1" autofocus>
+    <section>
+      <h3 class="caption">"The shorthand"</h3>
+      <p>"Type a case, an interval and a length. The rest is optional."</p>
+      <Crib/>
+      <p>"For example: " <code>"415 6w 2h trial am ! witness abroad"</code></p>
+      <p>"Typing a case that already has a date moves it."</p>
+    </section>
+    <section>
+      <h3 class="caption">"The keys"</h3>
+      <shortcuts.Sheet commands={keys.commands}/>
+    </section>
+    <section>
+      <h3 class="caption">"How this court counts"</h3>
+      <CountingRules/>
+    </section>
+  </div>
+  <footer>
+    <p>
+      "The county and its people are made up. The diary is saved in this browser, and its date moves on only when the court rises."
+    </p>
+    <button class="small" on.click={on.start_afresh()}>"Start a new diary"</button>
+  </footer>
+}
+
+pub view Crib() {
+  <dl class="crib">
+    <dt>"Case"</dt><dd>"412 hartley"</dd>
+    <dt>"Interval"</dt><dd>"10d 3w 2m feb12"</dd>
+    <dt>"Length"</dt><dd>"15 45 1h 1h30"</dd>
+    <dt>"Purpose"</dt><dd>"status plea bail motion trial"</dd>
+    <dt>"Only on"</dt><dd>"am pm mon … fri"</dd>
+    <dt>"Override"</dt><dd>"! the reason"</dd>
+  </dl>
+}
+
+view CountingRules() {
+  <ol>
+    <li>"A case has an allowance of 90, 120 or 180 days in which to reach trial."</li>
+    <li>
+      "A delay runs from tomorrow through the day of the hearing, weekends and holidays included."
+    </li>
+    <li>
+      "It counts unless the judge excludes it, as when the defense asks for time. An excluded delay costs nothing."
+    </li>
+    <li>
+      "A date that leaves no days is still in time. One that leaves the case over needs the judge’s reason, even if it was over already."
+    </li>
+    <li>"Moving a date gives back the days that haven’t yet passed."</li>
+    <li>"The count stops for good on the day of the trial."</li>
+  </ol>
+}
