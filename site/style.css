@@ -29,6 +29,9 @@
   --card: var(--paper-bright);
   --popover: var(--paper-bright);
   --border: var(--rule);
+  --primary-text: var(--green-ink);
+  --secondary: var(--paper-shade);
+  --accent: var(--rule);
 }
 
 body {
@@ -36,11 +39,7 @@ body {
   color: var(--ink);
 }
 
-p,
-h1,
-h2,
-h3,
-h4 {
+:where(main, .masthead, .guide) :where(p, h1, h2, h3, h4) {
   margin: 0;
 }
 
@@ -82,4 +81,15 @@ button kbd {
   background: none;
   color: inherit;
   opacity: 0.85;
+}
+
+[role="option"][aria-selected="true"] {
+  background: var(--highlight);
+}
+
+/* A phone has none of these keys. */
+@media (width <= 40rem) {
+  button kbd {
+    display: none;
+  }
 }

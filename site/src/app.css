@@ -29,6 +29,7 @@
 }
 
 .masthead b {
+  display: inline-block;
   color: var(--paper);
 }
 

@@ -32,3 +32,16 @@ test "a saved diary that can't be read is reported, and a copy of it is kept" {
   enter(tab, "412 3w 30")
   expect tab.stored(:local, "diary.unread") == "torn pages"
 }
+
+test "the page fits a phone, and the whole week fits a laptop" {
+  set_time_limit(120s)
+  tab = open_tab("/")
+  tab.resize(1366, 768)
+  tab.type(line, "412 3w 30")
+  book = tab.bounding_box(css(".book"))
+  expect book.y + book.height <= 768.0
+
+  tab.resize(360, 740)
+  enter(tab, "415 6w 2h trial ! {"unbroken".repeat(10)}")
+  expect not tab.overflows_horizontally(css("html"))
+}

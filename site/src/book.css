@@ -10,6 +10,18 @@
   perspective: 2400px;
 }
 
+/* A ribbon lies down the spine. */
+@media (width > 56rem) {
+  .book::after {
+    content: "";
+    position: absolute;
+    inset: 0.3rem auto -0.7rem calc(50% - 2px);
+    width: 0.7rem;
+    background: linear-gradient(to right, #7c1f1a, #b23a2e 60%, #8f271f);
+    clip-path: polygon(0 0, 100% 0, 100% 100%, 50% calc(100% - 0.4rem), 0 100%);
+  }
+}
+
 /* The stacked shadows are the edges of the pages underneath. */
 .leaf {
   display: grid;
@@ -61,6 +73,24 @@ nav {
   font-weight: 500;
   line-height: 1.2;
   color: var(--oxblood);
+}
+
+.legend {
+  display: flex;
+  flex-wrap: wrap;
+  column-gap: 1rem;
+  margin-top: auto;
+  color: var(--faint-ink);
+  font-size: 0.8rem;
+}
+
+.legend span::before {
+  content: "";
+  display: inline-block;
+  width: 1rem;
+  margin-right: 0.3rem;
+  border-top: 4px solid;
+  vertical-align: middle;
 }
 
 .day {

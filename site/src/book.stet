@@ -14,6 +14,7 @@ pub view Book() {
       <header class="week">
         <h2>{wording.month_and_year(desk.monday)}</h2>
         <EarlierNotes/>
+        <Legend/>
       </header>
       for day in desk.monday..desk.monday + 2 { <DayRow day={day}/> }
     </div>
@@ -65,4 +66,15 @@ view DayRow(day: Day) {
       <DayNotes day={day}/>
     </div>
   </article>
+}
+
+// Explains the bars at the top of each session.
+view Legend() {
+  <p class="legend" aria-hidden="true">
+    <span>"Court booked"</span>
+    if desk.case is some(case) {
+      <span class="prosecution">"{case.prosecutor.title} away"</span>
+      <span class="defense">"{case.defender.title} away"</span>
+    }
+  </p>
 }

@@ -21,11 +21,12 @@ test "the clerk works down the call with the space bar, and undo puts a case bac
   expect shown(tab, ".call li")
     == ["415 Ferreira 9 days left Theft", "412 Hartley 57 days left Theft"]
   expect shown(tab, ".short") == ["9 days left"]
+  expect shown(tab, ".example code") == ["415", "3w", "30"]
   type_more(tab, " 1w 15")
   tab.press("enter")
   expect shown(tab, ".call .settled") == ["415 Ferreira 1 day left ✓ Tue Jan 19, 9:30"]
   expect shown(tab, ".progress") == ["1 to go"]
-  expect tab.attribute(line, "placeholder") == "Space for 412 Hartley, or type a case"
+  expect tab.attribute(line, "placeholder") == "Type a case, or press Space for 412 Hartley"
 
   tab.press("ctrl+z")
   expect shown(tab, ".call small") == ["9 days left", "57 days left"]

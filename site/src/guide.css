@@ -17,6 +17,11 @@ h3 {
   border-bottom: 3px double var(--rule);
 }
 
+p code {
+  display: inline-block;
+  font-size: 0.85em;
+}
+
 ol {
   display: grid;
   gap: 0.4rem;

@@ -22,7 +22,7 @@ pub const commands: List<Command<Action>> = [
   Command { id: :later, label: "Offer the next workable session", keys: "down" },
   Command { id: :earlier, label: "Step back, or to the last day in time", keys: "up" },
   Command { id: :previous_week, label: "Turn back a week", keys: "pageup" },
-  Command { id: :next_week, label: "Turn on a week", keys: "pagedown" },
+  Command { id: :next_week, label: "Turn forward a week", keys: "pagedown" },
   Command { id: :clear, label: "Clear the line", keys: "escape" },
   Command { id: :undo, label: "Undo the last booking, from a clear line", keys: "mod+z" },
   Command { id: :rise, label: "Rise for the day, once the call is done", keys: "f4" },

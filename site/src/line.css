@@ -33,3 +33,10 @@ button {
 .undo {
   min-width: 9rem;
 }
+
+@media (width <= 40rem) {
+  .counting,
+  .undo {
+    min-width: 0;
+  }
+}

@@ -74,5 +74,5 @@ pub view Line() {
 
 fn invitation() -> Text {
   next = desk.waiting.first() else return "Type a case to move its date"
-  "Space for {next.number} {next.case.surname}, or type a case"
+  "Type a case, or press Space for {next.number} {next.case.surname}"
 }

@@ -110,6 +110,12 @@
   margin: 0.15rem 0 0 -0.6rem;
 }
 
+.other-dates span {
+  margin-left: 0.6rem;
+  color: var(--faint-ink);
+  font-size: 0.92rem;
+}
+
 @media (width <= 40rem) {
   .date strong,
   .quote,

@@ -16,14 +16,16 @@ pub view Slip() {
         if desk.case is some(case) { <Allowance case={case}/> }
       } else if desk.last_order is some(listing) {
         <ReadAloud listing={listing}/>
+      } else if desk.waiting.first() is some(listing) {
+        <Welcome number={listing.number}/>
       } else {
-        <Welcome/>
+        <p class="welcome quote">"Nothing on today’s call needs a date."</p>
       }
     </div>
   </section>
 }
 
-view Welcome() {
+view Welcome(number: Int) {
   <div class="welcome">
     <div>
       <p class="caption">"The judge says"</p>
@@ -32,7 +34,7 @@ view Welcome() {
     <div>
       <p class="caption">"You type"</p>
       <p class="example">
-        <span><code>"412"</code>" case "</span>
+        <span><code>"{number}"</code>" case "</span>
         <span><code>"3w"</code>" interval "</span>
         <span><code>"30"</code>" minutes"</span>
       </p>
@@ -110,6 +112,8 @@ view OtherDates() {
       <ArrowButton arrow="↑" runs={:earlier} label="Previous session"/>
     } else if offer.last_day_in_time is some(day) {
       <ArrowButton arrow="↑" runs={:earlier} label="Last day in time: {wording.short_date(day)}"/>
+    } else if offer.days_left < 0 {
+      <span>"No session within the allowance suits."</span>
     }
   </div>
 }
