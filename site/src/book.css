@@ -63,9 +63,15 @@ nav {
 }
 
 .week {
+  display: grid;
+  grid-template: 1fr auto / minmax(0, 1fr) auto;
+  gap: 0.2rem 0.6rem;
+  padding: 0.6rem 1.4rem 0.5rem 0.9rem;
+}
+
+.week > div {
   display: flex;
   flex-direction: column;
-  padding: 0.6rem 1.4rem 0.5rem 0.9rem;
 }
 
 .week h2 {
@@ -79,7 +85,7 @@ nav {
   display: flex;
   flex-wrap: wrap;
   column-gap: 1rem;
-  margin-top: auto;
+  grid-column: 1 / -1;
   color: var(--faint-ink);
   font-size: 0.8rem;
 }

@@ -5,6 +5,7 @@ import ./desk
 import ./keys
 import ./listings
 import ./margin_notes { DayNotes, EarlierNotes }
+import ./planner { Planner }
 import ./session_column { SessionColumn }
 import ./wording
 
@@ -12,8 +13,11 @@ pub view Book() {
   <section class="book" aria-label="Diary">
     <div class="leaf left" key={desk.monday}>
       <header class="week">
-        <h2>{wording.month_and_year(desk.monday)}</h2>
-        <EarlierNotes/>
+        <div>
+          <h2>{wording.month_and_year(desk.monday)}</h2>
+          <EarlierNotes/>
+        </div>
+        <Planner/>
         <Legend/>
       </header>
       for day in desk.monday..desk.monday + 2 { <DayRow day={day}/> }

@@ -113,9 +113,8 @@ pub fn undo() {
   set_draft(order.draft)
 }
 
-pub fn turn(weeks: Int) {
-  day = @monday + 7 * weeks
-  if day <= offer.last_open_day(@diary) { @turned_to = day }
+pub fn turn_to(day: Day) {
+  if day <= offer.last_open_day(@diary) { @turned_to = monday_of(day) }
 }
 
 pub action rise() {

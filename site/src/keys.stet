@@ -36,8 +36,8 @@ pub fn run(chosen: Action) {
     :toggle_counting => desk.toggle_counting()
     :later => desk.offer_later()
     :earlier => desk.offer_earlier()
-    :next_week => desk.turn(1)
-    :previous_week => desk.turn(-1)
+    :next_week => desk.turn_to(desk.monday + 7)
+    :previous_week => desk.turn_to(desk.monday - 7)
     :clear => desk.clear()
     :undo => desk.undo()
     :rise => desk.rise()

@@ -1,5 +1,5 @@
 // Looks up hearings and cases in the diary.
-import ./calendar { Day }
+import ./calendar { Day, Session, closure }
 import ./cases { Case, CaseNumber, Hearing }
 import ./diary { Diary }
 
@@ -18,6 +18,13 @@ pub fn on_day(diary: Diary, day: Day) -> List<Listing> {
 
   found.sort_by(listing => listing.hearing.span.start)
   found
+}
+
+pub fn percent_booked(diary: Diary, day: Day) -> Int {
+  held = Session.all.filter(session => closure(day, session) is none)
+  if held.is_empty() { return 0 }
+  booked = on_day(diary, day).sum(listing => listing.hearing.span.minutes())
+  100 * booked / held.sum(session => session.minutes())
 }
 
 // The hearing that was booked most recently today.
