@@ -8,6 +8,8 @@
   --font-heading: var(--font-sans);
   --font-typed: ui-monospace, "SF Mono", Menlo, Consolas, "Liberation Mono", monospace;
   --font-size: 1rem;
+  /* On a large screen the whole desk grows, so that it can be read from further back. */
+  font-size: clamp(100%, min(1.1vw, 2vh), 150%);
   --radius: 5px;
 
   --leather: #1b322b;

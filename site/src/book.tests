@@ -41,6 +41,7 @@ test "the diary opens at the offer, with a note for each day that it skipped" {
   expect engage(edit diary, :adeyemi, span(jan(19), 1300, 1700), duty: :grand_jury)
   tab = open_with(diary)
   tab.type(line, "412 1w 30")
+  expect shown(tab, ".summary .caption") == ["3 days skipped earlier"]
   expect shown(tab, ".earlier li") == [
     "Fri Jan 15, morning: Mr. Pike on leave",
     "Fri Jan 15, afternoon: Judge in chambers",

@@ -19,13 +19,21 @@ p.note {
   rotate: -1.5deg;
 }
 
+.summary small {
+  margin-left: 0.3rem;
+  color: var(--faint-ink);
+  font-size: 0.75rem;
+  font-style: italic;
+}
+
 /* A long search scrolls here, and doesn't stretch the page. */
 .earlier {
-  flex: 1 1 3.4rem;
-  height: 3.4rem;
+  flex: 1 1 4rem;
+  height: 4rem;
   margin: 0;
-  padding: 0;
+  padding: 0 0 0.7rem;
   overflow-y: auto;
+  mask-image: linear-gradient(to top, transparent, black 0.8rem);
   list-style: none;
 }
 

@@ -17,8 +17,11 @@ pub view DayNotes(day: Day) {
 pub view EarlierNotes() {
   live runs = margin.runs(desk.notes.filter(note => note.day < desk.monday))
 
-  if not @runs.is_empty() {
-    <p class="caption">"Skipped before this week"</p>
+  if @runs.first() is some(first) {
+    <p class="summary">
+      <span class="caption">"{wording.days(desk.monday - first.note.day)} skipped earlier"</span>
+      <small class="wide-only">" Page Up turns back"</small>
+    </p>
     <ul class="earlier" aria-label="Skipped before this week">
       for index, run in @runs key index {
         <li class="note {run.note.obstacle.name}"><b>"{dates_of(run)}: "</b>{run.note.text}</li>

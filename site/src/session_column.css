@@ -73,7 +73,12 @@ em {
 
 .override {
   grid-column: 1 / -1;
+  padding-left: 0.5rem;
   line-height: 1.15;
+}
+
+.override::before {
+  content: "↳";
 }
 
 .lane.away {
