@@ -45,3 +45,24 @@ test "the page fits a phone, and the whole week fits a laptop" {
   enter(tab, "415 6w 2h trial ! {"unbroken".repeat(10)}")
   expect not tab.overflows_horizontally(css("html"))
 }
+
+test "a clerk can work through several days' calls, with the storage full on the last" {
+  set_time_limit(120s)
+  tab = open_tab("/")
+  for sitting in 1..=3 {
+    tab.set_storage_full(sitting == 3)
+    for _ in 0..tab.count(css(".call li:not(.settled)")) { enter(tab, " 3w 45 ! agreed") }
+    tab.press("f4")
+    tab.click("Rise")
+  }
+
+  expect shown(tab, ".masthead b") == ["Thursday, March 4, 2027"]
+  expect tab.screen().contains("Your changes couldn't be saved on this device.")
+}
+
+test "nothing that's clicked or typed at random makes the page panic" {
+  set_time_limit(120s)
+  tab = open_tab("/")
+  enter(tab, "412 3w 30")
+  tab.run_random_steps(60)
+}

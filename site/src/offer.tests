@@ -1,4 +1,6 @@
-import ./fixtures { jan, small_diary, span }
+import ./calendar { closure }
+import ./fixtures { engage, jan, small_diary, span }
+import ./lawyers { Lawyer }
 
 fn ask(line: Str, is_counted: Bool = true, passes: Size = 0) -> Answer {
   answer(small_diary(), Draft { line, is_counted, passes })
@@ -55,4 +57,77 @@ test "a trial that's moved is still a trial" {
   diary.book(412, Hearing { span: span(jan(11), 930, 1230), purpose: :trial }, Draft {})
   expect answer(diary, Draft { line: "412 3w 3h" }).offer?.hearing.purpose == :trial
   expect answer(diary, Draft { line: "412 3w 15 status" }).offer?.hearing.purpose == :status
+}
+
+type Few = Int where 1 <= it <= 6
+type Which = Int where 0 <= it <= 3
+
+type Step =
+  | adjourn(which: Which, days: Few, half_hours: Few, is_counted: Bool, is_overridden: Bool)
+  | send_away(lawyer: Lawyer, days: Few, hours: Few)
+  | undo
+  | rise
+
+const numbers: List<CaseNumber> = [412, 415, 420, 433]
+
+// A slow model of the search, which asks about one minute at a time.
+fn is_minute_free(diary: Diary, number: CaseNumber, day: Day, minute: Int) -> Bool {
+  is_sitting = (570 <= minute < 750 and closure(day, :morning) is none)
+    or (840 <= minute < 990 and closure(day, :afternoon) is none)
+  lawyers = [diary.cases[number].prosecutor, diary.cases[number].defender]
+  is_sitting
+    and not diary.engagements.any(
+      away => lawyers.has(away.lawyer) and away.span.covers(day, minute)
+    )
+    and not diary.cases.any(
+      (other, case) => other != number and case.next?.span.covers(day, minute) == true
+    )
+}
+
+fn slow_search(diary: Diary, number: CaseNumber, first: Day, length: Int) -> Span? {
+  for day in first..first + 30 {
+    var run = 0
+    for minute in 9 * 60..17 * 60 {
+      run = if is_minute_free(diary, number, day, minute) { run + 1 } else { 0 }
+      if run == length {
+        return Span { day, start: minute + 1 - length, end: minute + 1 }
+      }
+    }
+  }
+
+  none
+}
+
+test "over many sittings, each offer is the model's, is explained, and books unless it's objected to" (
+  steps: List<Step>,
+) {
+  set_time_limit(120s)
+  var diary = small_diary()
+  for step in steps {
+    match step {
+      :adjourn(which, days, half_hours, is_counted, is_overridden) => {
+        line =
+          "{numbers[which]} {days}d {half_hours * 30} {if is_overridden { "! agreed" } else { "" }}"
+        reply = answer(diary, Draft { line, is_counted })
+        made = reply.offer else panic("nothing was offered")
+        expect made.hearing.span
+          == slow_search(diary, made.number, diary.today + days, half_hours * 30)
+        for skipped in diary.today + days..made.hearing.span.day {
+          expect made.notes.any(note => note.day == skipped)
+        }
+
+        expect made.notes.all(note => note.obstacle != :passed_over and not note.text.is_empty())
+        expect (reply.objection is none) == (diary.refusal(made.number, made.hearing) is none)
+        if reply.objection is none { diary.book(made.number, made.hearing, Draft {}) }
+      }
+      :send_away(lawyer, days, hours) => {
+        _ = engage(edit diary, lawyer, span(diary.today + days, 1000, 1000 + hours * 100))
+      }
+      :undo => {
+        had_orders = not diary.orders.is_empty()
+        expect (diary.undo() is not none) == had_orders
+      }
+      :rise => _ = diary.rise()
+    }
+  }
 }
