@@ -71,6 +71,8 @@ test "the offer is pencilled in among the other hearings, over its lawyers' enga
   expect tab.attribute(css("i.pencilled"), "style") == "left: 25%; width: 50%;"
   expect tab.attribute(css(".away.defense i"), "style") == "left: 0%; width: 25%;"
   expect tab.count(css(".away.prosecution i")) == 0
+  expect shown(tab, ".legend .prosecution") == ["Ms. Adeyemi away"]
+  expect shown(tab, ".legend .defense") == ["Mr. Pike away"]
 }
 
 test "a hearing that would be moved is struck through" {

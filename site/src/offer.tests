@@ -47,6 +47,14 @@ test "a late date comes with the last one that's in time" {
   expect ask("415 12d 30").offer?.last_day_in_time is none
 }
 
+test "a case that's already over needs an override for any date, even an excluded one" {
+  var diary = small_diary()
+  expect diary.file(500, Case { ..diary.cases[412], used: 92 })
+  reply = answer(diary, Draft { line: "500 3w 30", is_counted: false })
+  expect reply.objection is some(text) and text.starts_with("That is 2 days beyond the allowance.")
+  expect reply.offer is some(made) and made.last_day_in_time is none
+}
+
 test "an override is only noted where it's needed" {
   expect ask("415 3w 30 ! witness abroad").offer?.hearing.override == "witness abroad"
   expect ask("415 12d 30 ! witness abroad").offer?.hearing.override is none

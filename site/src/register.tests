@@ -1,6 +1,8 @@
 import test_tabs { css }
+import ./cases { Hearing }
+import ./diary { Draft }
 import ./clerk { enter, line, open_with, shown, type_more }
-import ./fixtures { small_diary }
+import ./fixtures { book, jan, small_diary, span }
 
 with test_tabs
 
@@ -35,4 +37,19 @@ test "closing it with Escape leaves a half-typed line alone" {
   tab.click("All cases")
   tab.press("escape")
   expect tab.value(line) == "412 3w" and tab.is_focused(line)
+}
+
+test "a case's row gives its next hearing or its trial, and not one that's over" {
+  var diary = small_diary()
+  diary.book(415, Hearing { span: span(jan(11), 1400, 1600), purpose: :trial }, Draft {})
+  for (number, start) in [(412, 1000), (420, 1100), (433, 1200)] {
+    book(edit diary, number, span(jan(11), start, start + 30))
+  }
+
+  expect diary.rise()
+  tab = open_with(diary)
+  enter(tab, "420 2w 30")
+  tab.press("f2")
+  expect shown(tab, "tbody .wrap")
+    == ["Reached trial, Mon Jan 11", "Status, Mon Jan 25", "Needs a date", "Needs a date"]
 }
