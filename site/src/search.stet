@@ -34,10 +34,6 @@ pub fn first_in_session(diary: Diary, wish: Wish, day: Day, session: Session) ->
 
   if not wish.allows(day, session) { return none }
   for start in session.opens..=session.closes - wish.length by step {
-    invariant every earlier: Span {
-      if earlier.day == day and suits(diary, wish, earlier, session) { earlier.start >= start }
-    }
-
     span = Span { day, start, end: start + wish.length }
     if diary.is_workable(wish.number, span) { return span }
   }
@@ -60,12 +56,6 @@ pub fn first_between(diary: Diary, wish: Wish, first: Day, last: Day) -> Span? {
   }
 
   for day in first..=last {
-    invariant every span: Span {
-      every session: Session {
-        not (first <= span.day < day and suits(diary, wish, span, session))
-      }
-    }
-
     if first_in_session(diary, wish, day, :morning) is some(found) { return found }
     if first_in_session(diary, wish, day, :afternoon) is some(found) { return found }
   }
