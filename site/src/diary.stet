@@ -178,6 +178,13 @@ pub fn Diary.file(edit self, number: CaseNumber, case: Case) -> Bool {
 pub fn Diary.engage(edit self, away: Engagement) -> Bool {
   if @engagements.any(other => clash(other, away)) { return false }
   if @cases.any((_, case) => case.needs(away.lawyer) and holds(case, away.span)) { return false }
+  if @orders.any(order => @would_block_undo(away, order)) { return false }
   @engagements.push(away)
   true
+}
+
+// A hearing that was moved today may yet be put back, so its lawyers have to stay free for that.
+fn Diary.would_block_undo(self, away: Engagement, order: Order) -> Bool {
+  case = @cases.get(order.number) else return false
+  case.needs(away.lawyer) and order.replaced is some(hearing) and hearing.span.overlaps(away.span)
 }

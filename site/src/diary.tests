@@ -76,6 +76,15 @@ test "undo takes back each order in turn, and puts a moved hearing where it was"
   expect diary == small_diary()
 }
 
+test "a lawyer can't be engaged at a time that an undo would give back" {
+  var diary = small_diary()
+  book(edit diary, 420, span(jan(11), 930, 1030))
+  book(edit diary, 420, span(jan(11), 930, 1000))
+  expect not engage(edit diary, :mehta, span(jan(11), 1000, 1100))
+  expect engage(edit diary, :pike, span(jan(11), 1000, 1100))
+  expect diary.undo()?.number == 420
+}
+
 test "the court rises once every case has a date, and a case that reaches trial is done" {
   var diary = small_diary()
   late = Hearing { span: span(jan(21), 930, 1030), purpose: :trial, override: "witness abroad" }
