@@ -21,8 +21,8 @@ button[aria-current="true"] {
 }
 
 i {
-  width: 9px;
-  height: 10px;
+  width: 0.5625rem;
+  height: 0.625rem;
   background: color-mix(in srgb, #8d7d5e var(--fullness), var(--paper-shade));
 }
 

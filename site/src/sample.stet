@@ -82,6 +82,9 @@ fn Builder.engage(edit self, lawyer: Lawyer, day: Day, from_hour: Int, to_hour: 
 // Adds up to three hearings. The further off the session is, the emptier it tends to be.
 fn Builder.fill(edit self, day: Day, session: Session) {
   if closure(day, session) is not none { return }
+
+  // A few sessions are left clear, so that an urgent trial has somewhere to go.
+  if @dice.below(7) == 0 { return }
   var start = session.opens
   for _ in 0..3 {
     if start == session.closes or @dice.below(2 * busy_days) < day - @diary.today { continue }
