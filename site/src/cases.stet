@@ -76,11 +76,20 @@ pub fn Case.days_left(self, today: Day) -> Int {
   @days_left_on(hearing.span.day, today, hearing.is_counted)
 }
 
+pub spec fn has_same_particulars(one: Case, other: Case) -> Bool {
+  one.first_name == other.first_name
+    and one.surname == other.surname
+    and one.charge == other.charge
+    and one.prosecutor == other.prosecutor
+    and one.defender == other.defender
+    and one.allowance == other.allowance
+}
+
 // Lets the days up to `until` go by. They were paid for at booking, so they cost nothing more.
 pub fn Case.after_waiting(self, today: Day, until: Day) -> Case {
   require today < until
   claim result.days_left(until) == @days_left(today)
-  claim result.prosecutor == @prosecutor and result.defender == @defender
+  claim has_same_particulars(result, self)
 
   // A hearing whose day has come goes on the record as it was booked, with any override.
   claim if @next is some(due) and due.span.day == until {

@@ -1,7 +1,7 @@
 // The court's diary. Its claims are the rules of the court, and only this file can change one.
 import json { Json }
 import ./calendar { Day, Span }
-import ./cases { Case, CaseNumber, Hearing }
+import ./cases { Case, CaseNumber, Hearing, has_same_particulars }
 import ./lawyers { Engagement }
 
 // What the clerk has entered for one case.
@@ -119,7 +119,10 @@ pub fn Diary.undo(edit self) -> Order? {
 
 // The next day on which anything is to be heard.
 pub fn Diary.next_sitting(self) -> Day? {
-  claim if result is some(day) { day > @today }
+  claim if result is some(day) {
+    day > @today and any _, case in @cases { case.next?.span.day == day }
+  }
+
   claim every _, case in @cases {
     if case.next is some(hearing) { result is some(day) and day <= hearing.span.day }
   }
@@ -129,6 +132,9 @@ pub fn Diary.next_sitting(self) -> Day? {
 
 // The court stays until every case has a date, so that no allowance runs out unseen.
 pub fn Diary.can_rise(self) -> Bool {
+  spec is_call_done = every _, case in @cases { case.next is not none or case.has_reached_trial() }
+  claim result == (is_call_done and any _, case in @cases { case.next is not none })
+
   @next_sitting() is not none and not @cases.any((_, case) => case.awaits_date())
 }
 
@@ -139,6 +145,22 @@ pub fn Diary.rise(edit self) -> Bool {
   claim every number, case in old @cases {
     @cases.has(number) and @cases[number].days_left(@today) == case.days_left(old @today)
   }
+
+  // The lawyers' engagements stand, no case appears from nowhere, and the day's orders are final.
+  claim @engagements == old @engagements
+  claim every number, _ in @cases { (old @cases).has(number) }
+  claim if result { @orders.is_empty() }
+
+  // Each hearing, with its override, goes on the record if its day has come, or else stays booked.
+  claim every number, case in old @cases {
+    if result and case.next is some(due) and due.span.day == @today {
+      @cases[number].next is none and @cases[number].heard == case.heard + [due]
+    } else {
+      @cases[number].next == case.next and @cases[number].heard == case.heard
+    }
+  }
+
+  claim every number, case in old @cases { has_same_particulars(@cases[number], case) }
 
   if not @can_rise() { return false }
   day = @next_sitting() else return false

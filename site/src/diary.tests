@@ -85,6 +85,18 @@ test "a lawyer can't be engaged at a time that an undo would give back" {
   expect diary.undo()?.number == 420
 }
 
+test "a lawyer who is engaged elsewhere still is after the court has risen" {
+  var diary = small_diary()
+  expect engage(edit diary, :pike, span(jan(12), 900, 1100))
+  for (number, start) in [(412, 1000), (415, 1100), (420, 1200), (433, 1400)] {
+    book(edit diary, number, span(jan(11), start, start + 30))
+  }
+
+  expect diary.rise()
+  expect book(edit diary, 412, span(jan(12), 930, 1000)) fails Refusal.not_free
+  book(edit diary, 412, span(jan(12), 1100, 1130))
+}
+
 test "the court rises once every case has a date, and a case that reaches trial is done" {
   var diary = small_diary()
   late = Hearing { span: span(jan(21), 930, 1030), purpose: :trial, override: "witness abroad" }
