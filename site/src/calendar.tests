@@ -20,6 +20,26 @@ test "these are the weekdays on which the court is shut in 2027" {
     == "01-01 01-18 02-15 05-31 09-06 11-11 11-25 12-24 12-27 12-28 12-29 12-30 12-31"
 }
 
+// The holidays as a statute would word them, by counting the month's Mondays or Thursdays.
+fn is_holiday(on: Day) -> Bool {
+  date = date_of(on)
+  nth = [0, 1, 2, 3, 4].count(weeks => date_of(on - 7 * weeks).month == date.month)
+  is_last = date_of(on + 7).month != date.month
+  (date.month, date.day) is (1, 1) | (6, 19) | (7, 4) | (11, 11) | (12, 24..=31)
+    or (date.weekday() == 1 and (date.month, nth) is (1, 3) | (2, 3) | (9, 1))
+    or (date.weekday() == 1 and date.month == 5 and is_last)
+    or (date.weekday() == 4 and date.month == 11 and nth == 4)
+}
+
+// The proofs take `closure` as given. In 28 years, every date falls on every day of the week.
+test "for 28 years, the court holds just the sessions that its rules name" {
+  for on in jan(1)..day("2055-01-01") {
+    days_since_monday = (on - jan(4)).floor_mod(7)
+    expect (closure(on, :morning) is none) == (days_since_monday <= 4 and not is_holiday(on))
+    expect (closure(on, :afternoon) is none) == (days_since_monday <= 3 and not is_holiday(on))
+  }
+}
+
 expect day_closure(day("2028-06-19")) == :juneteenth
 expect day_closure(day("2028-07-04")) == :independence_day
 expect first_court_day(jan(16)) == jan(19)

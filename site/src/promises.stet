@@ -5,7 +5,7 @@ import ./cases { Case, CaseNumber, Hearing }
 import ./diary { Diary, Draft }
 import ./lawyers { Engagement, Lawyer }
 
-spec fn is_being_heard(case: Case, day: Int, minute: Int) -> Bool {
+pub spec fn is_being_heard(case: Case, day: Int, minute: Int) -> Bool {
   case.next is some(hearing) and hearing.span.covers(day, minute)
 }
 
@@ -13,7 +13,7 @@ spec fn appears_in(lawyer: Lawyer, case: Case, day: Int, minute: Int) -> Bool {
   (case.prosecutor == lawyer or case.defender == lawyer) and is_being_heard(case, day, minute)
 }
 
-spec fn attends(lawyer: Lawyer, away: Engagement, day: Int, minute: Int) -> Bool {
+pub spec fn attends(lawyer: Lawyer, away: Engagement, day: Int, minute: Int) -> Bool {
   away.lawyer == lawyer and away.span.covers(day, minute)
 }
 
