@@ -10,6 +10,16 @@ test "a first visit opens a made-up diary at today's date" {
   expect tab.count(css(".session li")) > 15
 }
 
+test "an urgent trial is offered tomorrow, when that's the only day in time" {
+  tab = open_tab("/")
+  tab.type(line, "415 3w 2h trial")
+  tab.click("Last day in time: Tue Mar 2")
+  expect tab.value(line) == "415 mar2 2h trial"
+  tab.press("enter")
+  expect shown(tab, ".ruling")
+    == ["The delay of 1 day counts against the allowance, leaving 10 days."]
+}
+
 test "the guide's example can be booked, and a new diary is only started after asking" {
   tab = open_tab("/")
   tab.press("f1")

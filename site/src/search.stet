@@ -11,6 +11,10 @@ pub data Wish {
 }
 
 pub fn Wish.allows(self, day: Day, session: Session) -> Bool {
+  spec is_wrong_session = @only_session is some(wanted) and wanted != session
+  spec is_wrong_day = @only_weekday is some(wanted) and wanted != weekday_of(day)
+  claim result == not (is_wrong_session or is_wrong_day)
+
   (@only_session is none or @only_session == session)
     and (@only_weekday is none or @only_weekday == weekday_of(day))
 }
@@ -63,8 +67,29 @@ pub fn first_between(diary: Diary, wish: Wish, first: Day, last: Day) -> Span? {
   none
 }
 
+spec fn is_later_session(day: Day, session: Session, offered: Span) -> Bool {
+  day > offered.day or (day == offered.day and session.opens >= offered.end)
+}
+
 // The earliest time that suits in any session after the one that holds `offered`.
 pub fn first_after(diary: Diary, wish: Wish, offered: Span, last: Day) -> Span? {
+  proved require offered.is_in_session() and offered.day <= last
+  claim if result is some(found) {
+    found.day <= last and any session: Session {
+      is_later_session(found.day, session, offered) and suits(diary, wish, found, session)
+    }
+  }
+
+  claim every span: Span {
+    every session: Session {
+      if span.day <= last
+          and is_later_session(span.day, session, offered)
+          and suits(diary, wish, span, session) {
+        result is some(found) and (found.day, found.start) <= (span.day, span.start)
+      }
+    }
+  }
+
   if offered.is_within(:morning)
       and first_in_session(diary, wish, offered.day, :afternoon) is some(found) {
     return found
@@ -75,6 +100,20 @@ pub fn first_after(diary: Diary, wish: Wish, offered: Span, last: Day) -> Span? 
 
 // The latest day up to `last` on which some time suits.
 pub fn latest_day(diary: Diary, wish: Wish, last: Int) -> Day? {
+  claim if result is some(day) {
+    day <= last and any span: Span {
+      span.day == day and any session: Session { suits(diary, wish, span, session) }
+    }
+  }
+
+  claim every span: Span {
+    every session: Session {
+      if span.day <= last and suits(diary, wish, span, session) {
+        result is some(day) and span.day <= day
+      }
+    }
+  }
+
   for day in reverse diary.today + 1..=last {
     if first_between(diary, wish, day, day) is not none { return day }
   }

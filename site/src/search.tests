@@ -41,3 +41,10 @@ test "passing over a session offers the one after it" {
 expect latest_day(small_diary(), half_hour, jan(18)) == jan(15)
 expect latest_day(small_diary(), half_hour, jan(19)) == jan(19)
 expect latest_day(small_diary(), half_hour, jan(10)) is none
+
+test "the latest day may be tomorrow, but is never today" {
+  var diary = Diary(jan(11))
+  expect diary.file(412, small_diary().cases[412])
+  expect latest_day(diary, half_hour, jan(12)) == jan(12)
+  expect latest_day(diary, half_hour, jan(11)) is none
+}
