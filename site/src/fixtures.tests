@@ -31,9 +31,11 @@ pub fn case(surname: Str, prosecutor: Lawyer, defender: Lawyer) -> Case {
   }
 }
 
-// Four cases that await a date on Friday, January 8. Ferreira has only 12 days left.
-pub fn small_diary() -> Diary {
-  var diary = Diary(jan(8))
+pub fn small_diary() -> Diary { diary_on(jan(8)) }
+
+// Four cases that await a date. Ferreira has only 12 days left.
+pub fn diary_on(today: Day) -> Diary {
+  var diary = Diary(today)
   _ = diary.file(412, case("Hartley", :adeyemi, :pike))
   _ = diary.file(415, Case { ..case("Ferreira", :brandt, :quill), used: 78 })
   _ = diary.file(420, case("Harlow", :castillo, :mehta))

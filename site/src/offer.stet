@@ -1,9 +1,9 @@
 // Turns what the clerk has typed into a hearing that she can book, or says what's in the way.
-import ./calendar { Day, Span }
+import ./calendar { Day, Session, Span }
 import ./cases { Case, CaseNumber, Hearing }
 import ./diary { Diary, Draft }
 import ./margin { Note }
-import ./search { Wish }
+import ./search { Wish, suits }
 import ./shorthand { Entry, Mistake }
 import ./wording
 
@@ -30,7 +30,39 @@ pub data Answer {
 
 pub fn last_open_day(diary: Diary) -> Day { diary.today + days_ahead }
 
+// The time that a line asks for. The search starts on the day that was typed.
+spec fn span_wanted(diary: Diary, entry: Entry, passes: Size) -> Span? {
+  wish = try wish_in(entry)
+  if (try diary.cases.get(wish.number)).has_reached_trial() { return none }
+  find(diary, wish, try (try entry.when).day(diary.today), passes)
+}
+
+// Whether an offer is for the case that was typed, and tells the truth about its allowance.
+spec fn is_faithful(diary: Diary, entry: Entry, draft: Draft, made: Offer) -> Bool {
+  case = diary.cases.get(made.number) else return false
+  wish = wish_in(entry) else return false
+  in_hand = case.allowance - case.used
+  delay = if draft.is_counted { made.hearing.span.day - diary.today } else { 0 }
+  is_late = delay > in_hand
+  sooner = if is_late { search.latest_day(diary, wish, diary.today + in_hand) } else { none }
+  entry.number == made.number
+    and made.hearing.is_counted == draft.is_counted
+    and made.days_left == in_hand - delay
+    and made.hearing.override == if is_late { entry.override } else { none }
+    and made.last_day_in_time == sooner
+}
+
 pub fn answer(diary: Diary, draft: Draft) -> Answer {
+  spec typed = shorthand.read(draft.line)
+  claim result.offer?.hearing.span == span_wanted(diary, typed, draft.passes)
+  claim if result.offer is some(made) { is_faithful(diary, typed, draft, made) }
+
+  // The only objections are to a line that's unfinished or can't be read, and the diary's own.
+  claim (result.objection is none)
+    == (typed.mistake is none
+      and result.offer is some(made)
+      and diary.refusal(made.number, made.hearing) is none)
+
   var found = Answer {}
   entry = shorthand.read(draft.line)
   objection = found.fill_in(diary, entry, draft)
@@ -62,6 +94,14 @@ fn Answer.fill_in(edit self, diary: Diary, entry: Entry, draft: Draft) -> Text? 
 }
 
 fn wish_in(entry: Entry) -> Wish? {
+  claim (result is not none) == (entry.number is some(100..=999) and entry.length is not none)
+  claim if result is some(wish) {
+    entry.number == wish.number
+      and entry.length == wish.length
+      and entry.only_session == wish.only_session
+      and entry.only_weekday == wish.only_weekday
+  }
+
   Wish {
     number: try CaseNumber.of(try entry.number),
     length: try entry.length,
@@ -77,6 +117,15 @@ pub fn is_same_search(line: Str, other_line: Str) -> Bool {
 }
 
 fn find(diary: Diary, wish: Wish, first: Day, passes: Size) -> Span? {
+  claim if passes == 0 {
+    result == search.first_between(diary, wish, first, diary.today + 366)
+  }
+
+  claim if result is some(found) {
+    first <= found.day <= diary.today + 366
+      and any session: Session { suits(diary, wish, found, session) }
+  }
+
   var span = try search.first_between(diary, wish, first, last_open_day(diary))
   for _ in 0..passes {
     span = try search.first_after(diary, wish, span, last_open_day(diary))

@@ -1,5 +1,5 @@
 import ./calendar { closure }
-import ./fixtures { engage, jan, small_diary, span }
+import ./fixtures { diary_on, engage, jan, small_diary, span }
 import ./lawyers { Lawyer }
 
 fn ask(line: Str, is_counted: Bool = true, passes: Size = 0) -> Answer {
@@ -17,6 +17,13 @@ test "days are counted to the date that's offered, and not the one that was aske
   expect ask("412 8d 30").offer?.days_left == 49
   expect ask("412 8d 30", passes: 2).offer?.days_left == 48
   expect ask("412 8d 30", is_counted: false).offer?.days_left == 60
+}
+
+test "the diary's last day is 366 days ahead" {
+  diary = diary_on(jan(4))
+  expect answer(diary, Draft { line: "412 366d 30" }).offer?.hearing.span.day == jan(4) + 366
+  expect answer(diary, Draft { line: "412 367d 30" }).objection
+    == "The diary only runs a year ahead."
 }
 
 test "each line that can't be booked says why" {

@@ -19,7 +19,8 @@ pub fn Wish.allows(self, day: Day, session: Session) -> Bool {
     and (@only_weekday is none or @only_weekday == weekday_of(day))
 }
 
-spec fn suits(diary: Diary, wish: Wish, span: Span, session: Session) -> Bool {
+// For what makes a time workable, see free_time.stet.
+pub spec fn suits(diary: Diary, wish: Wish, span: Span, session: Session) -> Bool {
   span.end - span.start == wish.length
     and span.start % step == 0
     and span.is_within(session)

@@ -1,4 +1,4 @@
-import ./fixtures { book, engage, feb, jan, small_diary, span }
+import ./fixtures { book, diary_on, engage, feb, jan, small_diary, span }
 
 const half_hour = Wish { number: 412, length: 30 }
 
@@ -43,8 +43,7 @@ expect latest_day(small_diary(), half_hour, jan(19)) == jan(19)
 expect latest_day(small_diary(), half_hour, jan(10)) is none
 
 test "the latest day may be tomorrow, but is never today" {
-  var diary = Diary(jan(11))
-  expect diary.file(412, small_diary().cases[412])
+  diary = diary_on(jan(11))
   expect latest_day(diary, half_hour, jan(12)) == jan(12)
   expect latest_day(diary, half_hour, jan(11)) is none
 }

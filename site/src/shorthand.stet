@@ -28,6 +28,9 @@ pub data Entry {
 }
 
 pub fn read(line: Str) -> Entry {
+  // An override is deliberate. No line has one unless the clerk typed its mark.
+  claim if result.override is not none { line.has('!') }
+
   (request, reason) = line.cut('!')
   var entry = Entry { override: Reason.of((reason else "").trim()) }
   for word in request.words() {
