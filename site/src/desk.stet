@@ -6,7 +6,7 @@ import widgets/dialog
 import widgets/toasts
 import ./calendar { Day, monday_of }
 import ./cases { CaseNumber }
-import ./diary { Draft }
+import ./diary { Diary, Draft }
 import ./listings
 import ./offer
 import ./sample
@@ -87,8 +87,13 @@ pub fn toggle_counting() {
   set_draft(Draft { ..@draft, is_counted: not @draft.is_counted })
 }
 
-// Books the hearing that's on offer. If there's an objection, the line stays as it is.
+// Books the hearing that's on offer.
 pub fn book() {
+  // A refused entry keeps her typing, her ruling on the delay and the session that she stepped to.
+  claim if @was_refused { @draft == old @draft }
+  claim if old @answer.objection is not none { @draft == old @draft }
+  claim @draft == old @draft or (Diary.book returned _ and @draft == Draft {})
+
   if @draft.line.is_blank() { return }
   @was_refused = @answer.objection is not none
   if @was_refused { return }
@@ -96,8 +101,9 @@ pub fn book() {
   offered = copy (@answer.offer else return)
   entered = copy @draft
   @saved.change(it => it.book(offered.number, offered.hearing, entered)) catch _ {
-    // Another tab took the time a moment ago.
+    // Another tab took the time a moment ago, so the diary turns to a new offer for the same line.
     @saved.read_again()
+    set_draft(entered)
     @was_refused = true
     return
   }

@@ -43,6 +43,13 @@ pub fn diary_on(today: Day) -> Diary {
   diary
 }
 
+// The small diary, and Szabo, who has already used 92 of the 90 days.
+pub fn overdue_diary() -> Diary {
+  var diary = small_diary()
+  _ = diary.file(441, Case { ..case("Szabo", :castillo, :oyelaran), used: 92 })
+  diary
+}
+
 pub fn book(edit diary: Diary, number: CaseNumber, span: Span) {
   diary.book(number, Hearing { span }, Draft {})
 }

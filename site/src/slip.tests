@@ -1,7 +1,7 @@
 import json
-import test_tabs { open_tab, role }
-import ./clerk { enter, line, on_day, open_with, shown }
-import ./fixtures { book, jan, small_diary, span }
+import test_tabs { css, open_tab, role }
+import ./clerk { enter, line, on_day, open_with, shown, type_more }
+import ./fixtures { book, feb, jan, overdue_diary, small_diary, span }
 
 with test_tabs
 
@@ -42,6 +42,20 @@ test "a refused entry keeps the typing, and the refusal goes when it's corrected
   expect tab.stored(:local, "diary") == json.encode(small_diary())
   tab.type(line, "412 3w 30")
   expect shown(tab, ".refusal").is_empty()
+}
+
+test "however she tries to book, a refusal keeps her ruling and her session, and she types on" {
+  tab = open_with(overdue_diary())
+  tab.type(line, "441 3w 30")
+  for key in ["=", "down"] { tab.press(key) }
+  way = each("enter", "button", "enter after a stray click")
+  if way == "enter after a stray click" { tab.click(css(".week h2")) }
+  if way == "button" { tab.click("Book") } else { tab.press("enter") }
+  expect tab.has_text(role(:alert), "Not booked.")
+
+  type_more(tab, " ! agreed")
+  expect tab.value(line) == "441 3w 30 ! agreed" and tab.is_visible("Delay excluded")
+  expect shown(tab, ".date strong") == ["Monday, February 1 at 9:30"]
 }
 
 test "a late date needs a reason, which stays beside it" {
@@ -85,4 +99,17 @@ test "a time that another tab took unheard is refused, and a new one is offered"
   expect tab.has_text(role(:alert), "The diary has just changed.")
   expect tab.value(line) == "412 3w 30"
   expect shown(tab, ".date strong") == ["Friday, January 29 at 10:00"]
+}
+
+test "losing a time to another tab keeps her ruling, and turns the diary back to the new offer" {
+  tab = open_with(small_diary())
+  tab.type(line, "412 3w 30")
+  for key in ["=", "down", "pagedown"] { tab.press(key) }
+  var elsewhere = small_diary()
+  book(edit elsewhere, 420, span(feb(1), 930, 1000))
+  tab.store(:local, "diary", json.encode(elsewhere), is_heard: false)
+  tab.press("enter")
+  expect tab.stored(:local, "diary") == json.encode(elsewhere)
+  expect tab.is_visible("Delay excluded")
+  expect on_day(tab, "Mon Feb 1", "li.pencilled") == ["10:00 Hartley 412 30m"]
 }
