@@ -47,6 +47,7 @@ fn real_today() -> Day {
 }
 
 fn set_draft(take next: Draft) {
+  if next.line.is_blank() { @returned_line = "" }
   @draft = next
   @was_refused = false
   @turned_to = none

@@ -54,3 +54,14 @@ test "while she types the next case, Ctrl+Z spares the booking, and the button k
   tab.click("Undo")
   expect tab.value(line) == "420 2w" and tab.is_disabled("Undo")
 }
+
+test "a line that she types afresh is new typing, even if an undo once gave back the same words" {
+  tab = open_with(small_diary())
+  enter(tab, "412 3w 30")
+  tab.press("ctrl+z")
+  tab.press("escape")
+  enter(tab, "420 2w 30")
+  tab.type(line, "412 3w 30")
+  tab.click("Undo")
+  expect tab.value(line) == "412 3w 30"
+}
