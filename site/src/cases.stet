@@ -52,10 +52,18 @@ pub fn Case.defendant(self) -> Text { "{@first_name} {@surname}" }
 pub fn Case.needs(self, lawyer: Lawyer) -> Bool { lawyer == @prosecutor or lawyer == @defender }
 
 pub fn Case.hearings(self) -> List<Hearing> {
+  claim every hearing: Hearing {
+    result.has(hearing) == (@heard.has(hearing) or @next == hearing)
+  }
+
   if @next is some(hearing) { @heard + [hearing] } else { @heard }
 }
 
-pub fn Case.latest_override(self) -> Reason? { @hearings().last()?.override }
+pub fn Case.latest_override(self) -> Reason? {
+  claim result == if @next is some(hearing) { hearing.override } else { @heard.last()?.override }
+
+  @hearings().last()?.override
+}
 
 pub fn Case.has_reached_trial(self) -> Bool { @heard.any(hearing => hearing.purpose == :trial) }
 

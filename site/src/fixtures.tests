@@ -50,8 +50,8 @@ pub fn overdue_diary() -> Diary {
   diary
 }
 
-pub fn book(edit diary: Diary, number: CaseNumber, span: Span) {
-  diary.book(number, Hearing { span }, Draft {})
+pub fn book(edit diary: Diary, number: CaseNumber, span: Span, is_counted: Bool = true) {
+  diary.book(number, Hearing { span, is_counted }, Draft {})
 }
 
 pub fn engage(edit diary: Diary, lawyer: Lawyer, span: Span, duty: Duty = :leave) -> Bool {

@@ -7,11 +7,33 @@ const most_matches = 6
 
 pub data Listing { key number: CaseNumber, case: Case, hearing: Hearing }
 
+spec fn is_in_diary(diary: Diary, day: Day, listing: Listing) -> Bool {
+  diary.cases.get(listing.number) == listing.case
+    and listing.case.hearings().has(listing.hearing)
+    and listing.hearing.span.day == day
+}
+
 // A day's hearings in order, whether they've been heard or are still to come.
 pub fn on_day(diary: Diary, day: Day) -> List<Listing> {
+  // Each hearing of the day is listed just as it was booked, with any override.
+  claim every number, case in diary.cases {
+    every hearing in case.hearings() {
+      if hearing.span.day == day { result.has(Listing { number, case, hearing }) }
+    }
+  }
+
+  claim every listing in result { is_in_diary(diary, day, listing) }
+  claim every i in 1..result.size {
+    result[i - 1].hearing.span.start <= result[i].hearing.span.start
+  }
+
   var found = List<Listing>()
   for number, case in diary.cases {
+    invariant every listing in found { is_in_diary(diary, day, listing) }
+
     for hearing in case.hearings() {
+      invariant every listing in found { is_in_diary(diary, day, listing) }
+
       if hearing.span.day == day { found.push(Listing { number, case, hearing }) }
     }
   }
