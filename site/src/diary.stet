@@ -97,6 +97,10 @@ pub fn Diary.book(edit self, number: CaseNumber, hearing: Hearing, draft: Draft)
   }
 
   claim every other, case in old @cases { other == number or @cases.get(other) == case }
+  claim @today == old @today and @engagements == old @engagements
+  claim if succeeds {
+    @orders == old @orders + [Order { number, replaced: old @cases[number].next, draft }]
+  }
 
   if @refusal(number, hearing) is some(refusal) { fail refusal }
   @orders.push(Order { number, replaced: @cases[number].next, draft })
@@ -191,6 +195,11 @@ pub fn Diary.rise(edit self) -> Bool {
 
 // Adds a case that has no date yet. Returns false if it has one, or if its number is taken.
 pub fn Diary.file(edit self, number: CaseNumber, case: Case) -> Bool {
+  claim result == (not (old @cases).has(number) and case.next is none)
+  claim if result { @cases.get(number) == case } else { identical(self, old self) }
+  claim every other, kept in old @cases { @cases.get(other) == kept }
+  claim @today == old @today and @engagements == old @engagements and @orders == old @orders
+
   if @cases.has(number) or case.next is not none { return false }
   @cases[number] = case
   true
@@ -198,6 +207,9 @@ pub fn Diary.file(edit self, number: CaseNumber, case: Case) -> Bool {
 
 // Notes that a lawyer will be elsewhere. Returns false if they're already spoken for.
 pub fn Diary.engage(edit self, away: Engagement) -> Bool {
+  claim if result { @engagements == old @engagements + [away] } else { identical(self, old self) }
+  claim @today == old @today and identical(@cases, old @cases) and @orders == old @orders
+
   if @engagements.any(other => clash(other, away)) { return false }
   if @cases.any((_, case) => case.needs(away.lawyer) and holds(case, away.span)) { return false }
   if @orders.any(order => @would_block_undo(away, order)) { return false }

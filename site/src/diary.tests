@@ -62,6 +62,36 @@ test "a saved diary reads back, unless it has been edited to break a rule" {
   expect json.try_decode<Diary>(saved.replace(`"start":600`, `"start":595`)) is none
 }
 
+test "a saved diary is checked against each of the court's rules" {
+  var diary = small_diary()
+  expect engage(edit diary, :quill, span(jan(21), 1100, 1200))
+  expect engage(edit diary, :quill, span(jan(21), 1300, 1400))
+  diary.book(415, Hearing { span: span(jan(21), 930, 1000), override: "agreed" }, Draft {})
+  saved = json.encode(diary)
+  expect json.try_decode<Diary>(saved) == diary
+
+  (sound, broken) = each(
+    (`"start":660`, `"start":595`),  // Ms. Quill is away during her hearing.
+    (`"start":780`, `"start":715`),  // She has two engagements at once.
+    (`"start":570`, `"start":565`),  // The hearing starts before its session.
+    (`"agreed"`, "null"),
+    (`"agreed"`, `" "`),
+    ("\"today\":{jan(8)}", "\"today\":{jan(21)}"),
+  )
+  expect json.try_decode<Diary>(saved.replace(sound, broken)) is none
+}
+
+test "an order that has been edited by hand can't undo a hearing into another's time" {
+  var diary = small_diary()
+  book(edit diary, 420, span(jan(11), 930, 1000))
+  book(edit diary, 412, span(jan(11), 1000, 1030))
+  book(edit diary, 412, span(jan(12), 1100, 1130))
+  edited = json.encode(diary).replace(`"start":600`, `"start":595`)
+  diary = json.try_decode<Diary>(edited) else panic("only the order was changed")
+  expect diary.undo() is none
+  expect diary.cases[412].next?.span == span(jan(12), 1100, 1130)
+}
+
 test "undo takes back each order in turn, and puts a moved hearing where it was" {
   var diary = small_diary()
   book(edit diary, 412, span(jan(29), 930, 1230))
