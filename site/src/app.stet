@@ -4,10 +4,15 @@ import widgets/toasts
 import ./book { Book }
 import ./call_list { CallList }
 import ./desk
+import ./diary { Diary }
 import ./keys
 import ./panels { OpenPanel }
+import ./sample
 import ./slip { Slip }
 import ./wording
+
+// No handler goes around `desk.book`, which claims to keep a refused entry.
+claim never uses Diary.book except [desk.book, sample.diary_for]
 
 view Page() {
   <div class="desk light" on.keydown={keys.press(event)}>
