@@ -1,5 +1,6 @@
 import test_tabs { css, open_tab }
-import ./clerk { enter, line, shown }
+import ./clerk { enter, line, open_with, shown }
+import ./fixtures { small_diary }
 
 with test_tabs
 
@@ -32,6 +33,12 @@ test "the guide's example can be booked, and a new diary is only started after a
     tab.click(reply)
     expect shown(tab, ".progress") == [progress] and tab.is_focused(line)
   }
+}
+
+test "a new diary starts from the real date, and not from the old diary's" {
+  tab = open_with(small_diary())
+  for button in ["Guide", "Start a new diary", "Start afresh"] { tab.click(button) }
+  expect shown(tab, ".masthead b") == ["Monday, March 1, 2027"]
 }
 
 test "a saved diary that can't be read is reported, and a copy of it is kept" {

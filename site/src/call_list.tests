@@ -39,6 +39,13 @@ test "a click on a case starts its line" {
   expect tab.value(line) == "412 " and tab.is_focused(line)
 }
 
+test "today's hearing isn't struck through when its case is offered a next date" {
+  tab = open_with(monday_call())
+  tab.type(line, "412 2d 30")
+  expect on_day(tab, "Mon Jan 11", "li:not(.vacated)")
+    == ["9:30 Ferreira 415 30m", "10:00 Hartley 412 30m"]
+}
+
 test "the court rises only when the call is done, and an override outlasts its day" {
   tab = open_with(monday_call())
   enter(tab, "415 2w 2h trial ! witness abroad")

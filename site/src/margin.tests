@@ -27,6 +27,14 @@ test "a full session is told apart from one whose gaps are too short" {
     == ["11 morning: Session full", "11 afternoon: Longest gap is 20m"]
 }
 
+test "a gap that's just long enough isn't blamed, when a lawyer is away for it" {
+  var diary = small_diary()
+  book(edit diary, 420, span(jan(11), 930, 1200))
+  expect engage(edit diary, :pike, span(jan(11), 900, 1300))
+  expect written(notes(diary, half_hour, jan(11), span(jan(11), 1400, 1430)))
+    == ["11 morning: Mr. Pike on leave"]
+}
+
 test "only the engagements that spoil a gap are blamed" {
   var diary = small_diary()
   book(edit diary, 420, span(jan(11), 945, 1100))

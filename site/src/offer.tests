@@ -74,6 +74,27 @@ test "a trial that's moved is still a trial" {
   expect answer(diary, Draft { line: "412 3w 15 status" }).offer?.hearing.purpose == :status
 }
 
+test is_same_search {
+  "412 3w 30", "412 3w 30 plea ! agreed" => true
+  "412 3w 30", "420 3w 30"               => false
+  "412 3w 30", "412 4w 30"               => false
+  "412 3w 30", "412 3w 45"               => false
+  "412 3w 30", "412 3w 30 pm"            => false
+  "412 3w 30", "412 3w 30 tue"           => false
+}
+
+test "each pass moves the offer on by one workable session" {
+  offered =
+    [0, 1, 2, 3, 4].filter_map(passes => ask("412 jan14 30", passes: passes).offer?.hearing.span)
+  expect offered == [
+    span(jan(14), 930, 1000),
+    span(jan(14), 1400, 1430),
+    span(jan(15), 930, 1000),
+    span(jan(19), 930, 1000),
+    span(jan(19), 1400, 1430),
+  ]
+}
+
 type Few = Int where 1 <= it <= 6
 type Which = Int where 0 <= it <= 3
 

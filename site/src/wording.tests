@@ -1,3 +1,4 @@
+import ./cases { Purpose }
 import ./fixtures { case, day, jan, span }
 
 fn spoken(for_case: Case, hearing: Hearing) -> Text {
@@ -25,6 +26,17 @@ test "the announcement gives the case, the date, the length and the days that ar
     == "Case 412, the State against Nora Hartley, is set for a status conference on Friday, "
       + "January 29, at 10:30 in the morning, for half an hour. "
       + "The delay of 21 days counts against the allowance, leaving 39 days."
+}
+
+test "the announcement says what the hearing is for" {
+  (purpose, words) = each(
+    (Purpose.plea, "a plea hearing"),
+    (Purpose.bail, "a bail review"),
+    (Purpose.motion, "a motion hearing"),
+    (Purpose.trial, "trial"),
+  )
+  hearing = Hearing { span: span(jan(29), 1030, 1100), purpose }
+  expect spoken(case("Hartley", :adeyemi, :pike), hearing).contains("is set for {words} on Friday")
 }
 
 test "an excluded delay is announced as one" {
