@@ -178,8 +178,6 @@ pub fn Diary.rise(edit self) -> Bool {
       @cases.has(done) and identical(later, @cases[done].after_waiting(@today, day))
     }
 
-    invariant every other, _ in @cases { _rest.has(other) or cases.has(other) }
-
     cases[number] = case.after_waiting(@today, day)
   }
 

@@ -55,11 +55,15 @@ proof fn free_time_is_workable(diary: Diary, number: CaseNumber, span: Span) {
   require is_free(diary, number, span)
   claim diary.is_workable(number, span)
 
+  // It starts in a session that the court holds.
   prove is_minute_free(diary, number, span.day, span.start)
+
+  // It doesn't run into the lunch break.
   prove not span.covers(span.day, Session.morning.closes) by {
     free_at(diary, number, span, Session.morning.closes)
   }
 
+  // Nor does it run into the evening.
   prove not span.covers(span.day, Session.afternoon.closes) by {
     free_at(diary, number, span, Session.afternoon.closes)
   }

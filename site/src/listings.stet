@@ -32,8 +32,6 @@ pub fn on_day(diary: Diary, day: Day) -> List<Listing> {
     invariant every listing in found { is_in_diary(diary, day, listing) }
 
     for hearing in case.hearings() {
-      invariant every listing in found { is_in_diary(diary, day, listing) }
-
       if hearing.span.day == day { found.push(Listing { number, case, hearing }) }
     }
   }
