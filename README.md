@@ -51,33 +51,72 @@ Type a case, an interval and a length, in that order. The rest is optional.
 
 ## What's proved
 
-These hold for every diary that the code can make. A saved one is checked against the first three
-as it's read. The claims are in `diary`, `promises`, `cases` and `search`, in site/src.
+These hold for every diary that the code can make, and for every call that doesn't panic. The claims
+are in the named files of site/src.
+
+**The diary** (`diary`, `promises`, `cases`)
 
 - No lawyer is in two places in any minute, among the hearings to come and their engagements elsewhere.
 - Every hearing to come lies inside a session that the court holds, no two overlap, and together
-  they never exceed their session. Which sessions the court holds is only tested.
+  they never exceed their session.
 - A hearing to come that's beyond its case's allowance has an override, whose reason isn't blank.
-- A counted delay takes its calendar days from the allowance, an excluded one takes none, and
-  rising changes no case's days left.
-- A booking changes no other case, and a refused one changes nothing.
+- A counted delay takes its calendar days from the allowance, and an excluded one takes none.
+- A booking changes no other case and no engagement, and a refused one changes nothing.
 - A booking followed by an undo leaves the diary exactly as it was.
-- In the days that it's given, the search finds the earliest time, in steps of five minutes, that
-  fits the request and that the diary counts as workable, and finds none only if there is none. That
-  the diary counts every free time as workable is only tested, against a slow model.
+- The court can rise just when some case has a date and all the others have one or have reached
+  trial. It rises to the first day on which a case is due.
+- Rising keeps every engagement, and every case with its days left. Each hearing, with its override,
+  goes on the record if its day has come and otherwise stays booked. Nothing leaves the record.
+
+**Finding a date** (`free_time`, `search`, `offer`, `shorthand`)
+
+- A time is workable just when it's after today and, in each of its minutes, the court is sitting,
+  no other case is being heard, and neither lawyer is away. The diary accepts any such time, unless
+  the case has reached trial, or would be over its allowance with no override.
+- The first offer is the earliest workable time, in steps of five minutes, that fits the line, from
+  the day asked for until 366 days from today. A case that hasn't reached trial gets one if there is one.
+- A step to a later session skips no workable one. The last day in time is the latest workable day
+  within the allowance, even if that's tomorrow, and there's none only if no such day exists.
+- An offer has the right days left, and carries her ruling on the delay. It has an override only if
+  it's late and she typed `!`. A line that can be read and has an offer is objected to just when
+  the diary would refuse that offer.
+
+**The page** (`desk`, `app`, `listings`)
+
+- A refused entry keeps her typing, her ruling on the delay and the session that she stepped to,
+  even if it's refused because another tab took the time. Booking clears the line only once the
+  diary has accepted a hearing, and no handler books an entry another way. This rests on Stet's
+  model of a page, which is experimental.
+- The list that a day is drawn from has all of that day's hearings and no others, in order, each
+  with its override.
+
+## What's checked as it runs
+
+A saved diary is checked against the first three rules above each time that it's read. If it breaks
+one, the page says so and starts a new one. An undo checks that the time it gives back is still free.
 
 ## What's only tested
 
-Everything else: reading the shorthand, which days are searched, stepping between sessions, the
-margin notes, the sentence, that a refusal keeps the typing, that an override stays on the page
-after its day, the keys, saving, two tabs at once, and the figures and bars that the page draws.
-Browsers don't lock their storage, so if two tabs save in the same instant, one booking may be lost.
+The proofs stop at these, which are tested:
+
+- Which days and afternoons the court is shut. That's compared with the holidays' rules for 28 years.
+- How the shorthand is read, including which day an interval means, and the words of a reason.
+- That each press of ↓ takes just one step, and that ↑ rewrites the line for the last day in time.
+- That Enter books the hearing on offer, and that the keys, the buttons and the field are wired to the desk.
+- That the page draws what's proved. So it's tests that find an override beside its date in the diary,
+  the call, the register and the sentence, for counted and excluded delays, and after its day.
+- That an engagement added after a move can't block its undo.
+
+So is everything else: the margin notes, the sentence, saving, two tabs at once, asking before the
+court rises, and the figures and bars. Browsers don't lock their storage, so if two tabs save in the
+same instant, one booking may be lost.
 
 ## The code
 
 In site/src, the rules have no vars or views: `calendar`, `lawyers`, `cases`, `diary`, `search`,
-`margin`, `shorthand`, `offer`, `listings` and `wording`. `cast` and `sample` make up the county,
-`desk` has the state, and `keys` has the keyboard. The views start at `app`.
+`margin`, `shorthand`, `offer`, `listings` and `wording`. `promises` and `free_time` are only there
+for their claims. `cast` and `sample` make up the county, `desk` has the state, and `keys` has the
+keyboard. The views start at `app`.
 
 It uses Stet's look, icons, dialog, toasts, combobox and data_table, and the key names, key caps
 and help sheet of shortcuts. It leaves out three parts:
