@@ -75,8 +75,8 @@ are in the named files of site/src.
   the case has reached trial, or would be over its allowance with no override.
 - The first offer is the earliest workable time, in steps of five minutes, that fits the line, from
   the day asked for until 366 days from today. A case that hasn't reached trial gets one if there is one.
-- A step to a later session skips no workable one. The last day in time is the latest workable day
-  within the allowance, even if that's tomorrow, and there's none only if no such day exists.
+- Among the workable times that fit the line, a step to a later session skips no session. The last
+  day in time is the latest within the allowance, even if that's tomorrow, and is found if there is one.
 - An offer has the right days left, and carries her ruling on the delay. It has an override only if
   it's late and she typed `!`. A line that can be read and has an offer is objected to just when
   the diary would refuse that offer.
@@ -99,7 +99,8 @@ one, the page says so and starts a new one. An undo checks that the time it give
 
 The proofs stop at these, which are tested:
 
-- Which days and afternoons the court is shut. That's compared with the holidays' rules for 28 years.
+- A date's weekday, and which days and afternoons the court is shut. The sessions are compared with
+  the holidays' rules for 28 years.
 - How the shorthand is read, including which day an interval means, and the words of a reason.
 - That each press of ↓ takes just one step, and that ↑ rewrites the line for the last day in time.
 - That Enter books the hearing on offer, and that the keys, the buttons and the field are wired to the desk.
