@@ -112,6 +112,16 @@ test "typing and Enter still reach the line after a stray click" {
   expect tab.is_visible("Booked. Read to the room")
 }
 
+test "a space or a correction still reaches the line after a stray click" {
+  (begun, key, rest) = each(("412 3d", "space", "30"), ("412 1", "backspace", "3d 30"))
+  tab = open_with(small_diary())
+  tab.type(line, begun)
+  tab.click(css(".week h2"))
+  tab.press(key)
+  type_more(tab, rest)
+  expect tab.value(line) == "412 3d 30"
+}
+
 test "the desk's keys do nothing while a sheet or a question lies over it" {
   tab = open_with(small_diary())
   for number in [412, 415, 420, 433] { enter(tab, "{number} 1w 30") }
