@@ -122,6 +122,24 @@ test "a space or a correction still reaches the line after a stray click" {
   expect tab.value(line) == "412 3d 30"
 }
 
+// The line, her ruling and the reply, once she has pressed one more key.
+fn slip_after(begun: Str, key: Str, has_strayed: Bool) -> (Text, List<Text>) {
+  tab = open_with(small_diary())
+  type_more(tab, begun)
+  if has_strayed { tab.click(css(".week h2")) }
+  tab.press(key)
+  slip = (tab.value(line), shown(tab, ".counting, .reply"))
+  tab.close()
+  slip
+}
+
+test "a key does the same after a stray click as it does on the line" {
+  set_time_limit(120s)
+  begun = each("", "412 3w", "415 3w 30 ! René")
+  key = each("4", "w", "!", "é", "space", "backspace", "enter", "=", "down", "up", "escape")
+  expect slip_after(begun, key, true) == slip_after(begun, key, false)
+}
+
 test "the desk's keys do nothing while a sheet or a question lies over it" {
   tab = open_with(small_diary())
   for number in [412, 415, 420, 433] { enter(tab, "{number} 1w 30") }
