@@ -1,4 +1,5 @@
 // The keys that work the desk. The buttons run the same actions.
+import unicode
 import widgets/shortcuts { Command }
 import ./desk
 import ./panels
@@ -51,8 +52,8 @@ pub fn run(chosen: Action) {
 // A shortcuts.Listener would leave most of these keys to the text field, where the clerk always is.
 pub fn press(event: KeyEvent) {
   pressed = shortcuts.keys_of(event) else return
-  if commands.first_where(command => command.keys == pressed) is some(command) {
-    if not applies(command.id, event) { return }
+  if commands.first_where(command => command.keys == pressed) is some(command)
+      and applies(command.id, event) {
     event.prevent_default()
     if not event.repeat or may_repeat(command.id) { run(command.id) }
   } else if not event.in_text_field {
@@ -78,6 +79,9 @@ fn redirect_to_line(event: KeyEvent, pressed: Str) {
   if pressed is "enter" | "space" and is_on_a_button(event) { return }
   if pressed == "enter" {
     desk.book()
+  } else if pressed == "backspace" {
+    kept = max(unicode.grapheme_count(desk.draft.line) - 1, 0)
+    desk.type_line(copy unicode.first_graphemes(desk.draft.line, kept))
   } else if event.key.char_count() == 1 and not (event.ctrl or event.meta or event.alt) {
     desk.type_line(desk.draft.line + event.key)
   } else {
