@@ -1,4 +1,4 @@
-import test_tabs { css }
+import test_tabs { BrowserTab, css }
 import ./clerk { enter, line, open_with, shown, type_more }
 import ./fixtures { small_diary }
 
@@ -148,4 +148,28 @@ test "the desk's keys do nothing while a sheet or a question lies over it" {
   for key in ["ctrl+z", "=", "4", "escape"] { tab.press(key) }
   expect tab.stored(:local, "diary") == booked
   expect tab.value(line) == "" and tab.is_visible("Delay counts")
+}
+
+fn is_in_view(tab: BrowserTab, day: Str, window_height: F64) -> Bool {
+  heading = css("[aria-label='{day}'] h3")
+  tab.count(heading) == 1 and 0.0 <= tab.bounding_box(heading).y <= window_height / 2.0
+}
+
+test "when the page is zoomed in, the keyboard can bring each day into view" {
+  set_time_limit(120s)
+  tab = open_with(small_diary())
+  tab.resize(683, 384)
+  tab.type(line, "412 3w 30")
+  tab.press("tab")
+  for (key, day) in [
+    ("down", "Mon Jan 25"), ("down", "Wed Jan 27"), ("down", "Fri Jan 29"), ("up", "Mon Jan 25"),
+  ] {
+    for _ in 0..15 {
+      if not is_in_view(tab, day, 384.0) { tab.press(key) }
+    }
+
+    expect is_in_view(tab, day, 384.0)
+  }
+
+  expect shown(tab, ".date strong") == ["Friday, January 29 at 9:30"]
 }
