@@ -33,6 +33,7 @@ Type a case, an interval and a length, in that order. The rest is optional.
 | Space | On a clear line, calls the next case |
 | Ctrl+Z or ⌘Z | Undoes the last booking and puts its line back, unless you've typed something new |
 | Page Up, Page Down, Esc | Turn the pages, and clear the line |
+| Tab, then ↓ and ↑ | Scroll the page, in a window that's too small for it |
 | F1, F2, F4 | Open the guide, list all the cases, and rise for the day |
 
 ## This court's rules

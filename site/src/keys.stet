@@ -66,6 +66,8 @@ fn applies(chosen: Action, event: KeyEvent) -> Bool {
     :call_next => desk.draft.line.is_empty() and not is_on_a_button(event)
     // While she types, she's undoing a slip of the finger, and not a date that the room has heard.
     :undo => not desk.has_new_typing
+    // After a Tab the arrows scroll, since a small window can't show the whole week.
+    :later | :earlier => not is_on_a_button(event)
     else => true
   }
 }
