@@ -83,3 +83,10 @@ test "an override stays while another case is booked, and comes back when a move
   tab.press("ctrl+z")
   expect on_day(tab, "Thu Jan 21", "li") == noted
 }
+
+test "pressing ! twice isn't a reason" {
+  tab = open_for_szabo()
+  enter(tab, "441 4d 30 !!")
+  expect shown(tab, ".refusal b") == ["Not booked."]
+  expect tab.value(line) == "441 4d 30 !!"
+}
