@@ -3,6 +3,7 @@
 //     412 3w 30
 //     412 feb12 1h30 motion pm ! witness abroad
 import time
+import unicode
 import ./calendar { Day, Length, Session, Weekday, date_of }
 import ./cases { Purpose, Reason }
 
@@ -30,6 +31,11 @@ pub data Entry {
 pub fn read(line: Str) -> Entry {
   // An override is deliberate. No line has one unless the clerk typed its mark.
   claim if result.override is not none { line.has('!') }
+
+  // Its reason says something, which stray marks and invisible characters don't.
+  claim if result.override is some(given) {
+    any c in given.chars { unicode.is_letter(c) or unicode.is_digit(c) }
+  }
 
   (request, reason) = line.cut('!')
   var entry = Entry { override: Reason.of((reason else "").trim()) }
