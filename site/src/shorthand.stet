@@ -28,23 +28,31 @@ pub data Entry {
   mistake: Mistake? = none,
 }
 
-pub fn read(line: Str) -> Entry {
-  // An override is deliberate. No line has one unless the clerk typed its mark.
-  claim if result.override is not none { line.has('!') }
+// Stray marks and invisible characters aren't a reason.
+spec fn says_something(text: Str) -> Bool {
+  any c in text.chars { unicode.is_letter(c) or unicode.is_digit(c) }
+}
 
-  // Its reason says something, which stray marks and invisible characters don't.
-  claim if result.override is some(given) {
-    any c in given.chars { unicode.is_letter(c) or unicode.is_digit(c) }
-  }
+pub fn read(line: Str) -> Entry {
+  // An override is deliberate. No line has one unless the clerk typed its mark and a reason.
+  claim if result.override is not none { line.has('!') }
+  claim if result.override is some(given) { says_something(given) }
 
   (request, reason) = line.cut('!')
-  var entry = Entry { override: Reason.of((reason else "").trim()) }
+  var entry = Entry { override: read_reason(reason else "") }
   for word in request.words() {
     entry.mistake = entry.add(word.lower_ascii())
     if entry.mistake is not none { break }
   }
 
   entry
+}
+
+fn read_reason(text: Str) -> Reason? {
+  claim if result is some(given) { says_something(given) }
+
+  reason = try Reason.of(text.trim())
+  if reason.chars.any(c => unicode.is_letter(c) or unicode.is_digit(c)) { reason } else { none }
 }
 
 fn Entry.add(edit self, word: Str) -> Mistake? {

@@ -17,7 +17,14 @@ test "wishes come in any order and any capitals, and a reason stays as it was ty
   }
 }
 
-test "an override needs a reason" { expect read("412 3w 30 !  ").override is none }
+test "an override needs a reason" {
+  expect read("412 3w 30 !" + each("  ", "!", " . ", "…", "\u{ad}")).override is none
+}
+
+test "a reason can be short, and in any script" {
+  reason = each("ill", "§ 30", "证人")
+  expect read("412 3w 30 ! {reason}").override == reason
+}
 
 test "intervals are counted from today" {
   expect day_for("10d", jan(8)) == jan(18)
