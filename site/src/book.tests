@@ -58,6 +58,13 @@ test "the diary opens at the offer, with a note for each day that it skipped" {
   expect on_day(tab, "Fri Jan 15", ".asked") == ["Asked for"]
 }
 
+test "turning past the offer doesn't add to the days that were skipped" {
+  tab = open_with(small_diary())
+  tab.type(line, "412 jan23 30")
+  tab.press("pagedown")
+  expect shown(tab, ".summary .caption") == ["2 days skipped earlier"]
+}
+
 test "the offer is pencilled in among the other hearings, over its lawyers' engagements" {
   var diary = small_diary()
   book(edit diary, 420, span(jan(11), 930, 945))
