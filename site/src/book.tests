@@ -1,6 +1,6 @@
 import test_tabs { css }
 import ./clerk { enter, line, on_day, open_with, shown }
-import ./fixtures { book, engage, jan, small_diary, span }
+import ./fixtures { book, engage, feb, jan, small_diary, span }
 
 with test_tabs
 
@@ -63,6 +63,26 @@ test "turning past the offer doesn't add to the days that were skipped" {
   tab.type(line, "412 jan23 30")
   tab.press("pagedown")
   expect shown(tab, ".summary .caption") == ["2 days skipped earlier"]
+}
+
+test "in any later week, the days skipped run from the day asked for to the offer or that week" {
+  (typed, asked_for, offered) = each(
+    ("412 jan14 30 pm", jan(14), jan(14)),
+    ("412 jan14 30 fri", jan(14), jan(15)),
+    ("412 jan12 30 mon", jan(12), jan(25)),
+  )
+  tab = open_with(small_diary())
+  tab.type(line, typed)
+  for (week, monday) in [("Jan 18", jan(18)), ("Jan 25", jan(25)), ("Feb 1", feb(1))] {
+    tab.click("Week of Mon {week}")
+    caption: Text = match min(offered, monday) - asked_for {
+      0 => "Skipped earlier"
+      1 => "1 day skipped earlier"
+      days => "{days} days skipped earlier"
+    }
+
+    expect shown(tab, ".summary .caption") == [caption]
+  }
 }
 
 test "the offer is pencilled in among the other hearings, over its lawyers' engagements" {
