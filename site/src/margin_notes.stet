@@ -17,9 +17,12 @@ pub view DayNotes(day: Day) {
 pub view EarlierNotes() {
   live runs = margin.runs(desk.notes.filter(note => note.day < desk.monday))
 
-  if @runs.first() is some(first) {
+  if @runs.first() is some(first) and desk.answer.offer is some(offer) {
+    skipped = min(offer.hearing.span.day, desk.monday) - first.note.day
     <p class="summary">
-      <span class="caption">"{wording.days(desk.monday - first.note.day)} skipped earlier"</span>
+      <span class="caption">
+        if skipped == 0 { "Skipped earlier" } else { "{wording.days(skipped)} skipped earlier" }
+      </span>
       <small class="wide-only">" Page Up turns back"</small>
     </p>
     <ul class="earlier" aria-label="Skipped before this week">
