@@ -102,6 +102,15 @@ test "the offer is pencilled in among the other hearings, over its lawyers' enga
   expect shown(tab, ".legend .defense") == ["Mr. Pike away"]
 }
 
+test "she can read why an empty morning's offer is at 11:00, without a mouse" {
+  var diary = small_diary()
+  expect engage(edit diary, :pike, span(jan(11), 900, 1100), duty: :traffic_court)
+  tab = open_with(diary)
+  tab.type(line, "412 3d 30")
+  expect on_day(tab, "Mon Jan 11", "li") == ["11:00 Hartley 412 30m"]
+  expect on_day(tab, "Mon Jan 11", ".note") == ["Mr. Pike in Traffic Court 9:00–11:00"]
+}
+
 test "a hearing that would be moved is struck through" {
   tab = open_with(small_diary())
   enter(tab, "412 3w 30")
