@@ -111,6 +111,27 @@ test "she can read why an empty morning's offer is at 11:00, without a mouse" {
   expect on_day(tab, "Mon Jan 11", ".note") == ["Mr. Pike in Traffic Court 9:00–11:00"]
 }
 
+test "what a bar tells the mouse is also in the margin, once, whether or not its day was skipped" {
+  set_time_limit(120s)
+  (from, to) = each((900, 1100), (900, 1300), (900, 1500), (1100, 1500), (1300, 1700), (900, 1700))
+  var diary = small_diary()
+  expect engage(edit diary, each(:adeyemi, :pike), span(jan(12), from, to))
+  expect engage(edit diary, :quill, span(jan(12), from, to))
+  tab = open_with(diary)
+  for typed in ["412 jan12", "412 jan11 30", "412 jan12 30", "412 jan12 2h", "412 jan12 30 thu"] {
+    tab.type(line, typed)
+    written = on_day(tab, "Tue Jan 12", ".note")
+    for session in ["morning", "afternoon"] {
+      bar = css(".{session} .away i")
+      if tab.count(bar) == 0 { continue }
+      expect tab.attribute(bar, "title") is some(title) and written.any(it => it.contains(title))
+    }
+
+    expect 1 <= written.count(it => it.contains("on leave")) <= tab.count(css(".away i"))
+    expect not written.any(it => it.contains("Quill"))
+  }
+}
+
 test "a hearing that would be moved is struck through" {
   tab = open_with(small_diary())
   enter(tab, "412 3w 30")
