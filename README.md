@@ -126,4 +126,4 @@ and help sheet of shortcuts. It leaves out three parts:
 - The `Listener` of shortcuts gives plain keys to a text field, which is where the clerk always is.
 - extra/undo keeps whole copies in memory. This undo is saved with the diary, and is proved.
 - tooltips would only serve the thin bars for lawyers' absences, which have a plain `title`. What
-  the clerk needs from them is written in the margin, since she works without a mouse.
+  they say is also written in the margin, since the clerk works without a mouse.

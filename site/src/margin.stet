@@ -1,5 +1,7 @@
-// The notes in the diary's margin, which say why the search didn't stop sooner.
-import ./calendar { Day, Session, Span, closure, day_closure, step, weekday_of }
+// The notes in the diary's margin, which say why the search didn't stop sooner, and where the
+// lawyers are.
+import ./calendar { Day, Minute, Session, Span, closure, day_closure, step, weekday_of }
+import ./cases { Case }
 import ./diary { Diary }
 import ./lawyers { Engagement }
 import ./search { Wish, first_in_session }
@@ -96,7 +98,27 @@ fn absences(diary: Diary, wish: Wish, gaps: [Span], session: Session) -> Text {
 
 // The hours are only given if the lawyer is free for part of the session.
 pub fn absence(away: Engagement, session: Session) -> Text {
+  absence_between(away, session.opens, session.closes)
+}
+
+fn absence_between(away: Engagement, opens: Minute, closes: Minute) -> Text {
   whereabouts = "{away.lawyer.title} {away.duty.whereabouts}"
-  if away.span.start <= session.opens and session.closes <= away.span.end { return whereabouts }
+  if away.span.start <= opens and closes <= away.span.end { return whereabouts }
   "{whereabouts} {wording.hours_of(away.span)}"
+}
+
+// Where else the case's lawyers are on a day, apart from what that day's notes already say.
+pub fn other_absences(diary: Diary, case: Case, day: Day, written: [Note]) -> List<Text> {
+  diary.engagements
+    .filter(away => away.span.day == day and case.needs(away.lawyer) and is_untold(away, written))
+    .map(away => absence_between(away, Session.morning.opens, Session.afternoon.closes))
+}
+
+fn is_untold(away: Engagement, written: [Note]) -> Bool {
+  Session.all.any(session => {
+    sitting = Span { day: away.span.day, start: session.opens, end: session.closes }
+    sitting.is_in_session()
+      and sitting.overlaps(away.span)
+      and not written.any(note => note.text.contains(absence(away, session)))
+  })
 }

@@ -6,6 +6,7 @@
   line-height: 1.15;
 }
 
+.note.aside,
 .note.closed,
 .note.not_wanted {
   color: var(--faint-ink);

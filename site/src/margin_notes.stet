@@ -1,15 +1,22 @@
-// The notes in red ink, which explain the days that were skipped.
+// The notes in red ink, which explain the days that were skipped, and fainter ones on the lawyers.
 import ./calendar { Day }
 import ./desk
 import ./margin { Note, Run }
 import ./wording
 
 pub view DayNotes(day: Day) {
-  for index, note in desk.notes.filter(it => it.day == day) key index {
+  live written = desk.notes.filter(note => note.day == day)
+
+  for index, note in @written key index {
     <p class="note {note.obstacle.name}">
       if note.session is some(session) { <b>"{session.label}: "</b> }
       {note.text}
     </p>
+  }
+  if desk.case is some(case) {
+    for index, text in margin.other_absences(desk.diary, case, day, @written) key index {
+      <p class="note aside">{text}</p>
+    }
   }
 }
 
