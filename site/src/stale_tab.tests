@@ -1,0 +1,47 @@
+// What she does is meant for the diary that she was shown, which another tab may have changed.
+import json
+import test_tabs { css, open_tab }
+import ./cases { Hearing }
+import ./clerk { enter, line, open_with, shown }
+import ./diary { Diary, Draft }
+import ./fixtures { book, feb, jan, small_diary, span }
+
+with test_tabs
+
+// Every case has a date, and Ferreira's comes first.
+fn finished_call() -> Diary {
+  var diary = small_diary()
+  for (number, day) in [(415, 11), (412, 25), (420, 26), (433, 27)] {
+    book(edit diary, number, span(jan(day), 930, 1000))
+  }
+
+  diary
+}
+
+test "the court doesn't rise to a later day than the one that she agreed to" {
+  tab = open_with(finished_call())
+  tab.press("f4")
+  expect tab.has_text(css("dialog"), "The diary moves on to Monday, January 11")
+  enter(open_tab("/"), "415 jan20 30")
+  tab.click("Rise")
+  expect shown(tab, ".masthead b") == ["Friday, January 8, 2027"]
+}
+
+test "undo doesn't take back a booking that this tab never showed" {
+  tab = open_with(finished_call())
+  var elsewhere = finished_call()
+  book(edit elsewhere, 420, span(feb(1), 930, 1000))
+  tab.store(:local, "diary", json.encode(elsewhere), is_heard: false)
+  tab.press("ctrl+z")
+  expect shown(tab, ".sentence strong") == ["Monday, February 1, at 9:30 in the morning"]
+}
+
+test "a booking doesn't replace a trial that this tab never showed" {
+  tab = open_with(small_diary())
+  tab.type(line, "412 3w 30")
+  var elsewhere = small_diary()
+  elsewhere.book(412, Hearing { span: span(feb(1), 930, 1200), purpose: :trial }, Draft {})
+  tab.store(:local, "diary", json.encode(elsewhere), is_heard: false)
+  tab.press("enter")
+  expect shown(tab, ".moving") == ["Already set for Mon Feb 1 at 9:30. Booking moves it."]
+}
