@@ -1,6 +1,6 @@
 // What she does is meant for the diary that she was shown, which another tab may have changed.
 import json
-import test_tabs { css, open_tab }
+import test_tabs { BrowserTab, css, open_tab }
 import ./cases { Hearing }
 import ./clerk { enter, line, open_with, shown }
 import ./diary { Diary, Draft }
@@ -44,4 +44,39 @@ test "a booking doesn't replace a trial that this tab never showed" {
   tab.store(:local, "diary", json.encode(elsewhere), is_heard: false)
   tab.press("enter")
   expect shown(tab, ".moving") == ["Already set for Mon Feb 1 at 9:30. Booking moves it."]
+}
+
+fn act(tab: BrowserTab, deed: Str) {
+  if deed == "Rise" { tab.press("f4") }
+  tab.click(deed)
+}
+
+test "whatever another tab did unheard, her first try only shows her that, and her second works" {
+  set_time_limit(120s)
+  tab = open_with(finished_call())
+  tab.type(line, "412 3w 30")
+  tab.press("=")
+
+  var elsewhere = finished_call()
+  match each("moved her case", "undid and booked again", "rose") {
+    "moved her case" => book(edit elsewhere, 412, span(feb(2), 930, 1000))
+    "undid and booked again" => {
+      expect elsewhere.undo() is not none
+      book(edit elsewhere, 433, span(feb(2), 930, 1000))
+    }
+    else => {
+      expect elsewhere.rise()
+      book(edit elsewhere, 415, span(jan(13), 930, 1000))
+    }
+  }
+
+  tab.store(:local, "diary", json.encode(elsewhere), is_heard: false)
+  deed = each("Book", "Undo", "Rise")
+  act(tab, deed)
+  expect tab.stored(:local, "diary") == json.encode(elsewhere)
+  expect tab.screen().contains("The diary has just changed.")
+  expect tab.value(line) == "412 3w 30" and tab.is_visible("Delay excluded")
+
+  act(tab, deed)
+  expect tab.stored(:local, "diary") != json.encode(elsewhere)
 }
