@@ -49,6 +49,8 @@ Type a case, an interval and a length, in that order. The rest is optional.
 - The diary keeps its own date. A new one starts on the first court day from today, and it moves on
   only when the court rises, which needs every case to have a date. Until then all of the day's
   bookings can be undone, latest first, even after a reload.
+- If another tab has changed the diary since she was shown it, booking, undoing and rising do
+  nothing but say so and show her the newer one.
 
 ## What's proved
 
@@ -117,8 +119,8 @@ same instant, one booking may be lost.
 
 In site/src, the rules have no vars or views: `calendar`, `lawyers`, `cases`, `diary`, `search`,
 `margin`, `shorthand`, `offer`, `listings` and `wording`. `promises` and `free_time` are only there
-for their claims. `cast` and `sample` make up the county, `desk` has the state, and `keys` has the
-keyboard. The views start at `app`.
+for their claims. `cast` and `sample` make up the county, `saving` and `desk` have the state, and
+`keys` has the keyboard. The views start at `app`.
 
 It uses Stet's look, icons, dialog, toasts, combobox and data_table, and the key names, key caps
 and help sheet of shortcuts. It leaves out three parts:

@@ -8,6 +8,7 @@ import ./diary { Diary }
 import ./keys
 import ./panels { OpenPanel }
 import ./sample
+import ./saving
 import ./slip { Slip }
 import ./wording
 
@@ -27,7 +28,7 @@ view Page() {
           "Guide"<kbd aria-hidden="true">"F1"</kbd>
         </button>
       </nav>
-      if desk.is_unreadable {
+      if saving.is_unreadable {
         <p class="alert warning" role="alert">
           "The saved diary couldn’t be read, so this is a new one."
         </p>

@@ -1,7 +1,4 @@
-// The clerk's desk: the diary that's saved in this browser, her line, and the week that lies open.
-import locale
-import storage
-import time
+// The clerk's desk: her line, the week that lies open, and what she can do to the diary.
 import widgets/dialog
 import widgets/toasts
 import ./calendar { Day, monday_of }
@@ -9,14 +6,11 @@ import ./cases { CaseNumber }
 import ./diary { Diary, Draft }
 import ./listings
 import ./offer
-import ./sample
+import ./saving
 import ./shorthand
 import ./wording
 
-var opened_on = real_today()
-live saved = storage.slot("diary", sample.diary_for(@opened_on))
-pub live diary = @saved.value
-pub live is_unreadable = @saved.is_unreadable
+pub live diary = saving.diary
 pub live call = listings.on_day(@diary, @diary.today)
 pub live waiting = @call.filter(listing => listing.case.awaits_date())
 
@@ -41,10 +35,6 @@ live followed_day =
   @answer.offer?.hearing.span.day else @answer.asked_for else @last_order?.hearing.span.day
 
 pub live monday = @turned_to else monday_of(@followed_day else @diary.today)
-
-fn real_today() -> Day {
-  (locale.local_date(Clock.now()) else time.date(Clock.now())).day_number()
-}
 
 fn set_draft(take next: Draft) {
   if next.line.is_blank() { @returned_line = "" }
@@ -93,17 +83,22 @@ pub fn book() {
   // A refused entry keeps her typing, her ruling on the delay and the session that she stepped to.
   claim if @was_refused { @draft == old @draft }
   claim if old @answer.objection is not none { @draft == old @draft }
-  claim @draft == old @draft or (Diary.book returned _ and @draft == Draft {})
+  claim @draft == old @draft
+    or (Diary.book returned _ and saving.save returned true and @draft == Draft {})
 
   if @draft.line.is_blank() { return }
   @was_refused = @answer.objection is not none
   if @was_refused { return }
 
-  offered = copy (@answer.offer else return)
+  offered = copy (@answer.offer else panic("a line that has no objection has an offer"))
   entered = copy @draft
-  @saved.change(it => it.book(offered.number, offered.hearing, entered)) catch _ {
-    // Another tab took the time a moment ago, so the diary turns to a new offer for the same line.
-    @saved.read_again()
+  var booked = copy @diary
+  booked.book(offered.number, offered.hearing, entered) catch _ {
+    panic("the diary accepts an offer that has no objection")
+  }
+
+  if not saving.save(copy @diary, booked) {
+    // The same line now has an offer from the newer diary, so the pages turn to that.
     set_draft(entered)
     @was_refused = true
     return
@@ -113,8 +108,14 @@ pub fn book() {
 }
 
 pub fn undo() {
-  order = @saved.change(it => it.undo()) else return
-  toasts.show(wording.undone(@diary.cases[order.number], @diary.today))
+  var undone = copy @diary
+  order = undone.undo() else return
+  if not saving.save(copy @diary, undone) {
+    toasts.show("Not undone. The diary has just changed. Check the last booking, and try again.")
+    return
+  }
+
+  toasts.show(wording.undone(undone.cases[order.number], undone.today))
   if @has_new_typing { return }
   @returned_line = order.draft.line
   set_draft(order.draft)
@@ -127,14 +128,17 @@ pub fn turn_to(day: Day) {
 pub action rise() {
   skip if running
 
-  if not @diary.can_rise() { return }
-  today = @diary.today
-  next = wording.long_date(@diary.next_sitting() else return, today)
+  shown = copy @diary
+  var risen = copy shown
+  if not risen.rise() { return }
+  next = wording.long_date(risen.today, shown.today)
   detail = "The diary moves on to {next}, and today’s bookings can no longer be undone."
   if await dialog.confirm("Rise for the day?", detail: detail, accept: "Rise") {
-    // Another tab may have risen while the question was open.
-    _ = @saved.change(it => it.today == today and it.rise())
-    clear()
+    if saving.save(shown, risen) {
+      clear()
+    } else {
+      toasts.show("The diary has just changed. Check its date and the call before you rise.")
+    }
   }
 
   Window.focus("line")
@@ -150,7 +154,7 @@ pub action start_afresh() {
     accept: "Start afresh",
     is_destructive: true,
   ) {
-    @saved.set(sample.diary_for(real_today()))
+    saving.start_afresh()
     clear()
   }
 
