@@ -30,7 +30,8 @@ view Page() {
       </nav>
       if saving.is_unreadable {
         <p class="alert warning" role="alert">
-          "The saved diary couldn’t be read, so this is a new one."
+          "The saved diary couldn’t be read, so this is "
+          if saving.is_inherited { "an older copy." } else { "a new one." }
         </p>
       }
     </header>

@@ -43,11 +43,11 @@ test "a new diary starts from the real date, and not from the old diary's" {
 
 test "a saved diary that can't be read is reported, and a copy of it is kept" {
   tab = open_tab("/")
-  tab.store(:local, "diary", "torn pages")
+  tab.store(:unsent, "diary", "torn pages")
   tab.reload()
   expect tab.is_visible("The saved diary couldn’t be read, so this is a new one.")
   enter(tab, "412 3w 30")
-  expect tab.stored(:local, "diary.unread") == "torn pages"
+  expect tab.stored(:unsent, "diary.unread") == "torn pages"
 }
 
 test "the page fits a phone, and the whole week fits a laptop" {

@@ -5,7 +5,7 @@ import ./diary { Diary }
 
 pub fn open_with(diary: Diary) -> BrowserTab {
   tab = open_tab("/")
-  tab.store(:local, "diary", json.encode(diary))
+  tab.store(:unsent, "diary", json.encode(diary))
   tab
 }
 

@@ -15,19 +15,19 @@ test "undo gives back the court's time and the case's days, and returns the line
   expect on_day(tab, "Fri Jan 29", ".room") == ["3h free"]
   expect tab.has_text(css(".toast"), "Undone. State v. Hartley has no date, and 60 days left.")
   expect tab.value(line) == "412 3w 1h" and tab.is_focused(line)
-  expect tab.stored(:local, "diary") == json.encode(small_diary())
+  expect tab.stored(:unsent, "diary") == json.encode(small_diary())
 }
 
 test "Enter after an undo books just what was undone, even after a reload" {
   tab = open_with(small_diary())
   tab.type(line, "412 3w 30")
   for key in ["down", "=", "enter"] { tab.press(key) }
-  booked = tab.stored(:local, "diary")
+  booked = tab.stored(:unsent, "diary")
   tab.reload()
   tab.press("ctrl+z")
-  expect tab.stored(:local, "diary") != booked
+  expect tab.stored(:unsent, "diary") != booked
   tab.press("enter")
-  expect tab.stored(:local, "diary") == booked
+  expect tab.stored(:unsent, "diary") == booked
 }
 
 test "each press undoes one order, however long it's held" {

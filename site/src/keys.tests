@@ -143,10 +143,10 @@ test "a key does the same after a stray click as it does on the line" {
 test "the desk's keys do nothing while a sheet or a question lies over it" {
   tab = open_with(small_diary())
   for number in [412, 415, 420, 433] { enter(tab, "{number} 1w 30") }
-  booked = tab.stored(:local, "diary")
+  booked = tab.stored(:unsent, "diary")
   tab.press(each("f1", "f4"))
   for key in ["ctrl+z", "=", "4", "escape"] { tab.press(key) }
-  expect tab.stored(:local, "diary") == booked
+  expect tab.stored(:unsent, "diary") == booked
   expect tab.value(line) == "" and tab.is_visible("Delay counts")
 }
 

@@ -7,9 +7,15 @@ import ./diary { Diary }
 import ./sample
 
 var opened_on = real_today()
-live saved = storage.slot("diary", sample.diary_for(@opened_on))
+
+// The first versions of the page saved in `:local`, where a crash can lose a minute of bookings. A
+// diary that's there stands in until its next change is saved in `:unsent`, which outlasts one.
+live inherited = storage.slot("diary", sample.diary_for(@opened_on))
+live saved = storage.slot("diary", @inherited.value, area: :unsent)
+
 pub live diary = @saved.value
-pub live is_unreadable = @saved.is_unreadable
+pub live is_inherited = @saved.found is none and @inherited.found is not none
+pub live is_unreadable = @saved.is_unreadable or (@saved.found is none and @inherited.is_unreadable)
 
 fn real_today() -> Day {
   (locale.local_date(Clock.now()) else time.date(Clock.now())).day_number()

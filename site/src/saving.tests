@@ -1,5 +1,7 @@
-import test_tabs { open_tab }
-import ./clerk { enter, shown }
+import json
+import test_tabs { open_blank_tab, open_tab }
+import ./clerk { enter, on_day, shown }
+import ./fixtures { book, jan, small_diary, span }
 
 with test_tabs
 
@@ -10,4 +12,32 @@ test "a booking outlasts a crash" {
   tab.store(:local, "diary", none, is_heard: false)
   tab.reload()
   expect shown(tab, ".progress") == ["5 to go"]
+}
+
+test "a diary that an earlier version saved is carried on" {
+  var earlier = small_diary()
+  book(edit earlier, 420, span(jan(29), 930, 1000))
+  tab = open_blank_tab()
+  tab.store(:local, "diary", json.encode(earlier))
+  tab.visit("/")
+  enter(tab, "412 3w 30")
+  tab.reload()
+  expect on_day(tab, "Fri Jan 29", "li") == ["9:30 Harlow 420 30m", "10:00 Hartley 412 30m"]
+}
+
+test "an earlier version's diary that can't be read is reported until there's a new one, and kept" {
+  tab = open_blank_tab()
+  tab.store(:local, "diary", "torn pages")
+  tab.visit("/")
+  expect shown(tab, ".alert") == ["The saved diary couldn’t be read, so this is a new one."]
+  enter(tab, "412 3w 30")
+  expect shown(tab, ".alert").is_empty() and tab.stored(:local, "diary") == "torn pages"
+}
+
+test "an earlier version's diary isn't passed off as a new one, if its successor can't be read" {
+  tab = open_tab("/")
+  tab.store(:local, "diary", json.encode(small_diary()))
+  tab.store(:unsent, "diary", "torn pages")
+  tab.reload()
+  expect shown(tab, ".alert") == ["The saved diary couldn’t be read, so this is an older copy."]
 }

@@ -39,7 +39,7 @@ test "a refused entry keeps the typing, and the refusal goes when it's corrected
   tab.press("enter")
   expect tab.value(line) == typed and tab.is_focused(line)
   expect tab.has_text(role(:alert), "Not booked.")
-  expect tab.stored(:local, "diary") == json.encode(small_diary())
+  expect tab.stored(:unsent, "diary") == json.encode(small_diary())
   tab.type(line, "412 3w 30")
   expect shown(tab, ".refusal").is_empty()
 }
@@ -94,7 +94,7 @@ test "a time that another tab took unheard is refused, and a new one is offered"
   tab.type(line, "412 3w 30")
   var elsewhere = small_diary()
   book(edit elsewhere, 420, span(jan(29), 930, 1000))
-  tab.store(:local, "diary", json.encode(elsewhere), is_heard: false)
+  tab.store(:unsent, "diary", json.encode(elsewhere), is_heard: false)
   tab.press("enter")
   expect tab.has_text(role(:alert), "The diary has just changed.")
   expect tab.value(line) == "412 3w 30"
@@ -107,9 +107,9 @@ test "losing a time to another tab keeps her ruling, and turns the diary back to
   for key in ["=", "down", "pagedown"] { tab.press(key) }
   var elsewhere = small_diary()
   book(edit elsewhere, 420, span(feb(1), 930, 1000))
-  tab.store(:local, "diary", json.encode(elsewhere), is_heard: false)
+  tab.store(:unsent, "diary", json.encode(elsewhere), is_heard: false)
   tab.press("enter")
-  expect tab.stored(:local, "diary") == json.encode(elsewhere)
+  expect tab.stored(:unsent, "diary") == json.encode(elsewhere)
   expect tab.is_visible("Delay excluded")
   expect on_day(tab, "Mon Feb 1", "li.pencilled") == ["10:00 Hartley 412 30m"]
 }

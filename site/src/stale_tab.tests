@@ -31,7 +31,7 @@ test "undo doesn't take back a booking that this tab never showed" {
   tab = open_with(finished_call())
   var elsewhere = finished_call()
   book(edit elsewhere, 420, span(feb(1), 930, 1000))
-  tab.store(:local, "diary", json.encode(elsewhere), is_heard: false)
+  tab.store(:unsent, "diary", json.encode(elsewhere), is_heard: false)
   tab.press("ctrl+z")
   expect shown(tab, ".sentence strong") == ["Monday, February 1, at 9:30 in the morning"]
 }
@@ -41,7 +41,7 @@ test "a booking doesn't replace a trial that this tab never showed" {
   tab.type(line, "412 3w 30")
   var elsewhere = small_diary()
   elsewhere.book(412, Hearing { span: span(feb(1), 930, 1200), purpose: :trial }, Draft {})
-  tab.store(:local, "diary", json.encode(elsewhere), is_heard: false)
+  tab.store(:unsent, "diary", json.encode(elsewhere), is_heard: false)
   tab.press("enter")
   expect shown(tab, ".moving") == ["Already set for Mon Feb 1 at 9:30. Booking moves it."]
 }
@@ -70,13 +70,13 @@ test "whatever another tab did unheard, her first try only shows her that, and h
     }
   }
 
-  tab.store(:local, "diary", json.encode(elsewhere), is_heard: false)
+  tab.store(:unsent, "diary", json.encode(elsewhere), is_heard: false)
   deed = each("Book", "Undo", "Rise")
   act(tab, deed)
-  expect tab.stored(:local, "diary") == json.encode(elsewhere)
+  expect tab.stored(:unsent, "diary") == json.encode(elsewhere)
   expect tab.screen().contains("The diary has just changed.")
   expect tab.value(line) == "412 3w 30" and tab.is_visible("Delay excluded")
 
   act(tab, deed)
-  expect tab.stored(:local, "diary") != json.encode(elsewhere)
+  expect tab.stored(:unsent, "diary") != json.encode(elsewhere)
 }
