@@ -14,6 +14,20 @@ test "a booking outlasts a crash" {
   expect shown(tab, ".progress") == ["5 to go"]
 }
 
+test "the browser asks before leaving just while a booking couldn't be saved" {
+  (first_fails, second_fails) = (each(true, false), each(true, false))
+  tab = open_tab("/")
+  for (typed, is_full) in [("412 3w 30", first_fails), ("420 3w 30", second_fails)] {
+    tab.set_storage_full(is_full)
+    enter(tab, typed)
+  }
+
+  tab.reload()
+  is_anything_lost = shown(tab, ".progress") != ["4 to go"]
+  expect is_anything_lost == second_fails
+  expect tab.browser_messages().has("Leave site?") == is_anything_lost
+}
+
 test "a diary that an earlier version saved is carried on" {
   var earlier = small_diary()
   book(edit earlier, 420, span(jan(29), 930, 1000))
