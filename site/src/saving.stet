@@ -1,5 +1,6 @@
 // The diary that's saved in this browser, which all of its tabs share.
 import locale
+import router
 import storage
 import time
 import ./calendar { Day }
@@ -16,6 +17,12 @@ live saved = storage.slot("diary", @inherited.value, area: :unsent)
 pub live diary = @saved.value
 pub live is_inherited = @saved.found is none and @inherited.found is not none
 pub live is_unreadable = @saved.is_unreadable or (@saved.found is none and @inherited.is_unreadable)
+
+task guard_unsaved_bookings {
+  run while @saved.has_failed
+
+  await router.ask_before_leaving("The latest bookings couldn’t be saved. Leave, and lose them?")
+}
 
 fn real_today() -> Day {
   (locale.local_date(Clock.now()) else time.date(Clock.now())).day_number()
