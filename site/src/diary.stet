@@ -167,7 +167,7 @@ pub fn Diary.rise(edit self) -> Bool {
   claim every number, case in old @cases { has_same_particulars(@cases[number], case) }
 
   if not @can_rise() { return false }
-  day = @next_sitting() else return false
+  day = @next_sitting() else panic("a court that can rise has a next sitting")
   prove every _, case in @cases {
     if case.next is some(hearing) { day <= hearing.span.day }
   }

@@ -25,7 +25,7 @@ pub fn diary_for(date: Day) -> Diary {
     for session in Session.all { builder.fill(day, session) }
   }
 
-  _ = builder.diary.rise()
+  if not builder.diary.rise() { panic("every made-up case has a date") }
   builder.diary
 }
 
@@ -43,7 +43,7 @@ fn Builder.pick<T: Copy>(edit self, choices: [T]) -> T { choices[@dice.below(cho
 fn Builder.list_first_call(edit self, today: Day) {
   for place, (number, case) in cast.first_call {
     start = Session.morning.opens + place * 15
-    _ = @diary.file(number, case)
+    @file(number, case)
     @book(number, Hearing { span: Span { day: today, start, end: start + 15 } })
   }
 }
@@ -104,15 +104,7 @@ fn Builder.add_case(edit self, span: Span) {
   first_name = @pick(cast.first_names)
   (charge, allowance) = @pick(cast.charges)
   used = u32(@dice.below(Int(allowance) - (span.day - @diary.today)))
-  _ = @diary.file(number, Case {
-    first_name,
-    surname,
-    charge,
-    prosecutor,
-    defender,
-    allowance,
-    used,
-  })
+  @file(number, Case { first_name, surname, charge, prosecutor, defender, allowance, used })
 
   purpose = if span.minutes() >= 120 {
     Purpose.trial
@@ -127,6 +119,10 @@ fn Builder.free_lawyer(edit self, side: [Lawyer], span: Span) -> Lawyer? {
   busy = @diary.engagements.filter(away => away.span.overlaps(span)).map(away => away.lawyer)
   free = side.filter(lawyer => not busy.has(lawyer))
   if free.is_empty() { none } else { @pick(free) }
+}
+
+fn Builder.file(edit self, number: CaseNumber, case: Case) {
+  if not @diary.file(number, case) { panic("each made-up case has its own number") }
 }
 
 fn Builder.book(edit self, number: CaseNumber, hearing: Hearing) {
