@@ -80,9 +80,9 @@ are in the named files of site/src.
   the day asked for until 366 days from today. A case that hasn't reached trial gets one if there is one.
 - Among the workable times that fit the line, a step to a later session skips no session. The last
   day in time is the latest within the allowance, even if that's tomorrow, and is found if there is one.
-- An offer has the right days left, and carries her ruling on the delay. It has an override only if
-  it's late and she typed `!`. A line that can be read and has an offer is objected to just when
-  the diary would refuse that offer.
+- An offer has the right days left and purpose, and carries her ruling on the delay. It has an
+  override only if it's late and she typed `!`, and then its reason has a letter or a digit. A line
+  that can be read and has an offer is objected to just when the diary would refuse that offer.
 
 **The page** (`desk`, `app`, `listings`)
 

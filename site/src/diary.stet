@@ -205,6 +205,10 @@ pub fn Diary.file(edit self, number: CaseNumber, case: Case) -> Bool {
 
 // Notes that a lawyer will be elsewhere. Returns false if they're already spoken for.
 pub fn Diary.engage(edit self, away: Engagement) -> Bool {
+  spec is_engaged = any other in old @engagements { clash(other, away) }
+  spec is_due = any _, case in old @cases { case.needs(away.lawyer) and holds(case, away.span) }
+  spec may_be_due = any order in old @orders { (old self).would_block_undo(away, order) }
+  claim result == not (is_engaged or is_due or may_be_due)
   claim if result { @engagements == old @engagements + [away] } else { identical(self, old self) }
   claim @today == old @today and identical(@cases, old @cases) and @orders == old @orders
 

@@ -37,7 +37,7 @@ spec fn span_wanted(diary: Diary, entry: Entry, passes: Size) -> Span? {
   find(diary, wish, try (try entry.when).day(diary.today), passes)
 }
 
-// Whether an offer is for the case that was typed, and tells the truth about its allowance.
+// Whether an offer is for the case and purpose typed, and tells the truth about the allowance.
 spec fn is_faithful(diary: Diary, entry: Entry, draft: Draft, made: Offer) -> Bool {
   case = diary.cases.get(made.number) else return false
   wish = wish_in(entry) else return false
@@ -46,6 +46,7 @@ spec fn is_faithful(diary: Diary, entry: Entry, draft: Draft, made: Offer) -> Bo
   is_late = delay > in_hand
   sooner = if is_late { search.latest_day(diary, wish, diary.today + in_hand) } else { none }
   entry.number == made.number
+    and made.hearing.purpose == (entry.purpose else case.next?.purpose else :status)
     and made.hearing.is_counted == draft.is_counted
     and made.days_left == in_hand - delay
     and made.hearing.override == if is_late { entry.override } else { none }
