@@ -6,11 +6,34 @@ lawyers are free, with margin notes on the days that it skipped. Enter books the
 a sentence to read to the room, and clears the line for the next case.
 
 It's written in Stet, whose pages are experimental, and it has only been tried in Chromium. There's
-no server: the diary is saved in the browser. The county, its people and its rules are made up.
+no server: the diary is saved in the browser, where it outlasts a crash. If it can't be saved, the page
+says so, and asks before it's closed. The county, its people and its rules are made up.
 
     stet run --watch    # serves the page, and prints its address
     stet test           # runs the tests, a few of which need Chromium
     stet prove          # proves the claims
+
+## Questions for the owner
+
+The spec doesn't settle these. The first three can leave the record wrong, so they need an answer
+before a release.
+
+1. **Should `=` be plain text inside a reason?** It's the ruling's key everywhere. So
+   `415 3w 30 ! backlog = 3 weeks` excludes the delay, which puts the date in time, and no reason is
+   noted. The slip shows this, but she may not look. If it were text there, a ruling that's made after
+   the reason would need another key.
+2. **Should the diary warn when its date isn't the real one?** If she doesn't rise, or rises to a
+   sitting that's days away, `3w` counts from the date at the top of the page. It will then book a
+   day that has really passed. Following the clock would rule out trying several days' calls at once.
+3. **Can a trial be put off on its own day?** Such a case now takes no more dates, so she can't
+   record that order. Allowing it needs a rule on whether the count starts again.
+4. **Should an unbooked line be kept for longer?** A reload or a rise clears it, and picking a case
+   from the call or the register replaces it. Each could keep the words after the case instead.
+5. **Should lawyers' engagements go on being made up?** They cover a new diary's first 16 weeks, and
+   none can be entered. After that, nobody is ever away.
+6. **Will more than one tab be in use?** Browsers don't lock their storage, so of two saves within a
+   few milliseconds, one may be lost. And ↓ counts steps, so if another tab fills a session that she
+   stepped past, her offer moves on by one. Allowing only one tab would end both.
 
 ## Using it
 
@@ -86,8 +109,8 @@ are in the named files of site/src.
 
 **The page** (`desk`, `app`, `listings`)
 
-- A refused entry keeps her typing, her ruling on the delay and the session that she stepped to,
-  even if it's refused because another tab took the time. Booking clears the line only once the
+- A refused entry keeps her typing, her ruling on the delay and how many sessions she stepped past,
+  even if it's refused because another tab changed the diary. Booking clears the line only once the
   diary has accepted a hearing, and no handler books an entry another way. This rests on Stet's
   model of a page, which is experimental.
 - The list that a day is drawn from has all of that day's hearings and no others, in order, each
@@ -96,7 +119,8 @@ are in the named files of site/src.
 ## What's checked as it runs
 
 A saved diary is checked against the first three rules above each time that it's read. If it breaks
-one, the page says so and starts a new one. An undo checks that the time it gives back is still free.
+one, the page says so and starts a new one, or goes back to one that an earlier version left. An undo
+checks that the time it gives back is still free.
 
 ## What's only tested
 
@@ -112,8 +136,7 @@ The proofs stop at these, which are tested:
 - That an engagement added after a move can't block its undo.
 
 So is everything else: the margin notes, the sentence, saving, two tabs at once, asking before the
-court rises, and the figures and bars. Browsers don't lock their storage, so if two tabs save in the
-same instant, one booking may be lost.
+court rises, and the figures and bars. Outlasting a real crash has only been tried by hand.
 
 ## The code
 

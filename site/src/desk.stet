@@ -80,7 +80,7 @@ pub fn toggle_counting() {
 
 // Books the hearing that's on offer.
 pub fn book() {
-  // A refused entry keeps her typing, her ruling on the delay and the session that she stepped to.
+  // A refused entry keeps her typing, her ruling on the delay and her count of steps.
   claim if @was_refused { @draft == old @draft }
   claim if old @answer.objection is not none { @draft == old @draft }
   claim @draft == old @draft
