@@ -13,28 +13,6 @@ says so, and asks before it's closed. The county, its people and its rules are m
     stet test           # runs the tests, a few of which need Chromium
     stet prove          # proves the claims
 
-## Questions for the owner
-
-The spec doesn't settle these. The first three can leave the record wrong, so they need an answer
-before a release.
-
-1. **Should `=` be plain text inside a reason?** It's the ruling's key everywhere. So
-   `415 3w 30 ! backlog = 3 weeks` excludes the delay, which puts the date in time, and no reason is
-   noted. The slip shows this, but she may not look. If it were text there, a ruling that's made after
-   the reason would need another key.
-2. **Should the diary warn when its date isn't the real one?** If she doesn't rise, or rises to a
-   sitting that's days away, `3w` counts from the date at the top of the page. It will then book a
-   day that has really passed. Following the clock would rule out trying several days' calls at once.
-3. **Can a trial be put off on its own day?** Such a case now takes no more dates, so she can't
-   record that order. Allowing it needs a rule on whether the count starts again.
-4. **Should an unbooked line be kept for longer?** A reload or a rise clears it, and picking a case
-   from the call or the register replaces it. Each could keep the words after the case instead.
-5. **Should lawyers' engagements go on being made up?** They cover a new diary's first 16 weeks, and
-   none can be entered. After that, nobody is ever away.
-6. **Will more than one tab be in use?** Browsers don't lock their storage, so of two saves within a
-   few milliseconds, one may be lost. And ↓ counts steps, so if another tab fills a session that she
-   stepped past, her offer moves on by one. Allowing only one tab would end both.
-
 ## Using it
 
 Type a case, an interval and a length, in that order. The rest is optional.
@@ -54,7 +32,7 @@ Type a case, an interval and a length, in that order. The rest is optional.
 | = | Counts this delay against the allowance, or excludes it |
 | ↓ and ↑ | Step through the workable sessions. From a late date, ↑ goes to the last day in time |
 | Space | On a clear line, calls the next case |
-| Ctrl+Z or ⌘Z | Undoes the last booking and puts its line back, unless you've typed something new |
+| Ctrl+Z or ⌘Z | Undoes the last booking and puts its line back. While new text is on the line, it edits that instead |
 | Page Up, Page Down, Esc | Turn the pages, and clear the line |
 | Tab, then ↓ and ↑ | Scroll the page, in a window that's too small for it |
 | F1, F2, F4 | Open the guide, list all the cases, and rise for the day |
@@ -72,8 +50,16 @@ Type a case, an interval and a length, in that order. The rest is optional.
 - The diary keeps its own date. A new one starts on the first court day from today, and it moves on
   only when the court rises, which needs every case to have a date. Until then all of the day's
   bookings can be undone, latest first, even after a reload.
-- If another tab has changed the diary since she was shown it, booking, undoing and rising do
-  nothing but say so and show her the newer one.
+
+## Limits
+
+- A reload, a rise or picking a case drops an unbooked line.
+- The lawyers' made-up engagements cover a new diary's first 16 weeks, and none can be entered.
+  After that, nobody is away.
+- The diary is meant for one tab. If a second has changed it since she was shown it, booking, undoing
+  and rising do nothing but say so and show her the newer one. But of two saves within a few
+  milliseconds, one may be lost. And ↓ counts steps, so if the second tab fills a session that she
+  stepped past, her offer moves on by one.
 
 ## What's proved
 
