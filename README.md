@@ -29,7 +29,7 @@ Type a case, an interval and a length, in that order. The rest is optional.
 | Key | What it does |
 |-|-|
 | Enter | Books the date on offer |
-| = | Counts this delay against the allowance, or excludes it |
+| = or F8 | Counts this delay against the allowance, or excludes it. While the line has a `!`, `=` is plain text, and the button shows F8 |
 | ↓ and ↑ | Step through the workable sessions. From a late date, ↑ goes to the last day in time |
 | Space | On a clear line, calls the next case |
 | Ctrl+Z or ⌘Z | Undoes the last booking and puts its line back. While new text is on the line, it edits that instead |
@@ -115,6 +115,7 @@ The proofs stop at these, which are tested:
 - A date's weekday, and which days and afternoons the court is shut. The sessions are compared with
   the holidays' rules for 28 years.
 - How the shorthand is read, including which day an interval means, and the words of a reason.
+- That typing a reason never changes the ruling, for each printable ASCII character.
 - That each press of ↓ takes just one step, and that ↑ rewrites the line for the last day in time.
 - That Enter books the hearing on offer, and that the keys, the buttons and the field are wired to the desk.
 - That the page draws what's proved. So it's tests that find an override beside its date in the diary,

@@ -16,6 +16,9 @@ pub live waiting = @call.filter(listing => listing.case.awaits_date())
 
 pub var draft = Draft {}
 
+// A reason may have an =, so that isn't the ruling's key once the line has the mark for one.
+pub live is_equals_text = @draft.line.has('!')
+
 // Whether Enter has been refused for the draft as it stands.
 pub var was_refused = false
 

@@ -9,6 +9,7 @@ pub view Guide(on.start_afresh) {
       <p>"Type a case, an interval and a length. The rest is optional."</p>
       <Crib/>
       <p>"For example: " <code>"415 6w 2h trial am ! witness abroad"</code></p>
+      <p>"While the line has a !, an = is plain text. F8 changes the ruling on any line."</p>
       <p>"Typing a case that already has a date moves it."</p>
     </section>
     <section>

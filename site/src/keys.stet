@@ -19,7 +19,8 @@ pub type Action =
 
 pub const commands: List<Command<Action>> = [
   Command { id: :call_next, label: "Call the next case, from a clear line", keys: "space" },
-  Command { id: :toggle_counting, label: "Count or exclude this delay", keys: "=" },
+  Command { id: :toggle_counting, label: "Count or exclude this delay", keys: "f8" },
+  Command { id: :toggle_counting, label: "The same, unless the line has a !", keys: "=" },
   Command { id: :later, label: "Offer the next workable session", keys: "down" },
   Command { id: :earlier, label: "Step back, or to the last day in time", keys: "up" },
   Command { id: :previous_week, label: "Turn back a week", keys: "pageup" },
@@ -53,7 +54,7 @@ pub fn run(chosen: Action) {
 pub fn press(event: KeyEvent) {
   pressed = shortcuts.keys_of(event) else return
   if commands.first_where(command => command.keys == pressed) is some(command)
-      and applies(command.id, event) {
+      and applies(command, event) {
     event.prevent_default()
     if not event.repeat or may_repeat(command.id) { run(command.id) }
   } else if not event.in_text_field {
@@ -61,9 +62,10 @@ pub fn press(event: KeyEvent) {
   }
 }
 
-fn applies(chosen: Action, event: KeyEvent) -> Bool {
-  match chosen {
+fn applies(command: Command<Action>, event: KeyEvent) -> Bool {
+  match command.id {
     :call_next => desk.draft.line.is_empty() and not is_on_a_button(event)
+    :toggle_counting => not (command.keys == "=" and desk.is_equals_text)
     // While she types, she's undoing a slip of the finger, and not a date that the room has heard.
     :undo => not desk.has_new_typing
     // After a Tab the arrows scroll, since a small window can't show the whole week.

@@ -136,7 +136,7 @@ fn slip_after(begun: Str, key: Str, has_strayed: Bool) -> (Text, List<Text>) {
 test "a key does the same after a stray click as it does on the line" {
   set_time_limit(120s)
   begun = each("", "412 3w", "415 3w 30 ! René")
-  key = each("4", "w", "!", "é", "space", "backspace", "enter", "=", "down", "up", "escape")
+  key = each("4", "w", "!", "é", "space", "backspace", "enter", "=", "f8", "down", "up", "escape")
   expect slip_after(begun, key, true) == slip_after(begun, key, false)
 }
 
@@ -145,7 +145,7 @@ test "the desk's keys do nothing while a sheet or a question lies over it" {
   for number in [412, 415, 420, 433] { enter(tab, "{number} 1w 30") }
   booked = tab.stored(:unsent, "diary")
   tab.press(each("f1", "f4"))
-  for key in ["ctrl+z", "=", "4", "escape"] { tab.press(key) }
+  for key in ["ctrl+z", each("=", "f8"), "4", "escape"] { tab.press(key) }
   expect tab.stored(:unsent, "diary") == booked
   expect tab.value(line) == "" and tab.is_visible("Delay counts")
 }

@@ -56,7 +56,9 @@ pub view Line() {
       on.click={keys.run(:toggle_counting)}
     >
       if desk.draft.is_counted { "Delay counts" } else { "Delay excluded" }
-      <kbd aria-hidden="true">"="</kbd>
+      <kbd aria-hidden="true">
+        if desk.is_equals_text { "F8" } else { "=" }
+      </kbd>
     </button>
     <button class="primary">"Book"<kbd aria-hidden="true">"Enter"</kbd></button>
     <button

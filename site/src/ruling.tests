@@ -1,6 +1,6 @@
 // The ruling on the delay changes when the clerk means it to, and never as she types a reason.
 import test_tabs { css, open_tab }
-import ./clerk { line, on_day, open_with, shown, type_more }
+import ./clerk { enter, line, on_day, open_with, shown, type_more }
 import ./fixtures { small_diary }
 
 with test_tabs
@@ -30,4 +30,53 @@ test "each character of a reason is only text, even after a stray click" {
     typed += character
     expect tab.is_visible(ruling) and tab.value(line) == typed
   }
+}
+
+test "F8 excludes the delay after a reason, which then isn't needed" {
+  tab = open_tab("/")
+  type_more(tab, "415 3w 30 ! lab late")
+  for key in ["f8", "enter"] { tab.press(key) }
+  expect shown(tab, ".sentence strong") == ["Tuesday, March 23, at 2:00 in the afternoon"]
+  expect shown(tab, ".ruling")
+    == ["The delay of 22 days is excluded from the allowance, leaving 11 days."]
+  expect shown(tab, ".override").is_empty()
+}
+
+test "= is the ruling's key again once the ! has gone, and the button says which key works" {
+  tab = open_with(small_diary())
+  type_more(tab, "415 3w 30 !")
+  expect shown(tab, ".counting kbd") == ["F8"]
+  tab.press("backspace")
+  expect shown(tab, ".counting kbd") == ["="]
+  tab.press("=")
+  expect tab.is_visible("Delay excluded") and tab.value(line) == "415 3w 30 "
+}
+
+test "each press of F8 changes the ruling once, on any line" {
+  typed = each("", "har", "412 3w 30", "415 3w 30 !")
+  tab = open_with(small_diary())
+  type_more(tab, typed)
+  tab.key_down("f8")
+  tab.key_repeat("f8")
+  tab.key_up("f8")
+  expect tab.is_visible("Delay excluded") and tab.value(line) == typed
+  tab.press("f8")
+  expect tab.is_visible("Delay counts")
+}
+
+// Stet's toasts have a use of their own for F8.
+test "F8 changes the ruling while a toast is showing" {
+  tab = open_with(small_diary())
+  enter(tab, "415 3w 30 ! lab late")
+  tab.press("ctrl+z")
+  expect tab.count(css(".toast")) == 1
+  tab.press("f8")
+  expect tab.is_visible("Delay excluded") and tab.is_focused(line)
+}
+
+test "the guide gives both of the ruling's keys" {
+  tab = open_with(small_diary())
+  tab.press("f1")
+  expect tab.has_text(css(".guide p"), "While the line has a !, an = is plain text.")
+  expect ["F8", "="].all(key => shown(tab, ".guide kbd").has(key))
 }
