@@ -29,3 +29,8 @@ pub fn type_more(tab: BrowserTab, text: Str) {
     tab.press(if character == ' ' { "space" } else { "{character}" })
   }
 }
+
+pub fn rise(tab: BrowserTab) {
+  tab.press("f4")
+  tab.click("Rise")
+}

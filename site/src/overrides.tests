@@ -1,6 +1,6 @@
 // An override stays noted beside its date, wherever the page shows that date.
 import test_tabs { BrowserTab }
-import ./clerk { enter, line, on_day, open_with, shown, type_more }
+import ./clerk { enter, line, on_day, open_with, rise, shown, type_more }
 import ./fixtures { book, feb, overdue_diary, span }
 
 with test_tabs
@@ -20,11 +20,6 @@ fn in_register(tab: BrowserTab) -> List<Text> {
   noted = shown(tab, "tbody .wrap").filter(text => text.contains("Override"))
   tab.press("escape")
   noted
-}
-
-fn rise(tab: BrowserTab) {
-  tab.press("f4")
-  tab.click("Rise")
 }
 
 test "an override is asked for, read out and noted, whether the delay is counted or excluded" {
