@@ -43,9 +43,12 @@ pub proof fn nothing_is_refused_without_cause(diary: Diary, number: CaseNumber, 
   spec case = diary.cases[number]
   spec delay = if hearing.is_counted { hearing.span.day - diary.today } else { 0 }
   spec is_allowed = case.used + delay <= case.allowance or hearing.override is not none
-  spec awaits_trial = every past in case.heard { past.purpose != :trial }
+  spec was_tried = case.next is none
+    and case.heard.last() is some(latest)
+    and latest.purpose == :trial
+    and latest.span.day < diary.today
   claim (diary.refusal(number, hearing) is none)
-    == (awaits_trial and is_allowed and is_free(diary, number, hearing.span))
+    == (not was_tried and is_allowed and is_free(diary, number, hearing.span))
 
   workable_means_free(diary, number, hearing.span)
 }

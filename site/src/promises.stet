@@ -99,3 +99,27 @@ pub fn book_and_undo(edit diary: Diary, number: CaseNumber, hearing: Hearing, dr
   diary.book(number, hearing, draft)
   _ = diary.undo()
 }
+
+// A trial that was put off is still on the record, but doesn't excuse its case from having a date.
+pub proof fn no_untried_case_is_left_without_a_date(diary: Diary) {
+  claim every _, case in diary.cases {
+    if diary.can_rise() and case.next is none { case.heard.last()?.purpose == :trial }
+  }
+}
+
+// This is never called either. No booking, even one that puts off a trial, gives back a day that
+// was counted or takes a hearing off the record, and nor does the rise that follows it.
+pub fn book_and_rise(edit diary: Diary, number: CaseNumber, hearing: Hearing, draft: Draft) {
+  require diary.cases.has(number)
+
+  spec was = old diary.cases[number]
+  spec delay = if hearing.is_counted { hearing.span.day - old diary.today } else { 0 }
+  claim diary.cases[number].used >= was.used
+  claim diary.cases[number].heard.starts_with(was.heard)
+  claim if succeeds {
+    diary.cases[number].days_left(diary.today) == was.allowance - was.used - delay
+  }
+
+  diary.book(number, hearing, draft)
+  _ = diary.rise()
+}
