@@ -46,10 +46,14 @@ Type a case, an interval and a length, in that order. The rest is optional.
 - A date that leaves no days is in time. One that leaves the case over needs a reason, even if the
   case was over already. A reason that isn't needed isn't noted.
 - A case has one next hearing. Booking it again moves that, keeps its purpose unless another is
-  typed, and gives back the days that haven't passed. Once its trial day comes, it takes no more dates.
+  typed, and gives back the days that haven't passed.
+- On its trial day a case is on trial, and may be booked like any other, for trial unless another
+  purpose is typed. It's then no longer on trial, its count goes on from where it stood, and the
+  day's hearing stays on the record. If the court rises without giving it a date, it has reached
+  trial, and takes no more.
 - The diary keeps its own date. A new one starts on the first court day from today, and it moves on
-  only when the court rises, which needs every case to have a date. Until then all of the day's
-  bookings can be undone, latest first, even after a reload.
+  only when the court rises, which needs every case that still awaits trial to have a date. Until
+  then all of the day's bookings can be undone, latest first, even after a reload.
 
 ## Limits
 
@@ -75,8 +79,10 @@ are in the named files of site/src.
 - A counted delay takes its calendar days from the allowance, and an excluded one takes none.
 - A booking changes no other case and no engagement, and a refused one changes nothing.
 - A booking followed by an undo leaves the diary exactly as it was.
-- The court can rise just when some case has a date and all the others have one or have reached
-  trial. It rises to the first day on which a case is due.
+- No booking gives back a day that was counted, even if it puts off a trial, and nor does the rise
+  after it. The case is left with what it had in hand, less the new delay if that counts.
+- The court can rise just when some case has a date, and each of the others has one or was last here
+  for its trial. It rises to the first day on which a case is due.
 - Rising keeps every engagement, and every case with its days left. Each hearing, with its override,
   goes on the record if its day has come and otherwise stays booked. Nothing leaves the record.
 

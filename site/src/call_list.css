@@ -50,11 +50,11 @@ li button {
   opacity: 1;
 }
 
-li button:hover:enabled {
+li button:hover {
   background: var(--paper-bright);
 }
 
-li button[aria-current="true"]:enabled {
+li button[aria-current="true"] {
   background: var(--highlight);
 }
 

@@ -26,7 +26,7 @@ pub view CallList() {
           "Rise until {wording.short_date(day)}"<kbd aria-hidden="true">"F4"</kbd>
         </button>
       } else if desk.waiting.is_empty() {
-        <p>"Every case has reached trial."</p>
+        <p>"Every case is on trial, or has reached trial."</p>
       } else {
         <p>"The court rises once every case has its next date."</p>
       }
@@ -42,7 +42,6 @@ view Row(listing: Listing) {
     <button
       class="plain"
       aria-current={listing.number == desk.answer.number}
-      disabled={case.has_reached_trial()}
       on.click={desk.call_case(listing.number)}
     >
       <code>"{listing.number} "</code>
@@ -55,7 +54,7 @@ view Row(listing: Listing) {
 view Standing(case: Case) {
   days_left = case.days_left(desk.diary.today)
 
-  if case.has_reached_trial() {
+  if case.is_on_trial(desk.diary.today) {
     <small>"on trial"</small>
   } else {
     <small class.short={days_left < few_days}>{wording.balance(days_left)}</small>

@@ -61,14 +61,14 @@ test "the court rises only when the call is done, and an override outlasts its d
   expect shown(tab, ".masthead b") == ["Monday, January 25, 2027"]
   expect shown(tab, ".call li") == ["415 Ferreira on trial Theft Override: witness abroad"]
   expect tab.is_disabled("Undo") and tab.is_focused(line)
-  enter(tab, "415 1w 30")
-  expect shown(tab, ".refusal")
-    == ["Not booked. State v. Ferreira has reached trial, and needs no more dates."]
 
   tab.press("f4")
   tab.click("Rise")
   expect shown(tab, ".call small") == ["42 days left", "42 days left"]
   expect on_day(tab, "Mon Jan 25", ".override") == ["Override: witness abroad"]
+  enter(tab, "415 1w 30")
+  expect shown(tab, ".refusal")
+    == ["Not booked. State v. Ferreira has reached trial, and needs no more dates."]
 }
 
 test "two tabs that both rise only end one day" {

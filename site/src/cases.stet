@@ -65,9 +65,20 @@ pub fn Case.latest_override(self) -> Reason? {
   @hearings().last()?.override
 }
 
-pub fn Case.has_reached_trial(self) -> Bool { @heard.any(hearing => hearing.purpose == :trial) }
+// The day on which the case came for trial, unless that trial was put off.
+fn Case.trial_day(self) -> Day? {
+  latest = try @heard.last()
+  if @next is none and latest.purpose == :trial { latest.span.day } else { none }
+}
 
-pub fn Case.awaits_date(self) -> Bool { @next is none and not @has_reached_trial() }
+// Until the court rises, a case that's on trial can still be given a date, though it needs none.
+pub fn Case.is_on_trial(self, today: Day) -> Bool { @trial_day() == today }
+
+pub fn Case.has_reached_trial(self, today: Day) -> Bool {
+  @trial_day() is some(day) and day < today
+}
+
+pub fn Case.awaits_date(self) -> Bool { @next is none and @trial_day() is none }
 
 // What would be left of the allowance on the day of a hearing. It's negative if that's too late.
 pub fn Case.days_left_on(self, day: Day, today: Day, is_counted: Bool) -> Int {

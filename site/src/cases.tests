@@ -21,5 +21,7 @@ test "when its day comes a case needs a new date, unless it came for trial" {
   expect not set_for(jan(12)).after_waiting(jan(8), jan(11)).awaits_date()
   expect set_for(jan(11)).after_waiting(jan(8), jan(11)).awaits_date()
   tried = set_for(jan(11), purpose: :trial).after_waiting(jan(8), jan(11))
-  expect tried.has_reached_trial() and not tried.awaits_date()
+  expect tried.is_on_trial(jan(11)) and not tried.has_reached_trial(jan(11))
+  expect tried.has_reached_trial(jan(12)) and not tried.is_on_trial(jan(12))
+  expect not tried.awaits_date()
 }

@@ -82,7 +82,7 @@ pub fn Diary.is_workable(self, number: CaseNumber, span: Span) -> Bool {
 // Why a hearing can't be booked, or none if it can.
 pub fn Diary.refusal(self, number: CaseNumber, hearing: Hearing) -> Refusal? {
   case = @cases.get(number) else return :no_such_case
-  if case.has_reached_trial() { return :reached_trial }
+  if case.has_reached_trial(@today) { return :reached_trial }
   if not @is_workable(number, hearing.span) { return :not_free }
   days_left = case.days_left_on(hearing.span.day, @today, hearing.is_counted)
   if days_left < 0 and hearing.override is none { :beyond_allowance } else { none }
@@ -136,7 +136,10 @@ pub fn Diary.next_sitting(self) -> Day? {
 
 // The court stays until every case has a date, so that no allowance runs out unseen.
 pub fn Diary.can_rise(self) -> Bool {
-  spec is_call_done = every _, case in @cases { case.next is not none or case.has_reached_trial() }
+  spec is_call_done = every _, case in @cases {
+    case.next is not none or case.heard.last()?.purpose == :trial
+  }
+
   claim result == (is_call_done and any _, case in @cases { case.next is not none })
 
   @next_sitting() is not none and not @cases.any((_, case) => case.awaits_date())

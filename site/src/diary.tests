@@ -140,5 +140,8 @@ test "the court rises once every case has a date, and a case that reaches trial 
   expect diary.today == jan(21) and diary.undo() is none
   expect diary.cases[420].awaits_date() and not diary.cases[433].awaits_date()
   expect diary.cases[415].heard == [late]
+
+  book(edit diary, 420, span(jan(26), 930, 1000))
+  expect diary.rise()
   expect book(edit diary, 415, span(jan(25), 930, 1000)) fails Refusal.reached_trial
 }

@@ -54,6 +54,8 @@ view CountingRules() {
       "A date that leaves no days is still in time. One that leaves the case over needs the judge’s reason, even if it was over already."
     </li>
     <li>"Moving a date gives back the days that haven’t yet passed."</li>
-    <li>"The count stops for good on the day of the trial."</li>
+    <li>
+      "A trial can be put off on its own day, and the count goes on from where it stood. If the court rises without giving it a date, the case has reached trial, and the count stops for good."
+    </li>
   </ol>
 }

@@ -1,6 +1,6 @@
 // Turns what the clerk has typed into a hearing that she can book, or says what's in the way.
 import ./calendar { Day, Session, Span }
-import ./cases { Case, CaseNumber, Hearing }
+import ./cases { Case, CaseNumber, Hearing, Purpose }
 import ./diary { Diary, Draft }
 import ./margin { Note }
 import ./search { Wish, suits }
@@ -33,7 +33,7 @@ pub fn last_open_day(diary: Diary) -> Day { diary.today + days_ahead }
 // The time that a line asks for. The search starts on the day that was typed.
 spec fn span_wanted(diary: Diary, entry: Entry, passes: Size) -> Span? {
   wish = try wish_in(entry)
-  if (try diary.cases.get(wish.number)).has_reached_trial() { return none }
+  if (try diary.cases.get(wish.number)).has_reached_trial(diary.today) { return none }
   find(diary, wish, try (try entry.when).day(diary.today), passes)
 }
 
@@ -45,8 +45,9 @@ spec fn is_faithful(diary: Diary, entry: Entry, draft: Draft, made: Offer) -> Bo
   delay = if draft.is_counted { made.hearing.span.day - diary.today } else { 0 }
   is_late = delay > in_hand
   sooner = if is_late { search.latest_day(diary, wish, diary.today + in_hand) } else { none }
+  usual: Purpose = if case.is_on_trial(diary.today) { :trial } else { :status }
   entry.number == made.number
-    and made.hearing.purpose == (entry.purpose else case.next?.purpose else :status)
+    and made.hearing.purpose == (entry.purpose else case.next?.purpose else usual)
     and made.hearing.is_counted == draft.is_counted
     and made.days_left == in_hand - delay
     and made.hearing.override == if is_late { entry.override } else { none }
@@ -79,7 +80,7 @@ fn Answer.fill_in(edit self, diary: Diary, entry: Entry, draft: Draft) -> Text? 
   number = CaseNumber.of(typed_number) else return "A case number has three digits."
   case = diary.cases.get(number) else return "There is no case {number}."
   @number = number
-  if case.has_reached_trial() {
+  if case.has_reached_trial(diary.today) {
     return "{case.title()} has reached trial, and needs no more dates."
   }
 
@@ -140,8 +141,9 @@ fn hearing_for(diary: Diary, case: Case, entry: Entry, span: Span, is_counted: B
   claim result.override
     == if case.days_left_on(span.day, diary.today, is_counted) < 0 { entry.override } else { none }
 
-  // A hearing that's being moved keeps its purpose, so that a trial doesn't quietly stop being one.
-  purpose = entry.purpose else case.next?.purpose else :status
+  // A trial that's moved or put off mustn't quietly stop being one.
+  usual: Purpose = if case.is_on_trial(diary.today) { :trial } else { :status }
+  purpose = entry.purpose else case.next?.purpose else usual
   var hearing = Hearing { span, purpose, is_counted }
   if case.days_left_on(span.day, diary.today, is_counted) < 0 { hearing.override = entry.override }
   hearing

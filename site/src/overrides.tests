@@ -63,7 +63,12 @@ test "each override stays beside its own date, on its day and afterward" {
   rise(tab)
   expect on_day(tab, "Tue Jan 12", ".override") == ["Override: witness abroad"]
   expect on_day(tab, "Thu Jan 14", ".override") == ["Override: counsel ill"]
-  expect in_register(tab) == ["Reached trial, Thu Jan 14 Override: counsel ill"]
+  expect in_register(tab) == ["On trial, Thu Jan 14 Override: counsel ill"]
+
+  if not is_counted { tab.press("=") }
+  enter(tab, "441 1d 2h ! no jury")
+  expect on_day(tab, "Thu Jan 14", "li") == ["9:30 Szabo 441 trial 2h Override: counsel ill"]
+  expect in_register(tab) == ["Trial, Fri Jan 15 Override: no jury"]
 }
 
 test "an override stays while another case is booked, and comes back when a move is undone" {

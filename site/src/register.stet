@@ -12,7 +12,7 @@ pub data Row {
   name: Text,
   charge: Text,
   lawyers: Text,
-  // This is the day of its next hearing, or else of the trial that it has reached.
+  // This is the day of its next hearing, or else of its trial.
   date: time.Date?,
   standing: Text,
   override: Text,
@@ -29,7 +29,9 @@ fn row_for(number: CaseNumber, case: Case) -> Row {
     charge: case.charge,
     lawyers: "{case.prosecutor.title}, {case.defender.title}",
     date: latest.map(hearing => date_of(hearing.span.day)),
-    standing: if case.has_reached_trial() {
+    standing: if case.is_on_trial(desk.diary.today) {
+      "On trial"
+    } else if case.has_reached_trial(desk.diary.today) {
       "Reached trial"
     } else {
       case.next?.purpose.label else "Needs a date"

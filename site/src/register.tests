@@ -51,5 +51,5 @@ test "a case's row gives its next hearing or its trial, and not one that's over"
   enter(tab, "420 2w 30")
   tab.press("f2")
   expect shown(tab, "tbody .wrap")
-    == ["Reached trial, Mon Jan 11", "Status, Mon Jan 25", "Needs a date", "Needs a date"]
+    == ["On trial, Mon Jan 11", "Status, Mon Jan 25", "Needs a date", "Needs a date"]
 }

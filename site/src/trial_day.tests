@@ -1,6 +1,8 @@
 // A trial can be put off on its own day, until the court rises.
-import test_tabs { BrowserTab, css, open_tab }
-import ./clerk { enter, line, rise, shown, type_more }
+import test_tabs { BrowserTab, css, open_tab, wait }
+import ./clerk { enter, line, open_with, rise, shown, type_more }
+import ./diary { Diary }
+import ./fixtures { case, jan }
 
 with test_tabs
 
@@ -78,4 +80,25 @@ test "if the court rises without giving it a date, the case has reached trial" {
   enter(tab, "144 4w 2h")
   expect shown(tab, ".refusal")
     == ["Not booked. State v. Rhodes has reached trial, and needs no more dates."]
+  tab.press("f2")
+  type_more(tab, "rhodes")
+  wait(1s)
+  expect shown(tab, "tbody .wrap") == ["Reached trial, Tue Mar 2"]
+}
+
+test "a trial can be put off again and again, and only its excluded delays cost nothing" {
+  var diary = Diary(jan(8))
+  expect diary.file(412, case("Hartley", :adeyemi, :pike))
+  tab = open_with(diary)
+  enter(tab, "412 3d 2h trial")
+  for (typed, left) in [
+    ("2d 2h", "55 days left"), ("1w 2h=", "55 days left"), ("1d 2h", "54 days left"),
+  ] {
+    rise(tab)
+    expect tab.is_visible("Every case is on trial, or has reached trial.")
+    tab.click(css(".call button"))
+    type_more(tab, typed)
+    tab.press("enter")
+    expect shown(tab, ".call small") == [left]
+  }
 }
