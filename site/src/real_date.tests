@@ -1,6 +1,9 @@
 // The page warns while the diary's date is behind the real one.
-import test_tabs { css, open_tab, wait }
+import clock { FakeClock }
+import json
+import test_tabs { css, open_blank_tab, open_tab, wait }
 import ./clerk { enter, line, shown }
+import ./fixtures { day, diary_on }
 
 with test_tabs
 
@@ -23,4 +26,36 @@ test "a diary that's left behind says so, and still books a day that has passed"
   tab.type(line, "412 4w 30")
   expect shown(tab, ".date strong, .passed") == ["Tuesday, March 30 at 12:00"]
   expect tab.count(css(".behind")) == 1
+}
+
+test "each warning shows just when its day is before the real date, where she is" {
+  set_time_limit(120s)
+
+  // It will be just after 11:00 UTC on Wednesday, March 3.
+  (zone, real_date) = each(("Etc/GMT+12", "2027-03-02"), ("Pacific/Kiritimati", "2027-03-04"))
+  days_behind = each(-1, 0, 1, 2)
+  tab = open_blank_tab()
+  tab.set_time_zone(zone)
+  wait(50h)
+  tab.visit("/")
+  tab.store(:unsent, "diary", json.encode(diary_on(day(real_date) - days_behind)))
+  expect tab.is_visible(css(".behind")) == (days_behind > 0)
+  for interval in [1, 2] {
+    tab.type(line, "412 {interval}d 30")
+    expect tab.is_visible(css(".passed")) == (interval < days_behind)
+  }
+}
+
+test "after a night in which the computer slept, her first key brings the notice, wherever it lands"
+    with Clock = FakeClock() {
+  (evening, morning) = each(("escape", "4"), ("4", "shift"), ("h", "down"), ("f1", "escape"))
+  tab = open_tab("/")
+  tab.press(evening)
+  Clock.jump_after(1ms, 24h)
+  wait(2ms)
+  tab.press(morning)
+  expect tab.has_text(
+    css(".behind"),
+    "Today is Tuesday, March 2, but the diary is still at Monday, March 1.",
+  )
 }
