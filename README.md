@@ -54,6 +54,9 @@ Type a case, an interval and a length, in that order. The rest is optional.
 - The diary keeps its own date. A new one starts on the first court day from today, and it moves on
   only when the court rises, which needs every case that still awaits trial to have a date. Until
   then all of the day's bookings can be undone, latest first, even after a reload.
+- While the real local date is later than the diary's, a notice gives both, and the slip says if the
+  day on offer has already passed. Enter still books it, since she may be catching up the record. An
+  open page looks at the clock at each key or click, and hourly while it's left alone.
 
 ## Limits
 
@@ -129,14 +132,15 @@ The proofs stop at these, which are tested:
 - That an engagement added after a move can't block its undo.
 
 So is everything else: the margin notes, the sentence, saving, two tabs at once, asking before the
-court rises, and the figures and bars. Outlasting a real crash has only been tried by hand.
+court rises, the warnings about the real date, and the figures and bars. Outlasting a real crash has
+only been tried by hand.
 
 ## The code
 
 In site/src, the rules have no vars or views: `calendar`, `lawyers`, `cases`, `diary`, `search`,
 `margin`, `shorthand`, `offer`, `listings` and `wording`. `promises` and `free_time` are only there
-for their claims. `cast` and `sample` make up the county, `saving` and `desk` have the state, and
-`keys` has the keyboard. The views start at `app`.
+for their claims. `cast` and `sample` make up the county, `saving`, `real_date` and `desk` have the
+state, and `keys` has the keyboard. The views start at `app`.
 
 It uses Stet's look, icons, dialog, toasts, combobox and data_table, and the key names, key caps
 and help sheet of shortcuts. It leaves out three parts:

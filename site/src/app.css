@@ -37,6 +37,14 @@
   flex-basis: 100%;
 }
 
+.behind {
+  flex-basis: 100%;
+  padding: 0.35rem 0.75rem;
+  background: var(--highlight);
+  border-radius: 4px;
+  color: var(--ink);
+}
+
 nav {
   margin-left: auto;
 }

@@ -7,6 +7,7 @@ import ./desk
 import ./diary { Diary }
 import ./keys
 import ./panels { OpenPanel }
+import ./real_date
 import ./sample
 import ./saving
 import ./slip { Slip }
@@ -34,6 +35,7 @@ view Page() {
           if saving.is_inherited { "an older copy." } else { "a new one." }
         </p>
       }
+      if real_date.today > desk.diary.today { <LeftBehind/> }
     </header>
     <main>
       <Slip/>
@@ -44,4 +46,13 @@ view Page() {
     <dialog.ConfirmDialog/>
     <toasts.ToastList/>
   </div>
+}
+
+view LeftBehind() {
+  (real, kept) = (real_date.today, desk.diary.today)
+
+  <p class="behind" role="status">
+    "Today is {wording.long_date(real, kept)}, but the diary is still at {wording.long_date(kept, real)}. "
+    "Intervals count from the diary’s date, and rising moves it on."
+  </p>
 }

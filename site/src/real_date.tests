@@ -1,8 +1,7 @@
 // The page warns while the diary's date is behind the real one.
-import clock { FakeClock }
 import json
 import test_tabs { css, open_blank_tab, open_tab, wait }
-import ./clerk { enter, line, shown }
+import ./clerk { enter, line, open_with, rise, shown }
 import ./fixtures { day, diary_on }
 
 with test_tabs
@@ -46,16 +45,40 @@ test "each warning shows just when its day is before the real date, where she is
   }
 }
 
-test "after a night in which the computer slept, her first key brings the notice, wherever it lands"
-    with Clock = FakeClock() {
-  (evening, morning) = each(("escape", "4"), ("4", "shift"), ("h", "down"), ("f1", "escape"))
-  tab = open_tab("/")
-  tab.press(evening)
-  Clock.jump_after(1ms, 24h)
-  wait(2ms)
-  tab.press(morning)
+test "her first key after midnight brings the notice, wherever it lands" {
+  (before, after) = each(("escape", "4"), ("4", "enter"), ("h", "down"), ("f1", "escape"))
+  tab = open_blank_tab()
+
+  // The page opens a minute before midnight, so its hourly look at the clock is no help.
+  wait(14h + 59m)
+  tab.visit("/")
+  tab.press(before)
+  expect not tab.is_visible(css(".behind"))
+  wait(2m)
+  tab.press(after)
   expect tab.has_text(
     css(".behind"),
     "Today is Tuesday, March 2, but the diary is still at Monday, March 1.",
   )
+}
+
+test "the notice comes by itself after midnight, and goes once the court has risen to that day" {
+  tab = open_with(diary_on(day("2027-03-01")))
+  for number in [412, 415, 420, 433] { enter(tab, "{number} 1d 30") }
+  wait(14h + 59m)
+  expect not tab.is_visible(css(".behind"))
+  wait(1h)
+  expect tab.is_visible(css(".behind"))
+  rise(tab)
+  expect not tab.is_visible(css(".behind"))
+}
+
+test "a diary from last year gives both years, and a refused date still says that it has passed" {
+  tab = open_with(diary_on(day("2026-03-02")))
+  expect tab.has_text(
+    css(".behind"),
+    "Monday, March 1, 2027, but the diary is still at Monday, March 2, 2026.",
+  )
+  enter(tab, "415 3w 30")
+  expect shown(tab, ".passed, .refusal b") == ["This day has already passed.", "Not booked."]
 }

@@ -1,13 +1,11 @@
 // The diary that's saved in this browser, which all of its tabs share.
-import locale
 import router
 import storage
-import time
-import ./calendar { Day }
 import ./diary { Diary }
+import ./real_date
 import ./sample
 
-var opened_on = real_today()
+var opened_on = real_date.read_clock()
 
 // The first versions of the page saved in `:local`, where a crash can lose a minute of bookings. A
 // diary that's there stands in until its next change is saved in `:unsent`, which outlasts one.
@@ -24,10 +22,6 @@ task guard_unsaved_bookings {
   await router.ask_before_leaving("The latest bookings couldn’t be saved. Leave, and lose them?")
 }
 
-fn real_today() -> Day {
-  (locale.local_date(Clock.now()) else time.date(Clock.now())).day_number()
-}
-
 // Saves a change to the diary that the clerk was shown. If another tab has changed that since, this
 // takes in the newer diary instead, and returns false.
 pub fn save(shown: Diary, changed: Diary) -> Bool {
@@ -41,4 +35,4 @@ pub fn save(shown: Diary, changed: Diary) -> Bool {
   is_saved
 }
 
-pub fn start_afresh() { @saved.set(sample.diary_for(real_today())) }
+pub fn start_afresh() { @saved.set(sample.diary_for(real_date.read_clock())) }

@@ -83,7 +83,8 @@
   column-gap: 0.8rem;
 }
 
-.moving {
+.moving,
+.passed {
   color: var(--oxblood);
   font-weight: 600;
 }

@@ -5,6 +5,7 @@ import ./desk
 import ./keys { Action }
 import ./line { Line }
 import ./listings { Listing }
+import ./real_date
 import ./wording
 
 pub view Slip() {
@@ -63,6 +64,7 @@ view Proposal() {
         " "
         <span>"{hearing.purpose.label}, {wording.spoken_length(hearing.span.minutes())}"</span>
       </p>
+      if hearing.span.day < real_date.today { <p class="passed">"This day has already passed."</p> }
     }
     <Prompt/>
     <OtherDates/>
