@@ -104,9 +104,12 @@ are in the named files of site/src.
 
 **The page** (`desk`, `app`, `listings`)
 
+- Booking a line that has no objection asks to save the diary with the very hearing on offer: its
+  case, time, length, purpose, ruling and override. No other case changes, and no booking is sent to
+  be saved unless it's the one on offer, with no objection.
 - A refused entry keeps her typing, her ruling on the delay and how many sessions she stepped past,
   even if it's refused because another tab changed the diary. Booking clears the line only once the
-  diary has accepted a hearing, and no handler books an entry another way. This rests on Stet's
+  diary has accepted a hearing, and no handler books an entry another way. Both rest on Stet's
   model of a page, which is experimental.
 - The list that a day is drawn from has all of that day's hearings and no others, in order, each
   with its override.
@@ -126,7 +129,7 @@ The proofs stop at these, which are tested:
 - How the shorthand is read, including which day an interval means, and the words of a reason.
 - That typing a reason never changes the ruling, for each printable ASCII character.
 - That each press of ↓ takes just one step, and that ↑ rewrites the line for the last day in time.
-- That Enter books the hearing on offer, and that the keys, the buttons and the field are wired to the desk.
+- That the keys, the buttons and the field are wired to the desk.
 - That the page draws what's proved. So it's tests that find an override beside its date in the diary,
   the call, the register and the sentence, for counted and excluded delays, and after its day.
 - That an engagement added after a move can't block its undo.

@@ -13,8 +13,9 @@ import ./saving
 import ./slip { Slip }
 import ./wording
 
-// No handler goes around `desk.book`, which claims to keep a refused entry.
+// No handler goes around `desk.book`, which claims to book the offer and to keep a refused entry.
 claim never uses Diary.book except [desk.book, sample.diary_for]
+claim never uses saving.save except [desk.save_booking, desk.undo, desk.rise]
 
 view Page() {
   <div class="desk light" on.keydown={keys.press(event)}>

@@ -2,10 +2,10 @@
 import widgets/dialog
 import widgets/toasts
 import ./calendar { Day, monday_of }
-import ./cases { CaseNumber }
+import ./cases { Case, CaseNumber }
 import ./diary { Diary, Draft }
 import ./listings
-import ./offer
+import ./offer { Answer }
 import ./saving
 import ./shorthand
 import ./wording
@@ -81,6 +81,29 @@ pub fn toggle_counting() {
   set_draft(Draft { ..@draft, is_counted: not @draft.is_counted })
 }
 
+// Whether the only change to the cases is that one has the hearing on offer, with no objection.
+spec fn has_offer_booked(changed: Diary, shown: Diary, answer: Answer) -> Bool {
+  made = answer.offer else return false
+  was = shown.cases.get(made.number) else return false
+  are_others_kept = every number, other in shown.cases {
+    number == made.number or changed.cases.get(number) == other
+  }
+
+  answer.objection is none
+    and changed.cases.get(made.number) == Case { ..was, next: made.hearing }
+    and are_others_kept
+}
+
+// Every booking is saved here, so none can differ from the answer that the slip is drawn from.
+fn save_booking(booked: Diary) -> Bool {
+  proved require has_offer_booked(booked, @diary, @answer)
+  claim any saving.save(shown, changed) returned is_saved {
+    identical(shown, old @diary) and identical(changed, booked) and is_saved == result
+  }
+
+  saving.save(copy @diary, booked)
+}
+
 // Books the hearing that's on offer.
 pub fn book() {
   // A refused entry keeps her typing, her ruling on the delay and her count of steps.
@@ -89,9 +112,16 @@ pub fn book() {
   claim @draft == old @draft
     or (Diary.book returned _ and saving.save returned true and @draft == Draft {})
 
+  // A line with no objection is booked as it was offered when she pressed Enter.
+  claim if old @answer.objection is none and not (old @draft).line.is_blank() {
+    any save_booking(changed) returned _ { has_offer_booked(changed, old @diary, old @answer) }
+  }
+
   if @draft.line.is_blank() { return }
-  @was_refused = @answer.objection is not none
-  if @was_refused { return }
+  if @answer.objection is not none {
+    @was_refused = true
+    return
+  }
 
   offered = copy (@answer.offer else panic("a line that has no objection has an offer"))
   entered = copy @draft
@@ -100,7 +130,7 @@ pub fn book() {
     panic("the diary accepts an offer that has no objection")
   }
 
-  if not saving.save(copy @diary, booked) {
+  if not save_booking(booked) {
     // The same line now has an offer from the newer diary, so the pages turn to that.
     set_draft(entered)
     @was_refused = true
