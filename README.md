@@ -129,7 +129,8 @@ The proofs stop at these, which are tested:
 - How the shorthand is read, including which day an interval means, and the words of a reason.
 - That typing a reason never changes the ruling, for each printable ASCII character.
 - That each press of ↓ takes just one step, and that ↑ rewrites the line for the last day in time.
-- That the keys, the buttons and the field are wired to the desk.
+- That the keys, the buttons and the field are wired to the desk, and that the slip shows the offer.
+  After generated runs of keys, a test compares the slip with the booking that's really saved.
 - That the page draws what's proved. So it's tests that find an override beside its date in the diary,
   the call, the register and the sentence, for counted and excluded delays, and after its day.
 - That an engagement added after a move can't block its undo.

@@ -1,0 +1,124 @@
+// Enter books exactly the hearing that the slip shows, or nothing. No claim says what a view draws
+// or which key runs what, so these tests read the slip, and compare it with the diary that's saved.
+import json
+import test_tabs { BrowserTab, css, open_tab }
+import ./cases { Case }
+import ./clerk { line, on_day, open_with, shown, type_more }
+import ./diary { Diary }
+import ./fixtures { overdue_diary }
+import ./wording
+
+with test_tabs
+
+fn saved_diary(tab: BrowserTab) -> Diary {
+  json.decode<Diary>(tab.stored(:unsent, "diary") else panic("no diary is saved"))
+}
+
+fn read_slip(tab: BrowserTab) -> List<Text> {
+  shown(tab, ".case b, .date strong, .date span, .slip .override")
+    + ["Delay counts", "Delay excluded"]
+      .filter(ruling => tab.is_visible(ruling))
+      .map(ruling => "{ruling}")
+}
+
+// What the slip should have said of the case's next hearing.
+fn slip_for(case: Case, today: Int) -> List<Text> {
+  hearing = case.next else return []
+  var parts: List<Text> = [
+    case.title(),
+    "{wording.long_date(hearing.span.day, today)} at {wording.clock(hearing.span.start)}",
+    "{hearing.purpose.label}, {wording.spoken_length(hearing.span.minutes())}",
+  ]
+  if hearing.override is some(reason) {
+    parts.push("Enter books it beyond the allowance, noting: {reason}")
+  }
+
+  parts.push(if hearing.is_counted { "Delay counts" } else { "Delay excluded" })
+  parts
+}
+
+type Way = enter | button | enter_after_stray_click
+
+fn book_and_compare(tab: BrowserTab, way: Way) {
+  (slip, earlier) = (read_slip(tab), saved_diary(tab))
+  if way == :enter_after_stray_click { tab.click(css(".week h2")) }
+  if way == :button { tab.click("Book") } else { tab.press("enter") }
+
+  diary = saved_diary(tab)
+  if diary == earlier {
+    expect tab.is_visible(css(".refusal")) or slip.size == 1
+    return
+  }
+
+  expect diary.orders.size == earlier.orders.size + 1
+  booked = diary.orders[earlier.orders.size].number
+  expect slip == slip_for(diary.cases[booked], diary.today)
+  expect diary.cases.all((number, case) => number == booked or case == earlier.cases[number])
+}
+
+test "after two steps down, Enter books the third workable session" {
+  tab = open_tab("/")
+  tab.type(line, "412 3w 30")
+  for key in ["down", "down"] { tab.press(key) }
+  expect shown(tab, ".date strong, .balance strong")
+    == ["Thursday, March 25 at 10:15", "48 days left"]
+  tab.press("enter")
+  expect on_day(tab, "Thu Mar 25", ".fresh") == ["10:15 Hartley 412 30m"]
+  expect shown(tab, ".call .settled") == ["412 Hartley 48 days left ✓ Thu Mar 25, 10:15"]
+}
+
+table Typed  | line: Str {
+  plain      | "412 3w 30"
+  particular | "420 10d 1h30 motion pm tue"
+  last_day   | "415 12d 45 bail ! lab late"
+  late       | "415 3w 2h trial"
+  overdue    | "441 1w 15 plea ! a = b"
+}
+
+table Key   | key: Str {
+  up        | "up"
+  equals    | "="
+  f8        | "f8"
+  backspace | "backspace"
+  page_down | "pagedown"
+}
+
+type Few = Int where 1 <= it <= 6
+type Step = retype(Typed) | step_down(Few) | press(Key) | give_reason | book(Way) | undo
+type Steps = List<Step> where it.size <= 8
+
+test "each way of booking gives each kind of line what the slip shows, after many steps down" {
+  set_time_limit(120s)
+  (way, is_excluded) = (each(Way.enter, :button, :enter_after_stray_click), each(false, true))
+  tab = open_with(overdue_diary())
+  for index, typed in Typed.all {
+    tab.type(line, typed.line)
+    if is_excluded { tab.press("f8") }
+    for _ in 0..index * 3 { tab.press("down") }
+    book_and_compare(tab, way)
+  }
+
+  expect saved_diary(tab).orders.size == if is_excluded { 5 } else { 4 }
+}
+
+test "whatever keys came before, Enter books what the slip shows, or nothing" (
+  first: Typed,
+  steps: Steps,
+  last: Way,
+) {
+  set_time_limit(120s)
+  tab = open_with(overdue_diary())
+  tab.type(line, first.line)
+  for step in steps {
+    match step {
+      :retype(typed) => tab.type(line, typed.line)
+      :step_down(times) => for _ in 0..times { tab.press("down") }
+      :press(pressed) => tab.press(pressed.key)
+      :give_reason => type_more(tab, " ! ill")
+      :book(way) => book_and_compare(tab, way)
+      :undo => if tab.is_enabled("Undo") { tab.click("Undo") }
+    }
+  }
+
+  book_and_compare(tab, last)
+}
