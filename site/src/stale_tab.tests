@@ -80,3 +80,17 @@ test "whatever another tab did unheard, her first try only shows her that, and h
   act(tab, deed)
   expect tab.stored(:unsent, "diary") != json.encode(elsewhere)
 }
+
+test "if another tab's change makes her date late, the slip shows the override that Enter will note" {
+  tab = open_with(small_diary())
+  tab.type(line, "415 jan20 3h ! lab late")
+  expect shown(tab, ".slip .override").is_empty()
+  var elsewhere = small_diary()
+  book(edit elsewhere, 420, span(jan(20), 930, 1000))
+  tab.store(:unsent, "diary", json.encode(elsewhere), is_heard: false)
+  tab.press("enter")
+  expect shown(tab, ".slip :is(.refusal, .override)") == [
+    "Not booked. The diary has just changed. Check this date, and press Enter again.",
+    "Enter books it beyond the allowance, noting: lab late",
+  ]
+}
