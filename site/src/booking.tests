@@ -5,7 +5,7 @@ import test_tabs { BrowserTab, css, open_tab }
 import ./cases { Case }
 import ./clerk { line, on_day, open_with, shown, type_more }
 import ./diary { Diary }
-import ./fixtures { overdue_diary }
+import ./fixtures { book, jan, overdue_diary, span }
 import ./wording
 
 with test_tabs
@@ -84,7 +84,16 @@ table Key   | key: Str {
 }
 
 type Few = Int where 1 <= it <= 6
-type Step = retype(Typed) | step_down(Few) | press(Key) | give_reason | book(Way) | undo
+
+type Step =
+  | retype(Typed)
+  | step_down(Few)
+  | press(Key)
+  | give_reason
+  | book(Way)
+  | undo
+  | enter_when_stale
+
 type Steps = List<Step> where it.size <= 8
 
 test "each way of booking gives each kind of line what the slip shows, after many steps down" {
@@ -117,6 +126,12 @@ test "whatever keys came before, Enter books what the slip shows, or nothing" (
       :give_reason => type_more(tab, " ! ill")
       :book(way) => book_and_compare(tab, way)
       :undo => if tab.is_enabled("Undo") { tab.click("Undo") }
+      :enter_when_stale => {
+        var elsewhere = saved_diary(tab)
+        book(edit elsewhere, 433, span(jan(11), 1625, 1630))
+        tab.store(:unsent, "diary", json.encode(elsewhere), is_heard: false)
+        book_and_compare(tab, :enter)
+      }
     }
   }
 
