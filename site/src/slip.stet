@@ -96,13 +96,20 @@ view Prompt() {
           else "The diary has just changed. Check this date, and press Enter again."
       }
     </p>
+    if desk.answer.objection is none and desk.answer.offer?.hearing.override is some(reason) {
+      <Override reason={reason}/>
+    }
   } else if desk.answer.objection is some(objection) {
     <p id="prompt">{objection}</p>
   } else if desk.answer.offer?.hearing.override is some(reason) {
-    <p id="prompt" class="override">"Enter books it beyond the allowance, noting: {reason}"</p>
+    <Override id="prompt" reason={reason}/>
   } else {
     <p id="prompt">"The court has room, and both lawyers are free."</p>
   }
+}
+
+view Override(reason: Str, ...p) {
+  <p class="override" ...>"Enter books it beyond the allowance, noting: {reason}"</p>
 }
 
 view OtherDates() {
