@@ -105,8 +105,8 @@ are in the named files of site/src.
 **The page** (`desk`, `app`, `listings`)
 
 - Booking a line that has no objection asks to save the diary with the very hearing on offer: its
-  case, time, length, purpose, ruling and override. No other case changes, and no booking is sent to
-  be saved unless it's the one on offer, with no objection.
+  case, time, length, purpose, ruling and override. No other case changes, and no entry is sent to be
+  saved as any other hearing, or despite an objection.
 - A refused entry keeps her typing, her ruling on the delay and how many sessions she stepped past,
   even if it's refused because another tab changed the diary. Booking clears the line only once the
   diary has accepted a hearing, and no handler books an entry another way. Both rest on Stet's
@@ -127,6 +127,7 @@ The proofs stop at these, which are tested:
 - A date's weekday, and which days and afternoons the court is shut. The sessions are compared with
   the holidays' rules for 28 years.
 - How the shorthand is read, including which day an interval means, and the words of a reason.
+- Whether a case is on trial today, which is what makes trial its usual purpose.
 - That typing a reason never changes the ruling, for each printable ASCII character.
 - That each press of ↓ takes just one step, and that ↑ rewrites the line for the last day in time.
 - That the keys, the buttons and the field are wired to the desk, and that the slip shows the offer.
