@@ -30,7 +30,8 @@ fn slip_for(case: Case, today: Int) -> List<Text> {
     "{hearing.purpose.label}, {wording.spoken_length(hearing.span.minutes())}",
   ]
   if hearing.override is some(reason) {
-    parts.push("Enter books it beyond the allowance, noting: {reason}")
+    // A browser draws a run of spaces as one.
+    parts.push("Enter books it beyond the allowance, noting: {reason.words().list().join(" ")}")
   }
 
   parts.push(if hearing.is_counted { "Delay counts" } else { "Delay excluded" })
@@ -65,6 +66,13 @@ test "after two steps down, Enter books the third workable session" {
   tab.press("enter")
   expect on_day(tab, "Thu Mar 25", ".fresh") == ["10:15 Hartley 412 30m"]
   expect shown(tab, ".call .settled") == ["412 Hartley 48 days left ✓ Thu Mar 25, 10:15"]
+}
+
+test "a reason with two spaces in a row is saved as she typed it" {
+  tab = open_with(overdue_diary())
+  tab.type(line, "441 1w 15 plea ! a =  ! ill")
+  book_and_compare(tab, :enter)
+  expect saved_diary(tab).cases[441].next?.override == "a =  ! ill"
 }
 
 table Typed  | line: Str {
