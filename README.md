@@ -26,13 +26,21 @@ Type a case, an interval and a length, in that order. The rest is optional.
 | Only on | `am`, `pm`, `mon` to `fri` |
 | Override | `! the judge's reason`, at the end |
 
+To say where a lawyer is, type `away` or `free`, a surname or its first letters, and a first day. A
+last day may follow, and then `am` or `pm`.
+
+| Line | What it does |
+|-|-|
+| `away pike mar8 mar12` | Notes his absence, and vacates his hearings within it |
+| `free pike mar10 pm` | Takes those times out of his engagements |
+
 | Key | What it does |
 |-|-|
-| Enter | Books the date on offer |
+| Enter | Books the date on offer, or notes the absence or the freeing |
 | = or F8 | Counts this delay against the allowance, or excludes it. While the line has a `!`, `=` is plain text, and the button shows F8 |
 | ↓ and ↑ | Step through the workable sessions. From a late date, ↑ goes to the last day in time |
-| Space | On a clear line, calls the next case |
-| Ctrl+Z or ⌘Z | Undoes the last booking and puts its line back. While new text is on the line, it edits that instead |
+| Space | On a clear line, calls the next case. For a vacated one it fills in the whole line, as a click on the call does |
+| Ctrl+Z or ⌘Z | Undoes the last booking, absence or freeing, and puts its line back. While new text is on the line, it edits that instead |
 | Page Up, Page Down, Esc | Turn the pages, and clear the line |
 | Tab, then ↓ and ↑ | Scroll the page, in a window that's too small for it |
 | F1, F2, F4 | Open the guide, list all the cases, and rise for the day |
@@ -53,16 +61,38 @@ Type a case, an interval and a length, in that order. The rest is optional.
   trial, and takes no more.
 - The diary keeps its own date. A new one starts on the first court day from today, and it moves on
   only when the court rises, which needs every case that still awaits trial to have a date. Until
-  then all of the day's bookings can be undone, latest first, even after a reload.
+  then all of the day's bookings, absences and freeings can be undone, latest first, even after a
+  reload.
 - While the real local date is later than the diary's, a notice gives both, and the slip says if the
   day on offer has already passed. Enter still books it, since she may be catching up the record. An
   open page looks at the clock at each key or click, and hourly while it's left alone.
 
+### Absences
+
+- Both days of an `away` or a `free` count from the diary's date, up to 366 days ahead, and both are
+  included. A whole day is 9:00–5:00, and `am` and `pm` divide each day at 1:00. Any other word is
+  refused, even a `!`. The ruling on the delay doesn't apply, so its keys do nothing on such a line.
+- An absence vacates exactly that lawyer's hearings within it, and he's never booked while he's away.
+  It may overlap his other engagements, which stand.
+- A vacated hearing gives back the court's time and the days that haven't passed. Its override goes
+  with it.
+- A vacated case is on today's call until the court rises, and takes none of today's time. Such cases
+  follow the others, earliest lost date first. One that's already on the call keeps its place, even if
+  it's reset and then vacated again.
+- The court never rises while a vacated case has no date. That includes a trial that was put off,
+  which doesn't go back on trial.
+- Until it's booked, a vacated case is marked with the date that it last lost, and a line with no
+  purpose keeps that hearing's. Picking it by name or from the register gives only its number, so
+  that she can type on.
+- A freeing takes just those times out of that lawyer's engagements, made up or typed. It moves no
+  hearing and brings none back, and is refused if he has no engagement at any of those times.
+- Undoing an absence or a freeing leaves the diary exactly as it was, with every ruling and override.
+
 ## Limits
 
 - A reload, a rise or picking a case drops an unbooked line.
-- The lawyers' made-up engagements cover a new diary's first 16 weeks, and none can be entered.
-  After that, nobody is away.
+- The lawyers' made-up engagements cover a new diary's first 16 weeks. After that, a lawyer is only
+  away if she has typed it.
 - The diary is meant for one tab. If a second has changed it since she was shown it, booking, undoing
   and rising do nothing but say so and show her the newer one. But of two saves within a few
   milliseconds, one may be lost. And ↓ counts steps, so if the second tab fills a session that she
