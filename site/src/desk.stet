@@ -148,7 +148,10 @@ pub fn undo() {
     return
   }
 
-  toasts.show(wording.undone(undone.cases[order.number], undone.today))
+  toasts.show(match order.change {
+    :booking(number, _) => wording.undone(undone.cases[number], undone.today)
+  })
+
   if @has_new_typing { return }
   @returned_line = order.draft.line
   set_draft(order.draft)

@@ -14,9 +14,23 @@ pub data Draft {
 
 pub Draft is Json
 
-// A booking that was made today, with all that it takes to undo it.
-pub data Order { number: CaseNumber, replaced: Hearing?, draft: Draft }
-pub Order is Json
+// What an order did, with all that it takes to undo it.
+pub type Change = booking(number: CaseNumber, replaced: Hearing?)
+pub Change is Json
+
+// A line that was entered today.
+pub data Order { change: Change, draft: Draft }
+
+pub Order is Json {
+  version = 2
+  fn upgrade(take old: OrderV1) -> Order {
+    Order { change: :booking(old.number, old.replaced), draft: old.draft }
+  }
+}
+
+// An order as it was saved when it could only be a booking.
+data OrderV1 { number: CaseNumber, replaced: Hearing?, draft: Draft }
+pub OrderV1 is Json
 
 pub type Refusal = no_such_case | reached_trial | not_free | beyond_allowance
 
@@ -52,7 +66,7 @@ pub type Diary {
     if case.next is some(hearing) { case.days_left(@today) >= 0 or hearing.override is not none }
   }
 
-pub Diary is Json
+pub Diary is Json { is_saved = true }
 
 pub fn Diary.new(today: Day) -> Diary { Diary { today } }
 
@@ -99,11 +113,11 @@ pub fn Diary.book(edit self, number: CaseNumber, hearing: Hearing, draft: Draft)
   claim every other, case in old @cases { other == number or @cases.get(other) == case }
   claim @today == old @today and @engagements == old @engagements
   claim if succeeds {
-    @orders == old @orders + [Order { number, replaced: old @cases[number].next, draft }]
+    @orders == old @orders + [Order { change: :booking(number, old @cases[number].next), draft }]
   }
 
   if @refusal(number, hearing) is some(refusal) { fail refusal }
-  @orders.push(Order { number, replaced: @cases[number].next, draft })
+  @orders.push(Order { change: :booking(number, @cases[number].next), draft })
   @cases[number].next = hearing
 }
 
@@ -114,10 +128,14 @@ pub fn Diary.undo(edit self) -> Order? {
   order = copy try @orders.last()
 
   // Only a saved diary that has been tampered with could have an order that fails these tests.
-  if not @cases.has(order.number) { return none }
-  if order.replaced is some(hearing) and @refusal(order.number, hearing) is not none { return none }
+  match order.change {
+    :booking(number, replaced) => {
+      if not @cases.has(number) { return none }
+      if replaced is some(hearing) and @refusal(number, hearing) is not none { return none }
+      @cases[number].next = replaced
+    }
+  }
 
-  @cases[order.number].next = order.replaced
   @orders.pop()
 }
 
@@ -224,6 +242,7 @@ pub fn Diary.engage(edit self, away: Engagement) -> Bool {
 
 // A hearing that was moved today may yet be put back, so its lawyers have to stay free for that.
 fn Diary.would_block_undo(self, away: Engagement, order: Order) -> Bool {
-  case = @cases.get(order.number) else return false
-  case.needs(away.lawyer) and order.replaced is some(hearing) and hearing.span.overlaps(away.span)
+  :booking(number, replaced) = order.change
+  case = @cases.get(number) else return false
+  case.needs(away.lawyer) and replaced is some(hearing) and hearing.span.overlaps(away.span)
 }

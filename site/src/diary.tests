@@ -98,10 +98,10 @@ test "undo takes back each order in turn, and puts a moved hearing where it was"
   first = copy diary
   book(edit diary, 412, span(jan(11), 930, 1000))
   book(edit diary, 420, span(jan(29), 930, 1230))
-  expect diary.undo()?.number == 420
-  expect diary.undo()?.number == 412
+  expect diary.undo()?.change is some(:booking(420, _))
+  expect diary.undo()?.change is some(:booking(412, _))
   expect diary == first
-  expect diary.undo()?.number == 412
+  expect diary.undo()?.change is some(:booking(412, _))
   expect diary.undo() is none
   expect diary == small_diary()
 }
@@ -112,7 +112,7 @@ test "a lawyer can't be engaged at a time that an undo would give back" {
   book(edit diary, 420, span(jan(11), 930, 1000))
   expect not engage(edit diary, :mehta, span(jan(11), 1000, 1100))
   expect engage(edit diary, :pike, span(jan(11), 1000, 1100))
-  expect diary.undo()?.number == 420
+  expect diary.undo()?.change is some(:booking(420, _))
 }
 
 test "a lawyer who is engaged elsewhere still is after the court has risen" {

@@ -1,6 +1,6 @@
 import json
 import test_tabs { open_blank_tab, open_tab }
-import ./clerk { enter, on_day, shown }
+import ./clerk { enter, line, on_day, shown }
 import ./fixtures { book, jan, small_diary, span }
 
 with test_tabs
@@ -54,4 +54,30 @@ test "an earlier version's diary isn't passed off as a new one, if its successor
   tab.store(:unsent, "diary", "torn pages")
   tab.reload()
   expect shown(tab, ".alert") == ["The saved diary couldn’t be read, so this is an older copy."]
+}
+
+// The page wrote this before it had absences. Ferreira was booked late, and then moved.
+const saved_before_absences = [
+  `{"today":20826,"cases":[[415,{"first_name":"Nora","surname":"Ferreira","charge":"Theft",`,
+  `"prosecutor":"brandt","defender":"quill","allowance":90,"used":78,"heard":[],`,
+  `"next":{"span":{"day":20837,"start":570,"end":600},"purpose":"status","is_counted":false}}]],`,
+  `"engagements":[{"lawyer":"quill","span":{"day":20829,"start":540,"end":660},"duty":"leave"}],`,
+  `"orders":[{"number":415,"draft":{"line":"415 3w 30 ! lab late","is_counted":true,"passes":0}},`,
+  `{"number":415,"replaced":{"span":{"day":20847,"start":570,"end":600},"purpose":"status",`,
+  `"is_counted":true,"override":"lab late"},"draft":{"line":"415 1w 30","is_counted":false,`,
+  `"passes":1}}]}`,
+].join("")
+
+test "a diary that was saved before there were absences opens, and its bookings can be undone" {
+  tab = open_tab("/")
+  tab.store(each(:unsent, :local), "diary", saved_before_absences)
+  tab.reload()
+  expect shown(tab, ".sentence strong") == ["Tuesday, January 19, at 9:30 in the morning"]
+  tab.press("ctrl+z")
+  expect tab.value(line) == "415 1w 30" and tab.is_visible("Delay excluded")
+
+  tab.reload()
+  expect on_day(tab, "Fri Jan 29", "li") == ["9:30 Ferreira 415 30m Override: lab late"]
+  tab.press("ctrl+z")
+  expect tab.value(line) == "415 3w 30 ! lab late" and tab.is_disabled("Undo")
 }
