@@ -52,7 +52,7 @@ fn book_and_compare(tab: BrowserTab, way: Way) {
   }
 
   expect diary.orders.size == earlier.orders.size + 1
-  :booking(booked, _) = diary.orders[earlier.orders.size].change
+  :booking(booked, _) = diary.orders[earlier.orders.size].change else panic("not a booking")
   expect slip == slip_for(diary.cases[booked], diary.today)
   expect diary.cases.all((number, case) => number == booked or case == earlier.cases[number])
 }

@@ -41,6 +41,8 @@ pub data Case {
   // Its hearings up to and including today's, from the earliest.
   heard: List<Hearing> = [],
   next: Hearing? = none,
+  // Its hearings that were vacated today, in the order that it lost them.
+  lost: List<Hearing> = [],
 }
 
 pub Case is Json
@@ -59,16 +61,35 @@ pub fn Case.hearings(self) -> List<Hearing> {
   if @next is some(hearing) { @heard + [hearing] } else { @heard }
 }
 
-pub fn Case.latest_override(self) -> Reason? {
-  claim result == if @next is some(hearing) { hearing.override } else { @heard.last()?.override }
+// The hearing that the case has lost, until it's given another.
+pub fn Case.vacated(self) -> Hearing? {
+  if @next is none { @lost.last() } else { none }
+}
 
-  @hearings().last()?.override
+// A vacated hearing's override goes with it, and no older one takes its place.
+pub fn Case.latest_override(self) -> Reason? {
+  spec on_record = if @lost.is_empty() { @heard.last()?.override } else { none }
+  claim result == if @next is some(hearing) { hearing.override } else { on_record }
+
+  if @vacated() is none { @hearings().last()?.override } else { none }
+}
+
+pub fn Case.after_vacating(self) -> Case {
+  hearing = @next else return self
+  Case { ..self, next: none, lost: @lost + [hearing] }
+}
+
+// Takes back `after_vacating`.
+pub fn Case.reinstated(self) -> Case {
+  hearing = @vacated() else return self
+  Case { ..self, next: hearing, lost: @lost[..@lost.size - 1] }
 }
 
 // The day on which the case came for trial, unless that trial was put off.
 fn Case.trial_day(self) -> Day? {
   latest = try @heard.last()
-  if @next is none and latest.purpose == :trial { latest.span.day } else { none }
+  was_put_off = @next is not none or not @lost.is_empty()
+  if latest.purpose == :trial and not was_put_off { latest.span.day } else { none }
 }
 
 // Until the court rises, a case that's on trial can still be given a date, though it needs none.
@@ -109,6 +130,7 @@ pub fn Case.after_waiting(self, today: Day, until: Day) -> Case {
   require today < until
   claim result.days_left(until) == @days_left(today)
   claim has_same_particulars(result, self)
+  claim if @next is not none { result.lost.is_empty() } else { result.lost == @lost }
 
   // A hearing whose day has come goes on the record as it was booked, with any override.
   claim if @next is some(due) and due.span.day == until {
@@ -119,6 +141,6 @@ pub fn Case.after_waiting(self, today: Day, until: Day) -> Case {
 
   hearing = @next else return self
   used = if hearing.is_counted { u32(Int(@used) + until - today) } else { @used }
-  if hearing.span.day != until { return Case { ..self, used } }
-  Case { ..self, used, heard: @heard + [hearing], next: none }
+  if hearing.span.day != until { return Case { ..self, used, lost: [] } }
+  Case { ..self, used, heard: @heard + [hearing], next: none, lost: [] }
 }

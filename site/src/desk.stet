@@ -150,6 +150,7 @@ pub fn undo() {
 
   toasts.show(match order.change {
     :booking(number, _) => wording.undone(undone.cases[number], undone.today)
+    :absence(period, vacated, _) => wording.absence_undone(period, vacated.size)
   })
 
   if @has_new_typing { return }

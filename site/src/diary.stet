@@ -3,6 +3,7 @@ import json { Json }
 import ./calendar { Day, Span }
 import ./cases { Case, CaseNumber, Hearing, has_same_particulars }
 import ./lawyers { Engagement }
+import ./periods { Period }
 
 // What the clerk has entered for one case.
 pub data Draft {
@@ -15,7 +16,10 @@ pub data Draft {
 pub Draft is Json
 
 // What an order did, with all that it takes to undo it.
-pub type Change = booking(number: CaseNumber, replaced: Hearing?)
+pub type Change =
+  | booking(number: CaseNumber, replaced: Hearing?)
+  | absence(period: Period, vacated: List<CaseNumber>, engagements_before: Size)
+
 pub Change is Json
 
 // A line that was entered today.
@@ -56,7 +60,7 @@ pub type Diary {
   claim every _, case in @cases {
     every away in @engagements { not (case.needs(away.lawyer) and holds(case, away.span)) }
   }
-  // No lawyer has two engagements at once.
+  // No lawyer has two engagements at once, unless one is an absence that the clerk noted.
   // allow(slow-guard): As above.
   claim every later in 0..@engagements.size {
     every earlier in 0..later { not clash(@engagements[earlier], @engagements[later]) }
@@ -75,7 +79,9 @@ fn holds(case: Case, span: Span) -> Bool {
   case.next is some(hearing) and hearing.span.overlaps(span)
 }
 
-fn clash(a: Engagement, b: Engagement) -> Bool { a.lawyer == b.lawyer and a.span.overlaps(b.span) }
+fn clash(a: Engagement, b: Engagement) -> Bool {
+  a.duty != :absence and b.duty != :absence and a.lawyer == b.lawyer and a.span.overlaps(b.span)
+}
 
 // Whether the court could hear a case then. Its own booking is no obstacle, since that would move.
 pub fn Diary.has_room(self, number: CaseNumber, span: Span) -> Bool {
@@ -121,6 +127,27 @@ pub fn Diary.book(edit self, number: CaseNumber, hearing: Hearing, draft: Draft)
   @cases[number].next = hearing
 }
 
+// Notes that a lawyer will be away, and vacates the hearings that they would miss.
+pub fn Diary.note_absence(edit self, period: Period, draft: Draft) {
+  vacated = @cases.keys().filter(number => period.hits(@cases[number]))
+  @orders.push(Order { change: :absence(period, vacated, @engagements.size), draft })
+  @cases = with_changed(@cases, vacated, case => case.after_vacating())
+  @engagements += period.new_absences(@engagements)
+}
+
+fn with_changed(
+  cases: Map<CaseNumber, Case>,
+  numbers: [CaseNumber],
+  change: fn(Case) -> Case,
+) -> Map<CaseNumber, Case> {
+  var changed = copy cases
+  for number, edit case in changed {
+    if numbers.has(number) { case = change(case) }
+  }
+
+  changed
+}
+
 // Takes back today's latest order, and returns it.
 pub fn Diary.undo(edit self) -> Order? {
   claim if result is none { identical(self, old self) }
@@ -134,9 +161,46 @@ pub fn Diary.undo(edit self) -> Order? {
       if replaced is some(hearing) and @refusal(number, hearing) is not none { return none }
       @cases[number].next = replaced
     }
+    :absence(_, vacated, engagements_before) => {
+      if engagements_before > @engagements.size { return none }
+      cases = with_changed(@cases, vacated, case => case.reinstated())
+      if not @go_back_to(cases, copy @engagements[..engagements_before]) { return none }
+    }
   }
 
   @orders.pop()
+}
+
+// Takes these in place of its own, unless they would break one of the court's rules.
+fn Diary.go_back_to(
+  edit self,
+  take cases: Map<CaseNumber, Case>,
+  take engagements: List<Engagement>,
+) -> Bool {
+  if not cases.all((number, _) => can_stand(number, @today, cases, engagements)) { return false }
+  for at, away in engagements {
+    if engagements[..at].any(other => clash(other, away)) { return false }
+  }
+
+  @cases = cases
+  @engagements = engagements
+  true
+}
+
+// Whether a case's next hearing, if it has one, keeps the court's rules among these others.
+fn can_stand(
+  number: CaseNumber,
+  today: Day,
+  cases: Map<CaseNumber, Case>,
+  engagements: [Engagement],
+) -> Bool {
+  case = cases[number]
+  hearing = case.next else return true
+  hearing.span.day > today
+    and hearing.span.is_in_session()
+    and cases.all((other_number, other) => other_number == number or not holds(other, hearing.span))
+    and not engagements.any(away => case.needs(away.lawyer) and holds(case, away.span))
+    and (case.days_left(today) >= 0 or hearing.override is not none)
 }
 
 // The next day on which anything is to be heard.
@@ -155,7 +219,7 @@ pub fn Diary.next_sitting(self) -> Day? {
 // The court stays until every case has a date, so that no allowance runs out unseen.
 pub fn Diary.can_rise(self) -> Bool {
   spec is_call_done = every _, case in @cases {
-    case.next is not none or case.heard.last()?.purpose == :trial
+    case.next is not none or (case.lost.is_empty() and case.heard.last()?.purpose == :trial)
   }
 
   claim result == (is_call_done and any _, case in @cases { case.next is not none })
@@ -174,7 +238,9 @@ pub fn Diary.rise(edit self) -> Bool {
   // The lawyers' engagements stand, no case appears from nowhere, and the day's orders are final.
   claim @engagements == old @engagements
   claim every number, _ in @cases { (old @cases).has(number) }
-  claim if result { @orders.is_empty() }
+  claim if result {
+    @orders.is_empty() and every _, case in @cases { case.lost.is_empty() }
+  }
 
   // Each hearing, with its override, goes on the record if its day has come, or else stays booked.
   claim every number, case in old @cases {
@@ -241,8 +307,9 @@ pub fn Diary.engage(edit self, away: Engagement) -> Bool {
 }
 
 // A hearing that was moved today may yet be put back, so its lawyers have to stay free for that.
+// Any other order is undone by counting on the engagements being just as it left them.
 fn Diary.would_block_undo(self, away: Engagement, order: Order) -> Bool {
-  :booking(number, replaced) = order.change
+  :booking(number, replaced) = order.change else return true
   case = @cases.get(number) else return false
   case.needs(away.lawyer) and replaced is some(hearing) and hearing.span.overlaps(away.span)
 }

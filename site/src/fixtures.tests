@@ -4,6 +4,7 @@ import ./calendar { Day, Span }
 import ./cases { Case, CaseNumber, Hearing }
 import ./diary { Diary, Draft }
 import ./lawyers { Duty, Engagement, Lawyer }
+import ./periods { Hours, Period }
 
 pub fn day(text: Str) -> Day {
   (time.Date.parse(text) else panic("not a date")).day_number()
@@ -56,4 +57,8 @@ pub fn book(edit diary: Diary, number: CaseNumber, span: Span, is_counted: Bool 
 
 pub fn engage(edit diary: Diary, lawyer: Lawyer, span: Span, duty: Duty = :leave) -> Bool {
   diary.engage(Engagement { lawyer, span, duty })
+}
+
+pub fn period(lawyer: Lawyer, first: Day, last: Day, hours: Hours = :whole_day) -> Period {
+  Period { lawyer, first, last, hours }
 }

@@ -44,6 +44,7 @@ pub proof fn nothing_is_refused_without_cause(diary: Diary, number: CaseNumber, 
   spec delay = if hearing.is_counted { hearing.span.day - diary.today } else { 0 }
   spec is_allowed = case.used + delay <= case.allowance or hearing.override is not none
   spec was_tried = case.next is none
+    and case.lost.is_empty()
     and case.heard.last() is some(latest)
     and latest.purpose == :trial
     and latest.span.day < diary.today

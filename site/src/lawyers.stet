@@ -25,6 +25,7 @@ pub table Duty   | whereabouts: Str {
   appeal         | "arguing an appeal"
   other_trial    | "in another trial"
   leave          | "on leave"
+  absence        | "away"
 }
 
 pub Duty is Json
@@ -32,3 +33,12 @@ pub Duty is Json
 // Time that a lawyer has promised elsewhere. It includes getting there and back.
 pub data Engagement { lawyer: Lawyer, span: Span, duty: Duty }
 pub Engagement is Json
+
+// Whether this says all that the other does.
+pub fn Engagement.includes(self, other: Engagement) -> Bool {
+  @span.day == other.span.day
+    and @lawyer == other.lawyer
+    and @duty == other.duty
+    and @span.start <= other.span.start
+    and other.span.end <= @span.end
+}

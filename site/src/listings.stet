@@ -49,7 +49,7 @@ pub fn percent_booked(diary: Diary, day: Day) -> Int {
 
 // The hearing that was booked most recently today.
 pub fn last_ordered(diary: Diary) -> Listing? {
-  :booking(number, _) = (try diary.orders.last()).change
+  :booking(number, _) = (try diary.orders.last()).change else return none
   case = try diary.cases.get(number)
   Listing { number, case, hearing: try case.next }
 }

@@ -3,6 +3,7 @@
 import zone
 import ./calendar { Day, Minute, Span, date_of }
 import ./cases { Case, CaseNumber, Hearing }
+import ./periods { Period }
 
 fn format(pattern: Str, day: Day) -> Text { zone.format(pattern, date_of(day).start_of_day()) }
 
@@ -85,4 +86,10 @@ pub fn undone(case: Case, today: Day) -> Text {
   }
 
   "Undone. {case.title()} {standing} {balance(case.days_left(today))}."
+}
+
+pub fn absence_undone(period: Period, hearings: Int) -> Text {
+  opening = "Undone. {period.lawyer.title}’s absence is taken back"
+  if hearings == 0 { return "{opening}." }
+  "{opening}, and {hearings.with_noun("hearing stands", "hearings stand")} again."
 }
