@@ -151,6 +151,7 @@ pub fn undo() {
   toasts.show(match order.change {
     :booking(number, _) => wording.undone(undone.cases[number], undone.today)
     :absence(period, vacated, _) => wording.absence_undone(period, vacated.size)
+    :freeing(period, _) => "Undone. {period.lawyer.title}’s engagements are as they were."
   })
 
   if @has_new_typing { return }

@@ -3,7 +3,7 @@ import json { Json }
 import ./calendar { Day, Span }
 import ./cases { Case, CaseNumber, Hearing, has_same_particulars }
 import ./lawyers { Engagement }
-import ./periods { Period }
+import ./periods { Cut, Period }
 
 // What the clerk has entered for one case.
 pub data Draft {
@@ -19,6 +19,7 @@ pub Draft is Json
 pub type Change =
   | booking(number: CaseNumber, replaced: Hearing?)
   | absence(period: Period, vacated: List<CaseNumber>, engagements_before: Size)
+  | freeing(period: Period, cuts: List<Cut>)
 
 pub Change is Json
 
@@ -148,6 +149,15 @@ fn with_changed(
   changed
 }
 
+// Takes these times out of a lawyer's engagements. Returns false if they have none then.
+pub fn Diary.free(edit self, period: Period, draft: Draft) -> Bool {
+  cuts = period.cuts_in(@engagements)
+  if cuts.is_empty() { return false }
+  @orders.push(Order { change: :freeing(period, cuts), draft })
+  @engagements = period.taken_out_of(@engagements)
+  true
+}
+
 // Takes back today's latest order, and returns it.
 pub fn Diary.undo(edit self) -> Order? {
   claim if result is none { identical(self, old self) }
@@ -165,6 +175,10 @@ pub fn Diary.undo(edit self) -> Order? {
       if engagements_before > @engagements.size { return none }
       cases = with_changed(@cases, vacated, case => case.reinstated())
       if not @go_back_to(cases, copy @engagements[..engagements_before]) { return none }
+    }
+    :freeing(period, cuts) => {
+      engagements = try period.mended(@engagements, cuts)
+      if not @go_back_to(copy @cases, engagements) { return none }
     }
   }
 

@@ -37,3 +37,52 @@ pub fn Period.new_absences(self, noted: [Engagement]) -> List<Engagement> {
 
   found
 }
+
+pub fn Period.touches(self, away: Engagement) -> Bool {
+  away.lawyer == @lawyer and @overlaps(away.span)
+}
+
+// What's left of an engagement once these times are taken out of it.
+pub fn Period.rest_of(self, away: Engagement) -> List<Engagement> {
+  if not @touches(away) { return [away] }
+  var rest = List<Engagement>()
+  if away.span.start < @hours.start {
+    rest.push(Engagement { ..away, span: Span { ..away.span, end: @hours.start } })
+  }
+
+  if @hours.end < away.span.end {
+    rest.push(Engagement { ..away, span: Span { ..away.span, start: @hours.end } })
+  }
+
+  rest
+}
+
+pub fn Period.taken_out_of(self, engagements: [Engagement]) -> List<Engagement> {
+  engagements.flat_map(away => @rest_of(away))
+}
+
+// An engagement as it was before a freeing, and its place in the list.
+pub data Cut { at: Size, was: Engagement }
+pub Cut is Json
+
+pub fn Period.cuts_in(self, engagements: [Engagement]) -> List<Cut> {
+  var cuts = List<Cut>()
+  for at, was in engagements {
+    if @touches(was) { cuts.push(Cut { at, was }) }
+  }
+
+  cuts
+}
+
+// Takes back `taken_out_of`. It's none if the cuts don't fit the list.
+pub fn Period.mended(self, engagements: [Engagement], cuts: [Cut]) -> List<Engagement>? {
+  var mended: List<Engagement> = copy engagements
+  for cut in cuts {
+    end = cut.at + @rest_of(cut.was).size
+    if end > mended.size { return none }
+    mended.remove_range(cut.at, end)
+    mended.insert(cut.at, cut.was)
+  }
+
+  mended
+}

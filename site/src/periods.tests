@@ -87,3 +87,63 @@ test "an absence that has been edited by hand can't be undone into a broken diar
   diary = json.try_decode<Diary>(edited) else panic("only the order was changed")
   expect diary.undo() is none and vacated_in(diary) == [412]
 }
+
+test "a freeing takes just its times out of an engagement, and undo puts that back in its place" {
+  (hours, from, to, rest) = each<(Hours, Int, Int, List<(Int, Int)>)>(
+    (:am, 1100, 1500, [(1300, 1500)]),
+    (:pm, 1100, 1500, [(1100, 1300)]),
+    (:am, 900, 1300, []),
+    (:whole_day, 900, 1700, []),
+    (:whole_day, 800, 1800, [(800, 900), (1700, 1800)]),
+  )
+  var diary = small_diary()
+  for day in 11..=14 { expect engage(edit diary, :pike, span(jan(day), from, to)) }
+  expect engage(edit diary, :quill, span(jan(12), from, to))
+  was = copy diary
+
+  expect diary.free(period(:pike, jan(12), jan(13), hours: hours), Draft {})
+  left = [12, 13].flat_map(day => rest.map(part => span(jan(day), part.0, part.1)))
+  expect diary.engagements.map(away => away.span)
+    == [span(jan(11), from, to)] + left + [span(jan(14), from, to), span(jan(12), from, to)]
+  diary = json.decode<Diary>(json.encode(diary))
+  expect diary.undo() is not none and diary == was
+}
+
+test "a freeing clears an absence and what lies under it, but brings no hearing back" {
+  var diary = small_diary()
+  expect engage(edit diary, :pike, span(jan(11), 900, 1100))
+  book(edit diary, 412, span(jan(11), 1100, 1130))
+  diary.note_absence(period(:pike, jan(11), jan(11)), Draft {})
+  expect diary.free(period(:pike, jan(11), jan(11), hours: :am), Draft {})
+  expect vacated_in(diary) == [412]
+  expect book(edit diary, 412, span(jan(11), 1400, 1430)) fails Refusal.not_free
+  book(edit diary, 412, span(jan(11), 930, 1230))
+}
+
+test "a freeing is refused if the lawyer has no engagement at any of its times" {
+  var diary = small_diary()
+  expect engage(edit diary, :pike, span(jan(11), 900, 1300))
+  was = copy diary
+  idle = each(
+    period(:pike, jan(11), jan(11), hours: :pm),
+    period(:pike, jan(12), jan(20)),
+    period(:quill, jan(11), jan(11)),
+  )
+  expect not diary.free(idle, Draft {}) and diary == was
+}
+
+test "a freeing that has been edited by hand can't be undone into a broken diary" {
+  var diary = small_diary()
+  expect engage(edit diary, :pike, span(jan(11), 900, 1100))
+  book(edit diary, 412, span(jan(11), 1100, 1130))
+  expect diary.free(period(:pike, jan(11), jan(11)), Draft {})
+  (sound, broken) = each((`"at":0`, `"at":1`), (`"end":660`, `"end":665`))
+  diary = json.decode<Diary>(json.encode(diary).replace(sound, broken))
+  expect diary.undo() is none and diary.engagements.is_empty()
+}
+
+test "no engagement is made up behind an absence's back, since its undo would take that too" {
+  var diary = small_diary()
+  diary.note_absence(period(:pike, jan(11), jan(11)), Draft {})
+  expect not engage(edit diary, :quill, span(jan(12), 900, 1100))
+}
