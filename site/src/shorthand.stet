@@ -59,7 +59,7 @@ fn Entry.add(edit self, word: Str) -> Mistake? {
   if @number is none {
     @number = number_of(word) else return :case(word)
   } else if @when is none {
-    @when = read_date(word) else read_interval(word) else return :when(word)
+    @when = read_when(word) else return :when(word)
   } else if @length is none {
     @length = read_length(word) else return :length(word)
   } else {
@@ -95,6 +95,8 @@ fn take_unit(word: Str, unit: u8) -> (Int, Str)? {
   (digits, some(rest)) = word.cut(unit) else return (0, word)
   (try number_of(digits), rest)
 }
+
+pub fn read_when(word: Str) -> When? { read_date(word) else read_interval(word) }
 
 // Reads 10d, 3w, 2m, or several together, as in 2w3d.
 fn read_interval(word: Str) -> When? {

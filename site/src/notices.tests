@@ -1,0 +1,55 @@
+import ./fixtures { engage, feb, jan, period, small_diary, span }
+
+test "a notice has a lawyer, one or two days that count from the diary's date, and its hours" {
+  (line, meant) = each(
+    ("away pike jan11", period(:pike, jan(11), jan(11))),
+    ("away pike jan11 jan11", period(:pike, jan(11), jan(11))),
+    ("  Away  LIND 11jan Feb2 ", period(:lindqvist, jan(11), feb(2))),
+    ("away p 1w 2w pm", period(:pike, jan(15), jan(22), hours: :pm)),
+    ("away a 1m am", period(:adeyemi, feb(8), feb(8), hours: :am)),
+    ("away brandt 1d 366d", period(:brandt, jan(9), jan(8) + 366)),
+  )
+  expect read(small_diary(), line)
+    == Notice { kind: :away, lawyer: meant.lawyer, first: meant.first, period: meant }
+}
+
+test "one letter is enough for each lawyer" {
+  for lawyer in Lawyer.all {
+    expect read(small_diary(), "away {lawyer.name[..1]}")?.lawyer == lawyer
+  }
+}
+
+test "no other line is a notice" {
+  expect read(small_diary(), each("", "412 3w 30", "awa", "freeman 3w", "412 away")) is none
+}
+
+test "each notice that can't be noted says why" {
+  (rest, objection) = each(
+    ("", "Which lawyer?"),
+    ("smith jan11", "There is no lawyer “smith”."),
+    ("pikes jan11", "There is no lawyer “pikes”."),
+    ("pike", "Which day?"),
+    ("pike am", "Which day?"),
+    ("pike 0d", "“0d” isn’t a day."),
+    ("pike feb30", "There is no such date"),
+    ("pike jan12 jan11", "The last day is before the first."),
+    ("pike 367d", "The diary only runs a year ahead."),
+    ("pike 1d 367d", "The diary only runs a year ahead."),
+    ("pike 65535m", "The diary only runs a year ahead."),
+    ("pike jan11 trial", "“trial” isn’t a day."),
+    ("pike jan11 ! ill", "“!” isn’t a day."),
+    ("pike jan11 jan12 jan13", "“jan13” can’t follow the last day."),
+    ("pike jan11 am pm", "“pm” can’t follow am"),
+    ("pike jan11 pm jan12", "“jan12” can’t follow pm"),
+  )
+  notice = read(small_diary(), "{each("away", "free")} {rest}")
+  expect notice?.objection is some(text) and text.starts_with(objection)
+}
+
+test "a freeing needs an engagement to take its times out of" {
+  var diary = small_diary()
+  expect engage(edit diary, :pike, span(jan(11), 900, 1300))
+  expect read(diary, "free pike 1d 1w") is some(Notice { kind: :free, objection: none, .. })
+  expect read(diary, "free pike 1d 1w pm")?.objection
+    == "Mr. Pike has no engagement at any of those times."
+}
