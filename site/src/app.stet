@@ -15,7 +15,7 @@ import ./wording
 
 // No handler goes around `desk.book`, which claims to book the offer and to keep a refused entry.
 claim never uses Diary.book except [desk.book, sample.diary_for]
-claim never uses saving.save except [desk.save_booking, desk.undo, desk.rise]
+claim never uses saving.save except [desk.save_booking, desk.note, desk.undo, desk.rise]
 
 view Page() {
   <div class="desk light" on.keydown={keys.press(event)}>

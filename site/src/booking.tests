@@ -3,16 +3,11 @@
 import json
 import test_tabs { BrowserTab, css, open_tab }
 import ./cases { Case }
-import ./clerk { line, on_day, open_with, shown, type_more }
-import ./diary { Diary }
+import ./clerk { line, on_day, open_with, saved_diary, shown, type_more }
 import ./fixtures { book, jan, overdue_diary, span }
 import ./wording
 
 with test_tabs
-
-fn saved_diary(tab: BrowserTab) -> Diary {
-  json.decode<Diary>(tab.stored(:unsent, "diary") else panic("no diary is saved"))
-}
 
 fn read_slip(tab: BrowserTab) -> List<Text> {
   shown(tab, ".case b, .date strong, .date span, .slip .override")

@@ -9,6 +9,10 @@ pub fn open_with(diary: Diary) -> BrowserTab {
   tab
 }
 
+pub fn saved_diary(tab: BrowserTab) -> Diary {
+  json.decode<Diary>(tab.stored(:unsent, "diary") else panic("no diary is saved"))
+}
+
 pub fn shown(tab: BrowserTab, selector: Str) -> List<Text> { tab.texts(css(selector)) }
 
 // What matches the selector within one day of the diary, such as "Mon Jan 11".
@@ -33,4 +37,12 @@ pub fn type_more(tab: BrowserTab, text: Str) {
 pub fn rise(tab: BrowserTab) {
   tab.press("f4")
   tab.click("Rise")
+}
+
+// The date that the slip offers for a line, which is then cleared.
+pub fn offered(tab: BrowserTab, text: Str) -> Text {
+  tab.type(line, text)
+  date = shown(tab, ".date strong").join("")
+  tab.press("escape")
+  date
 }

@@ -5,6 +5,7 @@ import ./calendar { Day, monday_of }
 import ./cases { Case, CaseNumber }
 import ./diary { Diary, Draft }
 import ./listings
+import ./notices { Notice }
 import ./offer { Answer }
 import ./saving
 import ./shorthand
@@ -27,15 +28,20 @@ var returned_line = ""
 pub live has_new_typing = not @draft.line.is_blank() and @draft.line != @returned_line
 
 pub live answer = offer.answer(@diary, @draft)
+pub live notice = notices.read(@diary, @draft.line)
 pub live case = if @answer.number is some(number) { @diary.cases.get(number) } else { none }
 pub live notes = @answer.offer?.notes else []
+pub live last_change = @diary.orders.last()?.change
 pub live last_order = listings.last_ordered(@diary)
 
 // The diary follows the line, until the clerk turns its pages by hand.
 var turned_to: Day? = none
 
-live followed_day =
-  @answer.offer?.hearing.span.day else @answer.asked_for else @last_order?.hearing.span.day
+live followed_day = @answer.offer?.hearing.span.day
+  else @answer.asked_for
+  else @notice?.first
+  else @last_order?.hearing.span.day
+  else @last_change?.period()?.first
 
 pub live monday = @turned_to else monday_of(@followed_day else @diary.today)
 
@@ -47,10 +53,11 @@ fn set_draft(take next: Draft) {
 }
 
 pub fn type_line(line: Str) {
-  // A ruling on one case's delay mustn't carry over to another case.
+  // A ruling on one case's delay mustn't carry over to another case, and a notice has none.
   leaves_case = @answer.number is some(number) and shorthand.read(line).number != number
   passes = if offer.is_same_search(line, @draft.line) { @draft.passes } else { 0 }
-  set_draft(Draft { line, is_counted: @draft.is_counted or leaves_case, passes })
+  is_notice = notices.read(@diary, line) is not none
+  set_draft(Draft { line, is_counted: @draft.is_counted or leaves_case or is_notice, passes })
 }
 
 pub fn call_case(number: CaseNumber) {
@@ -78,6 +85,7 @@ pub fn offer_earlier() {
 }
 
 pub fn toggle_counting() {
+  if @notice is not none { return }
   set_draft(Draft { ..@draft, is_counted: not @draft.is_counted })
 }
 
@@ -102,6 +110,10 @@ fn save_booking(booked: Diary) -> Bool {
   }
 
   saving.save(copy @diary, booked)
+}
+
+pub fn submit() {
+  if @notice is some(notice) { note(copy notice) } else { book() }
 }
 
 // Books the hearing that's on offer.
@@ -138,6 +150,26 @@ pub fn book() {
   }
 
   set_draft(Draft {})
+}
+
+// Notes that a lawyer is away, or free.
+fn note(notice: Notice) {
+  if notice.objection is not none {
+    @was_refused = true
+    return
+  }
+
+  period = notice.period else panic("a notice that has no objection has its days")
+  entered = copy @draft
+  var noted = copy @diary
+  match notice.kind {
+    :away => noted.note_absence(period, entered)
+    :free => if not noted.free(period, entered) { panic("an idle freeing has an objection") }
+  }
+
+  is_saved = saving.save(copy @diary, noted)
+  set_draft(if is_saved { Draft {} } else { entered })
+  @was_refused = not is_saved
 }
 
 pub fn undo() {

@@ -23,6 +23,13 @@ pub type Change =
 
 pub Change is Json
 
+pub fn Change.period(self) -> Period? {
+  match self {
+    :booking(_, _) => none
+    :absence(period, _, _) | :freeing(period, _) => period
+  }
+}
+
 // A line that was entered today.
 pub data Order { change: Change, draft: Draft }
 

@@ -26,7 +26,7 @@ pub const commands: List<Command<Action>> = [
   Command { id: :previous_week, label: "Turn back a week", keys: "pageup" },
   Command { id: :next_week, label: "Turn forward a week", keys: "pagedown" },
   Command { id: :clear, label: "Clear the line", keys: "escape" },
-  Command { id: :undo, label: "Undo the last booking, from a clear line", keys: "mod+z" },
+  Command { id: :undo, label: "Undo the last entry, from a clear line", keys: "mod+z" },
   Command { id: :rise, label: "Rise for the day, once the call is done", keys: "f4" },
   Command { id: :open_register, label: "List all the cases", keys: "f2" },
   Command { id: :open_guide, label: "Show this guide", keys: "f1" },
@@ -82,7 +82,7 @@ fn may_repeat(chosen: Action) -> Bool { chosen is :later | :next_week | :previou
 fn redirect_to_line(event: KeyEvent, pressed: Str) {
   if pressed is "enter" | "space" and is_on_a_button(event) { return }
   if pressed == "enter" {
-    desk.book()
+    desk.submit()
   } else if pressed == "backspace" {
     kept = max(unicode.grapheme_count(desk.draft.line) - 1, 0)
     desk.type_line(copy unicode.first_graphemes(desk.draft.line, kept))

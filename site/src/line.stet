@@ -21,7 +21,7 @@ pub view Line() {
 
   <form
     on.submit={
-      desk.book()
+      desk.submit()
       Window.focus("line")
     }
   >
@@ -53,6 +53,7 @@ pub view Line() {
       type="button"
       class="counting"
       class.excluded={not desk.draft.is_counted}
+      disabled={desk.notice is not none}
       on.click={keys.run(:toggle_counting)}
     >
       if desk.draft.is_counted { "Delay counts" } else { "Delay excluded" }
@@ -65,7 +66,7 @@ pub view Line() {
       type="button"
       class="undo"
       aria-label="Undo"
-      disabled={desk.last_order is none}
+      disabled={desk.last_change is none}
       on.click={keys.run(:undo)}
     >
       "Undo"

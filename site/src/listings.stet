@@ -2,6 +2,7 @@
 import ./calendar { Day, Session, closure }
 import ./cases { Case, CaseNumber, Hearing }
 import ./diary { Diary }
+import ./periods { Period }
 
 const most_matches = 6
 
@@ -47,11 +48,35 @@ pub fn percent_booked(diary: Diary, day: Day) -> Int {
   100 * booked / held.sum(session => session.minutes())
 }
 
-// The hearing that was booked most recently today.
+// The hearing that the latest order booked, if it was a booking.
 pub fn last_ordered(diary: Diary) -> Listing? {
   :booking(number, _) = (try diary.orders.last()).change else return none
   case = try diary.cases.get(number)
   Listing { number, case, hearing: try case.next }
+}
+
+fn earliest_first(listed: [Listing]) -> List<Listing> {
+  listed.sorted_by(listing => (listing.hearing.span.day, listing.hearing.span.start))
+}
+
+// The hearings that an absence would vacate.
+pub fn hit_by(diary: Diary, period: Period) -> List<Listing> {
+  var found = List<Listing>()
+  for number, case in diary.cases {
+    if period.hits(case) and case.next is some(hearing) {
+      found.push(Listing { number, case, hearing })
+    }
+  }
+
+  earliest_first(found)
+}
+
+// The hearings that these cases have just lost.
+pub fn vacated(diary: Diary, numbers: [CaseNumber]) -> List<Listing> {
+  earliest_first(numbers.filter_map(number => {
+    case = try diary.cases.get(number)
+    Listing { number, case, hearing: try case.vacated() }
+  }))
 }
 
 pub data Match { number: CaseNumber, name: Text }

@@ -99,6 +99,21 @@
   display: inline-block;
 }
 
+/* A range of days is too long for a hearing's large type, or to keep on one line. */
+.notice .date strong {
+  font-size: 1.45rem;
+}
+
+.notice .sentence strong {
+  display: inline;
+}
+
+.sentence .outcome {
+  display: block;
+  margin-top: 0.15rem;
+  font-size: 1.1rem;
+}
+
 #prompt:not(.override, .refusal) {
   color: var(--faint-ink);
 }

@@ -5,6 +5,8 @@ import ./desk
 import ./keys { Action }
 import ./line { Line }
 import ./listings { Listing }
+import ./notices { Kind, Notice }
+import ./periods { Period }
 import ./real_date
 import ./wording
 
@@ -12,11 +14,19 @@ pub view Slip() {
   <section class="slip paper" aria-label="Next date">
     <Line/>
     <div class="reply" aria-live="polite">
-      if not desk.draft.line.is_blank() {
+      if desk.notice is some(notice) {
+        <ProposedNotice notice={notice}/>
+      } else if not desk.draft.line.is_blank() {
         <Proposal/>
         if desk.case is some(case) { <Allowance case={case}/> }
       } else if desk.last_order is some(listing) {
         <ReadAloud listing={listing}/>
+      } else if desk.last_change is some(:absence(period, vacated, _)) {
+        <ReadNotice kind={:away} period={period}>
+          "That vacates {wording.hearings(listings.vacated(desk.diary, vacated), desk.diary.today)}."
+        </ReadNotice>
+      } else if desk.last_change is some(:freeing(period, _)) {
+        <ReadNotice kind={:free} period={period}>"No hearing is moved."</ReadNotice>
       } else if desk.waiting.first() is some(listing) {
         <Welcome number={listing.number}/>
       } else {
@@ -50,6 +60,44 @@ view ReadAloud(listing: Listing) {
     <p class="caption">"Booked. Read to the room"</p>
     <p class="sentence">{words.opening}<strong>{words.date}</strong>{words.closing}</p>
     <p class="ruling">{words.allowance}</p>
+  </div>
+}
+
+view ReadNotice(kind: Kind, period: Period, children: view()) {
+  <div class="read-aloud notice">
+    <p class="caption">"Noted. Read to the room"</p>
+    <p class="sentence">
+      "{period.lawyer.title} is {kind.name} {if period.first == period.last { "on" } else { "from" }} "
+      <strong>{wording.days_of(period, desk.diary.today)}</strong>
+      ". "
+      <span class="outcome">children()</span>
+    </p>
+  </div>
+}
+
+view ProposedNotice(notice: Notice) {
+  today = desk.diary.today
+
+  <div class="proposal notice">
+    if notice.lawyer is some(lawyer) {
+      <p class="lawyer"><b>"{lawyer.title} {notice.kind.name}"</b></p>
+    }
+    if notice.period is some(period) {
+      <p class="date"><strong>{wording.days_of(period, today)}</strong></p>
+      if notice.kind == :away {
+        <p class="outcome">
+          "This would vacate {wording.hearings(listings.hit_by(desk.diary, period), today)}."
+        </p>
+      }
+    }
+    if desk.was_refused {
+      <p id="prompt" class="refusal" role="alert">
+        <b>"Not noted. "</b>
+        {notice.objection else "The diary has just changed. Check this, and press Enter again."}
+      </p>
+    } else {
+      <p id="prompt">{notice.objection else "Enter notes it."}</p>
+    }
   </div>
 }
 

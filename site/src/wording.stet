@@ -3,7 +3,10 @@
 import zone
 import ./calendar { Day, Minute, Span, date_of }
 import ./cases { Case, CaseNumber, Hearing }
+import ./listings { Listing }
 import ./periods { Period }
+
+const most_named = 5
 
 fn format(pattern: Str, day: Day) -> Text { zone.format(pattern, date_of(day).start_of_day()) }
 
@@ -78,6 +81,32 @@ fn announce_allowance(case: Case, hearing: Hearing, today: Day) -> Text {
   "{ruling}, leaving {days(days_left)}."
 }
 
+pub fn days_of(period: Period, today: Day) -> Text {
+  first = long_date(period.first, today)
+  (dates, plural) = if period.first == period.last {
+    (first, "")
+  } else {
+    ("{first}, through {long_date(period.last, today)}", "s")
+  }
+
+  match period.hours {
+    :whole_day => dates
+    :am => "{dates}, in the morning{plural}"
+    :pm => "{dates}, in the afternoon{plural}"
+  }
+}
+
+// What an absence vacates, as in "2 hearings: 131 Vance on Monday, March 8; and 228 Farrow on …".
+pub fn hearings(listed: [Listing], today: Day) -> Text {
+  if listed.is_empty() { return "no hearings" }
+  var parts = listed[..min(listed.size, most_named)].map(
+    one => "{one.number} {one.case.surname} on {long_date(one.hearing.span.day, today)}"
+  )
+  if listed.size > most_named { parts.push("{listed.size - most_named} more") }
+  if parts.size > 1 { parts[parts.size - 1] = "and {parts[parts.size - 1]}" }
+  "{listed.size.with_noun("hearing", "hearings")}: {parts.join("; ")}"
+}
+
 pub fn undone(case: Case, today: Day) -> Text {
   standing = if case.next is some(hearing) {
     "is back on {short_date(hearing.span.day)}, with"
@@ -88,8 +117,8 @@ pub fn undone(case: Case, today: Day) -> Text {
   "Undone. {case.title()} {standing} {balance(case.days_left(today))}."
 }
 
-pub fn absence_undone(period: Period, hearings: Int) -> Text {
+pub fn absence_undone(period: Period, count: Int) -> Text {
   opening = "Undone. {period.lawyer.title}’s absence is taken back"
-  if hearings == 0 { return "{opening}." }
-  "{opening}, and {hearings.with_noun("hearing stands", "hearings stand")} again."
+  if count == 0 { return "{opening}." }
+  "{opening}, and {count.with_noun("hearing stands", "hearings stand")} again."
 }

@@ -1,0 +1,114 @@
+// The clerk notes that a lawyer is away, or free. A new diary opens on Monday, March 1, 2027.
+import json
+import test_tabs { css, open_tab }
+import ./clerk { enter, line, offered, on_day, open_with, saved_diary, shown, type_more }
+import ./fixtures { book, jan, small_diary, span }
+
+with test_tabs
+
+test "the slip lists what an absence would vacate, and Enter vacates just that" {
+  set_time_limit(120s)
+  tab = open_tab("/")
+  hearings = "3 hearings: 131 Vance on Monday, March 8; 228 Farrow on Tuesday, March 9; and 238 Bowen on Thursday, March 11."
+  type_more(tab, "away pike mar8 mar12")
+  expect shown(tab, ".proposal p") == [
+    "Mr. Pike away",
+    "Monday, March 8, through Friday, March 12",
+    "This would vacate {hearings}",
+    "Enter notes it.",
+  ]
+  expect on_day(tab, "Mon Mar 8", ".afternoon li") == ["2:00 Vance 131 trial 2h30"]
+  expect tab.stored(:unsent, "diary") is none
+
+  tab.press("enter")
+  expect tab.value(line) == "" and tab.is_focused(line)
+  tab.reload()
+  expect shown(tab, ".sentence")
+    == ["Mr. Pike is away from Monday, March 8, through Friday, March 12. That vacates {hearings}"]
+  expect on_day(tab, "Mon Mar 8", ".afternoon .room") == ["2h30 free"]
+  expect offered(tab, "420 mar8 2h30") == "Monday, March 8 at 2:00"
+}
+
+test "half a day's absence leaves the other half alone" {
+  set_time_limit(120s)
+  (half, outcome, time) = each(
+    ("am", "morning. That vacates 1 hearing: 319 Novak on Wednesday, March 24.", "3:15"),
+    ("pm", "afternoon. That vacates no hearings.", "11:00"),
+  )
+  tab = open_tab("/")
+  enter(tab, "away p mar24 {half}")
+  expect shown(tab, ".sentence") == ["Mr. Pike is away on Wednesday, March 24, in the {outcome}"]
+  expect offered(tab, "412 3w 30") == "Wednesday, March 24 at {time}"
+}
+
+test "a freeing opens just its own times, until it's undone" {
+  set_time_limit(120s)
+  tab = open_tab("/")
+  tab.type(line, "free adeyemi mar23")
+  expect shown(tab, ".proposal p") == ["Ms. Adeyemi free", "Tuesday, March 23", "Enter notes it."]
+  tab.press("enter")
+  expect shown(tab, ".sentence")
+    == ["Ms. Adeyemi is free on Tuesday, March 23. No hearing is moved."]
+  expect offered(tab, "412 3w 30") == "Tuesday, March 23 at 2:00"
+  expect offered(tab, "438 mar23 30") == "Tuesday, March 23 at 3:00"
+  enter(tab, "free lindqvist mar23 am")
+  expect offered(tab, "438 mar23 30") == "Tuesday, March 23 at 3:00"
+  enter(tab, "free lindqvist mar23 pm")
+  expect offered(tab, "438 mar23 30") == "Tuesday, March 23 at 2:00"
+
+  tab.reload()
+  tab.press("ctrl+z")
+  expect tab.value(line) == "free lindqvist mar23 pm"
+  expect tab.has_text(css(".toast"), "Undone. Ms. Lindqvist’s engagements are as they were.")
+  expect offered(tab, "438 mar23 30") == "Tuesday, March 23 at 3:00"
+}
+
+test "a refused notice gives its cause, keeps the line and changes nothing" {
+  set_time_limit(120s)
+  tab = open_tab("/")
+  for (typed, cause) in [
+    ("away smith mar8", "There is no lawyer “smith”."),
+    ("away pike", "Which day? Add one: 10d, 3w, 2m or feb12."),
+    ("away pike mar12 mar8", "The last day is before the first."),
+    ("away pike 1d 367d", "The diary only runs a year ahead."),
+    ("away pike mar8 trial", "“trial” isn’t a day. Try 10d, 3w, 2m or feb12."),
+    ("free pike mar23", "Mr. Pike has no engagement at any of those times."),
+  ] {
+    enter(tab, typed)
+    expect shown(tab, ".refusal") == ["Not noted. {cause}"]
+    expect tab.value(line) == typed and tab.stored(:unsent, "diary") is none
+  }
+}
+
+test "however she enters a notice, it takes no ruling and passes none on" {
+  tab = open_with(small_diary())
+  type_more(tab, "=away pike 1w 2w am=")
+  tab.press("f8")
+  expect tab.is_disabled("Delay counts")
+  way = each("enter", "button", "enter after a stray click")
+  if way == "enter after a stray click" { tab.click(css(".week h2")) }
+  if way == "button" { tab.click("Book") } else { tab.press("enter") }
+  expect shown(tab, ".sentence strong")
+    == ["Friday, January 15, through Friday, January 22, in the mornings"]
+  expect tab.is_enabled("Delay counts")
+
+  tab.click("Undo")
+  expect tab.value(line) == "away pike 1w 2w am" and saved_diary(tab) == small_diary()
+}
+
+test "an absence doesn't vacate a hearing that this tab never showed" {
+  tab = open_with(small_diary())
+  tab.type(line, "away pike jan29")
+  expect shown(tab, ".outcome") == ["This would vacate no hearings."]
+  var elsewhere = small_diary()
+  book(edit elsewhere, 412, span(jan(29), 930, 1000))
+  tab.store(:unsent, "diary", json.encode(elsewhere), is_heard: false)
+  tab.press("enter")
+  expect saved_diary(tab) == elsewhere and tab.value(line) == "away pike jan29"
+  expect shown(tab, ".outcome, .refusal") == [
+    "This would vacate 1 hearing: 412 Hartley on Friday, January 29.",
+    "Not noted. The diary has just changed. Check this, and press Enter again.",
+  ]
+  tab.press("enter")
+  expect saved_diary(tab).cases[412].next is none
+}
