@@ -88,6 +88,10 @@ small.short {
   color: var(--green-ink);
 }
 
+.lost {
+  color: var(--red-ink);
+}
+
 footer {
   display: grid;
   padding: 0.75rem;

@@ -63,6 +63,8 @@ view Standing(case: Case) {
     <span class="detail set">
       " ✓ {wording.short_date(hearing.span.day)}, {wording.clock(hearing.span.start)}"
     </span>
+  } else if case.vacated() is some(hearing) {
+    <span class="detail lost">" Vacated, {wording.short_date(hearing.span.day)}"</span>
   } else {
     <i class="detail">" {case.charge}"</i>
   }

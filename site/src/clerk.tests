@@ -34,6 +34,14 @@ pub fn type_more(tab: BrowserTab, text: Str) {
   }
 }
 
+// Books each case that's waiting for six months on, with the delay excluded.
+pub fn finish_call(tab: BrowserTab) {
+  for _ in 0..tab.count(css(".call li:not(.settled)")) {
+    type_more(tab, " 6m 15=")
+    tab.press("enter")
+  }
+}
+
 pub fn rise(tab: BrowserTab) {
   tab.press("f4")
   tab.click("Rise")

@@ -12,7 +12,7 @@ import ./shorthand
 import ./wording
 
 pub live diary = saving.diary
-pub live call = listings.on_day(@diary, @diary.today)
+pub live call = listings.call(@diary)
 pub live waiting = @call.filter(listing => listing.case.awaits_date())
 
 pub var draft = Draft {}
@@ -60,8 +60,15 @@ pub fn type_line(line: Str) {
   set_draft(Draft { line, is_counted: @draft.is_counted or leaves_case or is_notice, passes })
 }
 
-pub fn call_case(number: CaseNumber) {
+pub fn pick_case(number: CaseNumber) {
   type_line("{number} ")
+  Window.focus("line")
+}
+
+// A vacated case comes with its whole line, so that Enter alone resets it.
+pub fn call_case(number: CaseNumber) {
+  lost = @diary.cases.get(number)?.vacated() else return pick_case(number)
+  set_draft(Draft { line: shorthand.line_for(number, lost, @diary.today) })
   Window.focus("line")
 }
 

@@ -7,7 +7,7 @@ import ./listings
 
 pub view Line() {
   live matches = listings.named(desk.diary, desk.draft.line)
-  live list = combobox.choices(@matches, mode: :in_text, on.pick: desk.call_case(value.number))
+  live list = combobox.choices(@matches, mode: :in_text, on.pick: desk.pick_case(value.number))
 
   // While names are on offer, the list has first claim on the keys, and a space picks one too.
   fn press(event: KeyEvent) {

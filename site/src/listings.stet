@@ -41,6 +41,20 @@ pub fn on_day(diary: Diary, day: Day) -> List<Listing> {
   found
 }
 
+// Today's hearings, and then the other cases that were vacated today. Each of those is listed by
+// the first hearing that it lost, so that it keeps its place if it loses another.
+pub fn call(diary: Diary) -> List<Listing> {
+  heard = on_day(diary, diary.today)
+  var joined = List<Listing>()
+  for number, case in diary.cases {
+    if case.lost.first() is some(hearing) and not heard.any(listing => listing.number == number) {
+      joined.push(Listing { number, case, hearing })
+    }
+  }
+
+  heard + earliest_first(joined)
+}
+
 pub fn percent_booked(diary: Diary, day: Day) -> Int {
   held = Session.all.filter(session => closure(day, session) is none)
   if held.is_empty() { return 0 }

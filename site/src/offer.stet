@@ -46,8 +46,9 @@ spec fn is_faithful(diary: Diary, entry: Entry, draft: Draft, made: Offer) -> Bo
   is_late = delay > in_hand
   sooner = if is_late { search.latest_day(diary, wish, diary.today + in_hand) } else { none }
   usual: Purpose = if case.is_on_trial(diary.today) { :trial } else { :status }
+  replaced = case.next else case.lost.last()
   entry.number == made.number
-    and made.hearing.purpose == (entry.purpose else case.next?.purpose else usual)
+    and made.hearing.purpose == (entry.purpose else replaced?.purpose else usual)
     and made.hearing.is_counted == draft.is_counted
     and made.days_left == in_hand - delay
     and made.hearing.override == if is_late { entry.override } else { none }
@@ -141,9 +142,9 @@ fn hearing_for(diary: Diary, case: Case, entry: Entry, span: Span, is_counted: B
   claim result.override
     == if case.days_left_on(span.day, diary.today, is_counted) < 0 { entry.override } else { none }
 
-  // A trial that's moved or put off mustn't quietly stop being one.
+  // A trial that's moved, put off or vacated mustn't quietly stop being one.
   usual: Purpose = if case.is_on_trial(diary.today) { :trial } else { :status }
-  purpose = entry.purpose else case.next?.purpose else usual
+  purpose = entry.purpose else case.next?.purpose else case.vacated()?.purpose else usual
   var hearing = Hearing { span, purpose, is_counted }
   if case.days_left_on(span.day, diary.today, is_counted) < 0 { hearing.override = entry.override }
   hearing

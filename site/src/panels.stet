@@ -33,7 +33,7 @@ pub view OpenPanel() {
       :register => <Register
         on.pick={
           close()
-          desk.call_case(value)
+          desk.pick_case(value)
         }
       />
     }

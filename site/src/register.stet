@@ -12,7 +12,7 @@ pub data Row {
   name: Text,
   charge: Text,
   lawyers: Text,
-  // This is the day of its next hearing, or else of its trial.
+  // This is the day of its next hearing, or else of the one that was vacated, or of its trial.
   date: time.Date?,
   standing: Text,
   override: Text,
@@ -22,7 +22,7 @@ pub data Row {
 pub Row is fields.Fields
 
 fn row_for(number: CaseNumber, case: Case) -> Row {
-  latest = if case.awaits_date() { none } else { case.hearings().last() }
+  latest = if case.awaits_date() { case.vacated() } else { case.hearings().last() }
   Row {
     number,
     name: "{case.surname}, {case.first_name}",
@@ -33,6 +33,8 @@ fn row_for(number: CaseNumber, case: Case) -> Row {
       "On trial"
     } else if case.has_reached_trial(desk.diary.today) {
       "Reached trial"
+    } else if case.vacated() is not none {
+      "Vacated"
     } else {
       case.next?.purpose.label else "Needs a date"
     },

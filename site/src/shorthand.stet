@@ -5,7 +5,8 @@
 import time
 import unicode
 import ./calendar { Day, Length, Session, Weekday, date_of }
-import ./cases { Purpose, Reason }
+import ./cases { CaseNumber, Hearing, Purpose, Reason }
+import ./wording
 
 const month_words = [
   "jan", "feb", "mar", "apr", "may", "jun", "jul", "aug", "sep", "oct", "nov", "dec",
@@ -148,4 +149,14 @@ pub fn with_day(line: Str, day: Day) -> Text {
   }
 
   words.join(" ")
+}
+
+// The line that asks for a hearing like this one, from its own day on.
+pub fn line_for(number: CaseNumber, hearing: Hearing, today: Day) -> Text {
+  day = hearing.span.day
+
+  // A date has no year, so on the diary's last day it may mean tomorrow.
+  is_plain = read_date(date_word(day))?.day(today) == day
+  day_word = if is_plain { date_word(day) } else { "{day - today}d" }
+  "{number} {day_word} {wording.short_length(hearing.span.minutes())} {hearing.purpose.name}"
 }

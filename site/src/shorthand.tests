@@ -1,3 +1,4 @@
+import ./calendar { Span }
 import ./fixtures { day, feb, jan }
 
 fn day_for(word: Str, today: Day) -> Day? { (try read("412 {word}").when).day(today) }
@@ -73,4 +74,15 @@ test "a line can be changed to ask for any day of the coming year" {
 test "no typing makes the reader panic" (text: Text) {
   entry = read(each("", "412 ", "412 3w ", "412 3w 30 ") + text)
   if entry.when is some(when) and when.day(jan(8)) is some(wanted) { expect wanted > jan(8) }
+}
+
+test "the line for a lost hearing reads back as that hearing, on every day that the diary has" {
+  today = each(jan(4), jan(60))  // The second has a leap day ahead of it.
+  for ahead in 1..=366 {
+    (length, purpose) = (5 + ahead % 36 * 5, Purpose.all[ahead % 5])
+    lost = Hearing { span: Span { day: today + ahead, start: 570, end: 570 + length }, purpose }
+    entry = read(line_for(412, Hearing { ..lost, override: "agreed" }, today))
+    expect entry == Entry { number: 412, when: entry.when, length, purpose }
+    expect entry.when?.day(today) == today + ahead
+  }
 }

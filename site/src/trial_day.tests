@@ -1,17 +1,13 @@
 // A trial can be put off on its own day, until the court rises.
 import test_tabs { BrowserTab, css, open_tab, wait }
-import ./clerk { enter, line, open_with, rise, shown, type_more }
+import ./clerk { enter, finish_call, line, open_with, rise, shown, type_more }
 import ./diary { Diary }
 import ./fixtures { case, jan }
 
 with test_tabs
 
 fn finish_call_and_rise(tab: BrowserTab) {
-  for _ in 0..tab.count(css(".call li:not(.settled)")) {
-    type_more(tab, " 6m 15=")
-    tab.press("enter")
-  }
-
+  finish_call(tab)
   rise(tab)
 }
 
