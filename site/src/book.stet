@@ -76,9 +76,7 @@ view DayRow(day: Day) {
 view Legend() {
   <p class="legend" aria-hidden="true">
     <span>"Court booked"</span>
-    if desk.case is some(case) {
-      <span class="prosecution">"{case.prosecutor.title} away"</span>
-      <span class="defense">"{case.defender.title} away"</span>
-    }
+    if desk.prosecutor is some(lawyer) { <span class="prosecution">"{lawyer.title} away"</span> }
+    if desk.defender is some(lawyer) { <span class="defense">"{lawyer.title} away"</span> }
   </p>
 }

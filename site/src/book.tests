@@ -138,3 +138,29 @@ test "a hearing that would be moved is struck through" {
   tab.type(line, "412 jan26 45")
   expect on_day(tab, "Fri Jan 29", ".vacated") == ["9:30 Hartley 412 30m"]
 }
+
+test "an absence is in the margin like any engagement, and once however often it was noted" {
+  set_time_limit(120s)
+  var diary = small_diary()
+  expect engage(edit diary, :pike, span(jan(12), 900, 1700))
+  tab = open_with(diary)
+  for typed in ["jan11 jan13 am", "jan11 jan12", "jan11"] { enter(tab, "away pike {typed}") }
+  tab.type(line, "412 jan11 30")
+  expect on_day(tab, "Mon Jan 11", ".note") == ["Mr. Pike away"]
+  expect on_day(tab, "Tue Jan 12", ".note") == ["Mr. Pike on leave; Mr. Pike away"]
+  expect on_day(tab, "Wed Jan 13", ".note") == ["Morning: Mr. Pike away"]
+  expect tab.attribute(css("[aria-label='Wed Jan 13'] .away i"), "title") == "Mr. Pike away"
+}
+
+test "the book shows a lawyer's engagements while a notice is typed, and once it's noted" {
+  set_time_limit(120s)
+  tab = open_with(small_diary())
+  enter(tab, "away brandt jan25 jan26")
+  expect shown(tab, ".note") == ["Mr. Brandt away", "Mr. Brandt away"]
+  tab.type(line, "free brandt jan26 pm")
+  expect tab.count(css(".away.prosecution i")) == 4
+  tab.press("enter")
+  expect shown(tab, ".note") == ["Mr. Brandt away", "Mr. Brandt away 9:00–1:00"]
+  tab.type(line, "412 jan25 30")
+  expect shown(tab, ".note").is_empty() and tab.count(css(".away i")) == 0
+}

@@ -3,7 +3,9 @@ import widgets/dialog
 import widgets/toasts
 import ./calendar { Day, monday_of }
 import ./cases { Case, CaseNumber }
+import ./cast
 import ./diary { Diary, Draft }
+import ./lawyers { Lawyer }
 import ./listings
 import ./notices { Notice }
 import ./offer { Answer }
@@ -33,6 +35,17 @@ pub live case = if @answer.number is some(number) { @diary.cases.get(number) } e
 pub live notes = @answer.offer?.notes else []
 pub live last_change = @diary.orders.last()?.change
 pub live last_order = listings.last_ordered(@diary)
+
+// The book shows the engagements of the lawyers whom the slip is about.
+pub live shown_lawyers: List<Lawyer> = if @case is some(case) {
+  [case.prosecutor, case.defender]
+} else {
+  named = if @draft.line.is_blank() { @last_change?.period()?.lawyer } else { @notice?.lawyer }
+  if named is some(lawyer) { [lawyer] } else { [] }
+}
+
+pub live prosecutor = @shown_lawyers.first_where(lawyer => cast.prosecutors.has(lawyer))
+pub live defender = @shown_lawyers.first_where(lawyer => cast.defenders.has(lawyer))
 
 // The diary follows the line, until the clerk turns its pages by hand.
 var turned_to: Day? = none

@@ -1,9 +1,8 @@
 // The notes in the diary's margin, which say why the search didn't stop sooner, and where the
 // lawyers are.
 import ./calendar { Day, Minute, Session, Span, closure, day_closure, step, weekday_of }
-import ./cases { Case }
 import ./diary { Diary }
-import ./lawyers { Engagement }
+import ./lawyers { Engagement, Lawyer }
 import ./search { Wish, first_in_session }
 import ./wording
 
@@ -90,10 +89,15 @@ fn gaps_in(diary: Diary, wish: Wish, day: Day, session: Session) -> List<Span> {
 // Names the engagements that keep the case's lawyers out of these gaps.
 fn absences(diary: Diary, wish: Wish, gaps: [Span], session: Session) -> Text {
   case = diary.cases[wish.number]
-  diary.engagements
-    .filter(away => case.needs(away.lawyer) and gaps.any(gap => gap.overlaps(away.span)))
-    .map(away => absence(away, session))
-    .join("; ")
+  blamed = diary.engagements.filter(
+    away => case.needs(away.lawyer) and gaps.any(gap => gap.overlaps(away.span))
+  )
+  without_repeats(blamed).map(away => absence(away, session)).join("; ")
+}
+
+// A morning's absence needn't be told once the whole day's has been noted too.
+fn without_repeats(engagements: [Engagement]) -> List<Engagement> {
+  engagements.filter(away => not engagements.any(other => other != away and other.includes(away)))
 }
 
 // The hours are only given if the lawyer is free for part of the session.
@@ -107,10 +111,12 @@ fn absence_between(away: Engagement, opens: Minute, closes: Minute) -> Text {
   "{whereabouts} {wording.hours_of(away.span)}"
 }
 
-// Where else the case's lawyers are on a day, apart from what that day's notes already say.
-pub fn other_absences(diary: Diary, case: Case, day: Day, written: [Note]) -> List<Text> {
-  diary.engagements
-    .filter(away => away.span.day == day and case.needs(away.lawyer) and is_untold(away, written))
+// Where else these lawyers are on a day, apart from what that day's notes already say.
+pub fn other_absences(diary: Diary, lawyers: [Lawyer], day: Day, written: [Note]) -> List<Text> {
+  without_repeats(
+    diary.engagements.filter(away => away.span.day == day and lawyers.has(away.lawyer))
+  )
+    .filter(away => is_untold(away, written))
     .map(away => absence_between(away, Session.morning.opens, Session.afternoon.closes))
 }
 

@@ -13,10 +13,9 @@ pub view DayNotes(day: Day) {
       {note.text}
     </p>
   }
-  if desk.case is some(case) {
-    for index, text in margin.other_absences(desk.diary, case, day, @written) key index {
-      <p class="note aside">{text}</p>
-    }
+  for index, text in margin.other_absences(desk.diary, desk.shown_lawyers, day, @written)
+      key index {
+    <p class="note aside">{text}</p>
   }
 }
 

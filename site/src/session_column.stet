@@ -28,8 +28,8 @@ pub view SessionColumn(day: Day, session: Session, listed: List<Listing>) {
           <Bar span={listing.hearing.span} session={session} class="pencilled"/>
         }
       </div>
-      <AwayLane lawyer={desk.case?.prosecutor} day={day} session={session} class="prosecution"/>
-      <AwayLane lawyer={desk.case?.defender} day={day} session={session} class="defense"/>
+      <AwayLane lawyer={desk.prosecutor} day={day} session={session} class="prosecution"/>
+      <AwayLane lawyer={desk.defender} day={day} session={session} class="defense"/>
       <Lines listed={listed} pencilled={@pencilled}/>
     }
   </div>
@@ -42,7 +42,7 @@ fn pencilled_in(day: Day, session: Session) -> Listing? {
   Listing { number: offer.number, case: try desk.case, hearing: offer.hearing }
 }
 
-// Marks the times at which one of the typed case's lawyers is elsewhere.
+// Marks the times at which a lawyer is elsewhere.
 view AwayLane(lawyer: Lawyer?, day: Day, session: Session, ...div) {
   live engagements =
     desk.diary.engagements.filter(away => away.span.day == day and away.lawyer == lawyer)
