@@ -1,5 +1,5 @@
 import test_tabs { css, open_tab }
-import ./clerk { enter, line, open_with, shown }
+import ./clerk { enter, line, open_with, saved_diary, shown }
 import ./fixtures { small_diary }
 
 with test_tabs
@@ -33,6 +33,16 @@ test "the guide's example can be booked, and a new diary is only started after a
     tab.click(reply)
     expect shown(tab, ".progress") == [progress] and tab.is_focused(line)
   }
+}
+
+test "the guide's absence and its freeing can be noted" {
+  set_time_limit(120s)
+  tab = open_tab("/")
+  tab.press("f1")
+  examples = shown(tab, ".guide .absences code")
+  tab.press("escape")
+  for example in examples { enter(tab, example) }
+  expect saved_diary(tab).orders.size == 2
 }
 
 test "a new diary starts from the real date, and not from the old diary's" {

@@ -26,6 +26,9 @@ footer p {
 }
 
 ol {
+  max-height: calc(100dvh - 10rem);
+  overflow-y: auto;
+  scrollbar-width: thin;
   margin: 0;
   padding: 0;
   list-style: none;
@@ -48,6 +51,7 @@ li button {
   text-align: left;
   white-space: normal;
   opacity: 1;
+  outline-offset: -2px;
 }
 
 li button:hover {
@@ -109,6 +113,8 @@ footer {
 @media (width > 74rem) {
   aside {
     grid-area: 1 / 1 / span 2;
+    /* It takes its height from the slip and the book, so a long call can't stretch them. */
+    contain: size;
   }
 }
 

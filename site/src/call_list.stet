@@ -10,6 +10,18 @@ import ./wording
 const few_days = 25
 
 pub view CallList() {
+  live at_hand = desk.answer.number else desk.waiting.first()?.number
+
+  // In a narrow window the call is under the book, and following it would scroll her line away.
+  task follow_the_call {
+    restart on @at_hand
+
+    await next_draw()
+    if @at_hand is some(number) and Window.matches_media("(width > 74rem)") {
+      Window.scroll_into_view("call-{number}")
+    }
+  }
+
   <aside class="paper" aria-label="Today’s call">
     <header>
       <h2>"Today’s call"</h2>
@@ -38,7 +50,7 @@ pub view CallList() {
 view Row(listing: Listing) {
   case = listing.case
 
-  <li class.settled={not case.awaits_date()}>
+  <li id="call-{listing.number}" class.settled={not case.awaits_date()}>
     <button
       class="plain"
       aria-current={listing.number == desk.answer.number}

@@ -1,7 +1,8 @@
-import test_tabs { css, open_tab }
-import ./clerk { enter, line, on_day, open_with, shown, type_more }
+import test_tabs { BrowserTab, css, open_tab, wait }
+import ./clerk { enter, line, on_day, open_with, saved_diary, shown, type_more }
 import ./diary { Diary }
 import ./fixtures { book, jan, small_diary, span }
+import ./sample
 
 with test_tabs
 
@@ -79,4 +80,47 @@ test "two tabs that both rise only end one day" {
   for tab in [first, second] { tab.press("f4") }
   for tab in [first, second] { tab.click("Rise") }
   expect shown(first, ".masthead b") == ["Wednesday, January 13, 2027"]
+}
+
+fn is_inside(tab: BrowserTab, selector: Str, top: F64, height: F64) -> Bool {
+  box = tab.bounding_box(css(selector))
+  top <= box.y.ceil() and (box.y + box.height).floor() <= top + height
+}
+
+test "a year's absence makes a long call, which leaves the line, the sentence and the week in view" {
+  set_time_limit(120s)
+  tab = open_tab("/")
+  tab.resize(1280, 800)
+  height = tab.bounding_box(css(".book")).height
+  enter(tab, "away brandt 1d 366d")
+  expect shown(tab, ".outcome") == [
+    "That vacates 38 hearings: 144 Rhodes on Tuesday, March 2; 234 Maddox on Thursday, March 4; 317 Zeller on Thursday, March 4; 286 Whitlock on Monday, March 8; 328 Navarro on Monday, March 8; and 33 more.",
+  ]
+  expect shown(tab, ".progress") == ["44 to go"] and tab.count(css(".call .lost")) == 38
+  for part in ["#line", ".sentence", ".book", "aside"] { expect is_inside(tab, part, 0.0, 800.0) }
+  expect tab.count(css(".day")) == 5 and tab.bounding_box(css(".book")).height <= height
+
+  tab.type(line, "415 1d 30")
+  expect shown(tab, ".date, #prompt") == ["No session in the coming year suits that."]
+  for key in ["escape", "ctrl+z"] { tab.press(key) }
+  expect saved_diary(tab) == sample.diary_for(fixtures.day("2027-03-01"))
+}
+
+test "a long call scrolls to the case at hand, but never takes the line out of view" {
+  set_time_limit(120s)
+  (width, height) = each((1280, 800), (1280, 500), (800, 600))
+  tab = open_tab("/")
+  tab.resize(width, height)
+  enter(tab, "away brandt 1d 366d")
+  last = shown(tab, ".call code")[43]
+  for (typed, at_hand) in [(last[..], "last"), ("", "first")] {
+    tab.type(line, typed)
+    wait(1s)
+    list = tab.bounding_box(css(".call"))
+    if width == 1280 {
+      expect is_inside(tab, ".call li:{at_hand}-child b", list.y, list.height)
+    }
+
+    expect is_inside(tab, ".masthead", 0.0, F64(height))
+  }
 }

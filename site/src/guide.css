@@ -12,6 +12,10 @@ section {
   gap: 0.7rem;
 }
 
+.absences {
+  grid-column: 1 / -1;
+}
+
 h3 {
   padding-bottom: 0.3rem;
   border-bottom: 3px double var(--rule);

@@ -21,6 +21,10 @@ pub view Guide(on.start_afresh) {
       <h3 class="caption">"How this court counts"</h3>
       <CountingRules/>
     </section>
+    <section class="absences">
+      <h3 class="caption">"When a lawyer is away"</h3>
+      <Absences/>
+    </section>
   </div>
   <footer>
     <p>
@@ -38,7 +42,19 @@ pub view Crib() {
     <dt>"Purpose"</dt><dd>"status plea bail motion trial"</dd>
     <dt>"Only on"</dt><dd>"am pm mon … fri"</dd>
     <dt>"Override"</dt><dd>"! the reason"</dd>
+    <dt>"Lawyer"</dt><dd>"away pike 1w 2w"<br/>"free pike 9d pm"</dd>
   </dl>
+}
+
+view Absences() {
+  <p>
+    <code>"away pike mar8 mar12"</code>
+    " notes an absence, and vacates his hearings within it. "
+    <code>"free pike mar10 pm"</code>
+    " takes those times out of his engagements, and moves no hearing. "
+    "Give a surname or its first letters, and a first day. A last day may follow, and then am or pm, which divide each day at 1:00. "
+    "Neither line takes a ruling on the delay, and each is one step of undo."
+  </p>
 }
 
 view CountingRules() {
@@ -54,6 +70,9 @@ view CountingRules() {
       "A date that leaves no days is still in time. One that leaves the case over needs the judge’s reason, even if it was over already."
     </li>
     <li>"Moving a date gives back the days that haven’t yet passed."</li>
+    <li>
+      "So does vacating one, and its override goes with it. The case joins today’s call, where Space fills in its line, and the court can’t rise until it has a date."
+    </li>
     <li>
       "A trial can be put off on its own day, and the count goes on from where it stood. If the court rises without giving it a date, the case has reached trial, and the count stops for good."
     </li>
