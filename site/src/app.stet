@@ -14,7 +14,10 @@ import ./slip { Slip }
 import ./wording
 
 // No handler goes around `desk.book`, which claims to book the offer and to keep a refused entry.
+// Nor does one go around `desk.note`.
 claim never uses Diary.book except [desk.book, sample.diary_for]
+claim never uses Diary.note_absence except [desk.note]
+claim never uses Diary.free except [desk.note]
 claim never uses saving.save except [desk.save_booking, desk.note, desk.undo, desk.rise]
 
 view Page() {

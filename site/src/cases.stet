@@ -74,15 +74,18 @@ pub fn Case.latest_override(self) -> Reason? {
   if @vacated() is none { @hearings().last()?.override } else { none }
 }
 
-pub fn Case.after_vacating(self) -> Case {
-  hearing = @next else return self
-  Case { ..self, next: none, lost: @lost + [hearing] }
+// Whether the only change to the case is that it has lost its next hearing.
+pub spec fn has_lost_next(was: Case, now: Case) -> Bool {
+  hearing = was.next else return false
+  now.lost == was.lost + [hearing] and now == Case { ..was, next: none, lost: now.lost }
 }
 
-// Takes back `after_vacating`.
-pub fn Case.reinstated(self) -> Case {
-  hearing = @vacated() else return self
-  Case { ..self, next: hearing, lost: @lost[..@lost.size - 1] }
+pub fn Case.vacate(edit self) {
+  if @next.take() is some(hearing) { @lost.push(hearing) }
+}
+
+pub fn Case.reinstate(edit self) {
+  if @next is none { @next = @lost.pop() }
 }
 
 // The day on which the case came for trial, unless that trial was put off.

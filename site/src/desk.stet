@@ -174,6 +174,9 @@ pub fn book() {
 
 // Notes that a lawyer is away, or free.
 fn note(notice: Notice) {
+  claim @draft == old @draft or (saving.save returned true and not @was_refused)
+  claim if notice.objection is not none { @was_refused and @draft == old @draft }
+
   if notice.objection is not none {
     @was_refused = true
     return

@@ -1,7 +1,7 @@
 // The court's diary. Its claims are the rules of the court, and only this file can change one.
 import json { Json }
 import ./calendar { Day, Span }
-import ./cases { Case, CaseNumber, Hearing, has_same_particulars }
+import ./cases { Case, CaseNumber, Hearing, has_lost_next, has_same_particulars }
 import ./lawyers { Engagement }
 import ./periods { Cut, Period }
 
@@ -137,27 +137,55 @@ pub fn Diary.book(edit self, number: CaseNumber, hearing: Hearing, draft: Draft)
 
 // Notes that a lawyer will be away, and vacates the hearings that they would miss.
 pub fn Diary.note_absence(edit self, period: Period, draft: Draft) {
+  claim every day in period.first..=period.last { period.is_noted_on(day, @engagements) }
+  claim @today == old @today and @engagements.starts_with(old @engagements)
+
   vacated = @cases.keys().filter(number => period.hits(@cases[number]))
   @orders.push(Order { change: :absence(period, vacated, @engagements.size), draft })
-  @cases = with_changed(@cases, vacated, case => case.after_vacating())
+  vacate(edit @cases, period)
   @engagements += period.new_absences(@engagements)
 }
 
-fn with_changed(
-  cases: Map<CaseNumber, Case>,
-  numbers: [CaseNumber],
-  change: fn(Case) -> Case,
-) -> Map<CaseNumber, Case> {
-  var changed = copy cases
-  for number, edit case in changed {
-    if numbers.has(number) { case = change(case) }
+fn vacate(edit cases: Map<CaseNumber, Case>, period: Period) {
+  claim cases.keys() == (old cases).keys()
+  claim every number, was in old cases {
+    cases.get(number) is some(case)
+      and if period.hits(was) { has_lost_next(was, case) } else { case == was }
   }
 
-  changed
+  for _, edit case in cases {
+    if period.hits(case) { case.vacate() }
+  }
+}
+
+pub spec fn is_reinstated(
+  earlier: Map<CaseNumber, Case>,
+  numbers: [CaseNumber],
+  cases: Map<CaseNumber, Case>,
+) -> Bool {
+  cases.keys() == earlier.keys() and every number, was in earlier {
+    if numbers.has(number) and was.vacated() is not none {
+      cases.get(number) is some(case) and has_lost_next(case, was)
+    } else {
+      cases.get(number) == was
+    }
+  }
+}
+
+fn reinstate(edit cases: Map<CaseNumber, Case>, numbers: [CaseNumber]) {
+  claim is_reinstated(old cases, numbers, cases)
+
+  for number, edit case in cases {
+    if numbers.has(number) { case.reinstate() }
+  }
 }
 
 // Takes these times out of a lawyer's engagements. Returns false if they have none then.
 pub fn Diary.free(edit self, period: Period, draft: Draft) -> Bool {
+  claim result == any away in old @engagements { period.touches(away) }
+  claim if not result { identical(self, old self) }
+  claim @today == old @today and identical(@cases, old @cases)
+
   cuts = period.cuts_in(@engagements)
   if cuts.is_empty() { return false }
   @orders.push(Order { change: :freeing(period, cuts), draft })
@@ -180,7 +208,8 @@ pub fn Diary.undo(edit self) -> Order? {
     }
     :absence(_, vacated, engagements_before) => {
       if engagements_before > @engagements.size { return none }
-      cases = with_changed(@cases, vacated, case => case.reinstated())
+      var cases = copy @cases
+      reinstate(edit cases, vacated)
       if not @go_back_to(cases, copy @engagements[..engagements_before]) { return none }
     }
     :freeing(period, cuts) => {
@@ -193,11 +222,21 @@ pub fn Diary.undo(edit self) -> Order? {
 }
 
 // Takes these in place of its own, unless they would break one of the court's rules.
-fn Diary.go_back_to(
-  edit self,
-  take cases: Map<CaseNumber, Case>,
-  take engagements: List<Engagement>,
-) -> Bool {
+fn Diary.go_back_to(edit self, cases: Map<CaseNumber, Case>, engagements: [Engagement]) -> Bool {
+  spec are_apart = every later in 0..engagements.size {
+    every earlier in 0..later { not clash(engagements[earlier], engagements[later]) }
+  }
+
+  claim result
+    == (are_apart and every number, _ in cases { can_stand(number, @today, cases, engagements) })
+  claim if result {
+    identical(@cases, cases) and @engagements == engagements
+  } else {
+    identical(self, old self)
+  }
+
+  claim @today == old @today and @orders == old @orders
+
   if not cases.all((number, _) => can_stand(number, @today, cases, engagements)) { return false }
   for at, away in engagements {
     if engagements[..at].any(other => clash(other, away)) { return false }

@@ -44,6 +44,11 @@ pub fn on_day(diary: Diary, day: Day) -> List<Listing> {
 // Today's hearings, and then the other cases that were vacated today. Each of those is listed by
 // the first hearing that it lost, so that it keeps its place if it loses another.
 pub fn call(diary: Diary) -> List<Listing> {
+  claim result.starts_with(on_day(diary, diary.today))
+  claim every number, case in diary.cases {
+    case.lost.is_empty() or any listing in result { listing.number == number }
+  }
+
   heard = on_day(diary, diary.today)
   var joined = List<Listing>()
   for number, case in diary.cases {
@@ -73,8 +78,22 @@ fn earliest_first(listed: [Listing]) -> List<Listing> {
   listed.sorted_by(listing => (listing.hearing.span.day, listing.hearing.span.start))
 }
 
+spec fn is_hit(diary: Diary, period: Period, listing: Listing) -> Bool {
+  diary.cases.get(listing.number) == listing.case
+    and listing.case.next == listing.hearing
+    and period.hits(listing.case)
+}
+
 // The hearings that an absence would vacate.
 pub fn hit_by(diary: Diary, period: Period) -> List<Listing> {
+  claim every number, case in diary.cases {
+    if period.hits(case) and case.next is some(hearing) {
+      result.has(Listing { number, case, hearing })
+    }
+  }
+
+  claim every listing in result { is_hit(diary, period, listing) }
+
   var found = List<Listing>()
   for number, case in diary.cases {
     if period.hits(case) and case.next is some(hearing) {

@@ -27,8 +27,25 @@ pub fn Period.hits(self, case: Case) -> Bool {
   case.needs(@lawyer) and case.next is some(hearing) and @overlaps(hearing.span)
 }
 
+spec fn Period.has_absence(self, away: Engagement) -> Bool {
+  @first <= away.span.day <= @last
+    and away == Engagement { lawyer: @lawyer, span: @span_on(away.span.day), duty: :absence }
+}
+
+pub spec fn Period.is_noted_on(self, day: Int, engagements: [Engagement]) -> Bool {
+  any away in engagements {
+    away.lawyer == @lawyer
+      and away.span.day == day
+      and away.span.start <= @hours.start
+      and @hours.end <= away.span.end
+  }
+}
+
 // An absence for each day, unless one that's noted has those hours already.
 pub fn Period.new_absences(self, noted: [Engagement]) -> List<Engagement> {
+  claim every away in result { @has_absence(away) }
+  claim every day in @first..=@last { @is_noted_on(day, noted) or @is_noted_on(day, result) }
+
   var found = List<Engagement>()
   for day in @first..=@last {
     away = Engagement { lawyer: @lawyer, span: @span_on(day), duty: :absence }
@@ -42,8 +59,27 @@ pub fn Period.touches(self, away: Engagement) -> Bool {
   away.lawyer == @lawyer and @overlaps(away.span)
 }
 
+// This is `rest_of` for proofs, which can't count on a list's being built.
+spec fn Period.pieces_of(self, away: Engagement) -> List<Engagement> {
+  if not @touches(away) { return [away] }
+  early: List<Engagement> = if away.span.start < @hours.start {
+    [Engagement { ..away, span: Span { ..away.span, end: @hours.start } }]
+  } else {
+    []
+  }
+
+  if away.span.end <= @hours.end { return early }
+  early + [Engagement { ..away, span: Span { ..away.span, start: @hours.end } }]
+}
+
+spec fn Period.all_pieces(self, engagements: [Engagement]) -> [Engagement] {
+  engagements.flat_map(away => @pieces_of(away))
+}
+
 // What's left of an engagement once these times are taken out of it.
 pub fn Period.rest_of(self, away: Engagement) -> List<Engagement> {
+  claim result == @pieces_of(away)
+
   if not @touches(away) { return [away] }
   var rest = List<Engagement>()
   if away.span.start < @hours.start {
@@ -58,6 +94,8 @@ pub fn Period.rest_of(self, away: Engagement) -> List<Engagement> {
 }
 
 pub fn Period.taken_out_of(self, engagements: [Engagement]) -> List<Engagement> {
+  claim result == @all_pieces(engagements)
+
   engagements.flat_map(away => @rest_of(away))
 }
 
@@ -65,9 +103,23 @@ pub fn Period.taken_out_of(self, engagements: [Engagement]) -> List<Engagement> 
 pub data Cut { at: Size, was: Engagement }
 pub Cut is Json
 
+spec fn Period.put_back(self, pieces: [Engagement], cuts: [Cut]) -> [Engagement]? {
+  cut = cuts.last() else return pieces
+  so_far = try @put_back(pieces, cuts[..cuts.size - 1])
+  end = cut.at + @pieces_of(cut.was).size
+  if end > so_far.size { none } else { so_far[..cut.at] + [cut.was] + so_far[end..] }
+}
+
 pub fn Period.cuts_in(self, engagements: [Engagement]) -> List<Cut> {
+  claim @put_back(@all_pieces(engagements), result) == engagements
+
   var cuts = List<Cut>()
   for at, was in engagements {
+    // The cuts so far mend the list up to here, and leave the rest of it in pieces.
+    invariant @put_back(@all_pieces(engagements), cuts)
+      == engagements[..at] + @all_pieces(engagements[at..])
+
+    prove @all_pieces(engagements[at..]) == @pieces_of(was) + @all_pieces(engagements[at + 1..])
     if @touches(was) { cuts.push(Cut { at, was }) }
   }
 
@@ -76,8 +128,12 @@ pub fn Period.cuts_in(self, engagements: [Engagement]) -> List<Cut> {
 
 // Takes back `taken_out_of`. It's none if the cuts don't fit the list.
 pub fn Period.mended(self, engagements: [Engagement], cuts: [Cut]) -> List<Engagement>? {
+  claim result == @put_back(engagements, cuts)
+
   var mended: List<Engagement> = copy engagements
-  for cut in cuts {
+  for done, cut in cuts {
+    invariant @put_back(engagements, cuts[..done]) == mended
+
     end = cut.at + @rest_of(cut.was).size
     if end > mended.size { return none }
     mended.remove_range(cut.at, end)

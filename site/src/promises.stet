@@ -30,9 +30,12 @@ pub proof fn no_lawyer_is_in_two_places(diary: Diary, lawyer: Lawyer, day: Int, 
     }
   }
 
+  // An absence says only that they're not here, so it may overlap their other engagements.
   claim every a, one in diary.engagements {
     every b, other in diary.engagements {
-      if attends(lawyer, one, day, minute) and attends(lawyer, other, day, minute) { a == b }
+      if attends(lawyer, one, day, minute) and attends(lawyer, other, day, minute) {
+        a == b or one.duty == :absence or other.duty == :absence
+      }
     }
   }
 }
