@@ -189,8 +189,27 @@ pub fn Diary.free(edit self, period: Period, draft: Draft) -> Bool {
   cuts = period.cuts_in(@engagements)
   if cuts.is_empty() { return false }
   @orders.push(Order { change: :freeing(period, cuts), draft })
+  proof pieces_are_apart(period, @engagements)
   @engagements = period.taken_out_of(@engagements)
   true
+}
+
+spec fn are_apart(engagements: [Engagement]) -> Bool {
+  every later in 0..engagements.size {
+    every earlier in 0..later { not clash(engagements[earlier], engagements[later]) }
+  }
+}
+
+// A piece lies within its engagement, so it can only clash with what that did.
+proof fn pieces_are_apart(period: Period, engagements: [Engagement]) {
+  require are_apart(engagements)
+  claim are_apart(period.all_pieces(engagements))
+
+  if engagements.is_empty() { return }
+  (others, last) = (engagements[..engagements.size - 1], engagements[engagements.size - 1])
+  pieces_are_apart(period, others)
+  prove period.all_pieces(engagements) == period.all_pieces(others) + period.pieces_of(last)
+  prove every piece in period.all_pieces(others) { not clash(piece, last) }
 }
 
 // Takes back today's latest order, and returns it.
@@ -223,12 +242,9 @@ pub fn Diary.undo(edit self) -> Order? {
 
 // Takes these in place of its own, unless they would break one of the court's rules.
 fn Diary.go_back_to(edit self, cases: Map<CaseNumber, Case>, engagements: [Engagement]) -> Bool {
-  spec are_apart = every later in 0..engagements.size {
-    every earlier in 0..later { not clash(engagements[earlier], engagements[later]) }
-  }
-
   claim result
-    == (are_apart and every number, _ in cases { can_stand(number, @today, cases, engagements) })
+    == (are_apart(engagements)
+      and every number, _ in cases { can_stand(number, @today, cases, engagements) })
   claim if result {
     identical(@cases, cases) and @engagements == engagements
   } else {

@@ -60,7 +60,7 @@ pub fn Period.touches(self, away: Engagement) -> Bool {
 }
 
 // This is `rest_of` for proofs, which can't count on a list's being built.
-spec fn Period.pieces_of(self, away: Engagement) -> List<Engagement> {
+pub spec fn Period.pieces_of(self, away: Engagement) -> List<Engagement> {
   if not @touches(away) { return [away] }
   early: List<Engagement> = if away.span.start < @hours.start {
     [Engagement { ..away, span: Span { ..away.span, end: @hours.start } }]
@@ -72,7 +72,7 @@ spec fn Period.pieces_of(self, away: Engagement) -> List<Engagement> {
   early + [Engagement { ..away, span: Span { ..away.span, start: @hours.end } }]
 }
 
-spec fn Period.all_pieces(self, engagements: [Engagement]) -> [Engagement] {
+pub spec fn Period.all_pieces(self, engagements: [Engagement]) -> [Engagement] {
   engagements.flat_map(away => @pieces_of(away))
 }
 
@@ -111,6 +111,7 @@ spec fn Period.put_back(self, pieces: [Engagement], cuts: [Cut]) -> [Engagement]
 }
 
 pub fn Period.cuts_in(self, engagements: [Engagement]) -> List<Cut> {
+  claim result.is_empty() == every away in engagements { not @touches(away) }
   claim @put_back(@all_pieces(engagements), result) == engagements
 
   var cuts = List<Cut>()
