@@ -208,6 +208,8 @@ proof fn pieces_are_apart(period: Period, engagements: [Engagement]) {
   if engagements.is_empty() { return }
   (others, last) = (engagements[..engagements.size - 1], engagements[engagements.size - 1])
   pieces_are_apart(period, others)
+
+  // The last engagement's pieces come after all the others.
   prove period.all_pieces(engagements) == period.all_pieces(others) + period.pieces_of(last)
   prove every piece in period.all_pieces(others) { not clash(piece, last) }
 }

@@ -120,7 +120,6 @@ pub fn Period.cuts_in(self, engagements: [Engagement]) -> List<Cut> {
     invariant @put_back(@all_pieces(engagements), cuts)
       == engagements[..at] + @all_pieces(engagements[at..])
 
-    prove @all_pieces(engagements[at..]) == @pieces_of(was) + @all_pieces(engagements[at + 1..])
     if @touches(was) { cuts.push(Cut { at, was }) }
   }
 

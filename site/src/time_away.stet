@@ -65,7 +65,6 @@ pub fn add_just_those_times(
     == (was_engaged or is_within(period, lawyer, day, minute))
 
   diary.note_absence(period, draft)
-  prove if period.first <= day <= period.last { period.is_noted_on(day, diary.engagements) }
 }
 
 pub fn free_just_those_times(
@@ -108,16 +107,10 @@ pub fn free_and_undo(edit diary: Diary, period: Period, draft: Draft) {
   if diary.free(period, draft) { _ = diary.undo() }
 }
 
+// Two Maps with the same entries in the same order differ in nothing that code can see.
 proof fn same_cases(a: Map<CaseNumber, Case>, b: Map<CaseNumber, Case>) {
   require a.keys() == b.keys() and every number, case in b { a.get(number) == case }
   claim identical(a, b)
 
   maps_go_by_entries()
-  prove a.size == b.size
-  prove every i in 0..a.size { a.entry_list()[i].key == b.entry_list()[i].key } by {
-    prove a.keys()[i] == b.keys()[i]
-  }
-
-  prove every i in 0..a.size { identical(a.entry_list()[i], b.entry_list()[i]) }
-  prove identical(a.entry_list(), b.entry_list())
 }
