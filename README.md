@@ -87,16 +87,21 @@ last day may follow, and then `am` or `pm`.
 - A freeing takes just those times out of that lawyer's engagements, made up or typed. It moves no
   hearing and brings none back, and is refused if he has no engagement at any of those times.
 - Undoing an absence or a freeing leaves the diary exactly as it was, with every ruling and override.
+- While such a line is typed, and while its sentence shows, the book opens at its first day and shows
+  that lawyer's engagements. The slip and the sentence name five hearings, and count the rest.
+- A long call scrolls by itself. Where it stands beside the book, it follows the case at hand.
 
 ## Limits
 
 - A reload, a rise or picking a case drops an unbooked line.
 - The lawyers' made-up engagements cover a new diary's first 16 weeks. After that, a lawyer is only
   away if she has typed it.
-- The diary is meant for one tab. If a second has changed it since she was shown it, booking, undoing
-  and rising do nothing but say so and show her the newer one. But of two saves within a few
+- The diary is meant for one tab. If a second has changed it since she was shown it, booking, noting,
+  undoing and rising do nothing but say so and show her the newer one. But of two saves within a few
   milliseconds, one may be lost. And ↓ counts steps, so if the second tab fills a session that she
   stepped past, her offer moves on by one.
+- Diaries from before there were absences still open. But that older page can't read one that has an
+  absence, or anything to undo, from this one.
 
 ## What's proved
 
@@ -105,7 +110,8 @@ are in the named files of site/src.
 
 **The diary** (`diary`, `promises`, `cases`)
 
-- No lawyer is in two places in any minute, among the hearings to come and their engagements elsewhere.
+- No lawyer is in two places in any minute, among the hearings to come and their engagements elsewhere,
+  and none is booked while away. Only an absence may overlap another engagement.
 - Every hearing to come lies inside a session that the court holds, no two overlap, and together
   they never exceed their session.
 - A hearing to come that's beyond its case's allowance has an override, whose reason isn't blank.
@@ -115,9 +121,19 @@ are in the named files of site/src.
 - No booking gives back a day that was counted, even if it puts off a trial, and nor does the rise
   after it. The case is left with what it had in hand, less the new delay if that counts.
 - The court can rise just when some case has a date, and each of the others has one or was last here
-  for its trial. It rises to the first day on which a case is due.
+  for its trial and has had nothing vacated today. It rises to the first day on which a case is due.
 - Rising keeps every engagement, and every case with its days left. Each hearing, with its override,
   goes on the record if its day has come and otherwise stays booked. Nothing leaves the record.
+
+**Absences and freeings** (`time_away`, `diary`)
+
+- An absence vacates just that lawyer's hearings within it, and changes nothing else about any case.
+  It adds just its own minutes to those in which he's engaged, and keeps every engagement.
+- While a vacated case has no date, the court can't rise. The case isn't on trial and hasn't reached
+  trial, has all the days that it hasn't used, and has no override to show.
+- A freeing takes just its own minutes from those in which that lawyer is engaged, and changes no
+  case. A refused one changes nothing.
+- An absence or a freeing followed by an undo leaves the diary exactly as it was.
 
 **Finding a date** (`free_time`, `search`, `offer`, `shorthand`)
 
@@ -142,13 +158,15 @@ are in the named files of site/src.
   diary has accepted a hearing, and no handler books an entry another way. Both rest on Stet's
   model of a page, which is experimental.
 - The list that a day is drawn from has all of that day's hearings and no others, in order, each
-  with its override.
+  with its override. The call's list begins with today's, and has every case that was vacated today.
+- The slip's list for an absence has just the hearings that it would vacate. Enter clears an `away`
+  or a `free` only after a save, and never if there's an objection.
 
 ## What's checked as it runs
 
 A saved diary is checked against the first three rules above each time that it's read. If it breaks
 one, the page says so and starts a new one, or goes back to one that an earlier version left. An undo
-checks that the time it gives back is still free.
+checks that what it puts back keeps those rules.
 
 ## What's only tested
 
@@ -164,7 +182,12 @@ The proofs stop at these, which are tested:
   After generated runs of keys, a test compares the slip with the booking that's really saved.
 - That the page draws what's proved. So it's tests that find an override beside its date in the diary,
   the call, the register and the sentence, for counted and excluded delays, and after its day.
-- That an engagement added after a move can't block its undo.
+- That a made-up engagement that's added later can't block an undo.
+- How an `away` or a `free` is read, when it's objected to, and that Enter saves what the slip showed.
+- The order of the vacated cases on the call and in the sentence, and the line that resets one.
+- That what's left of an engagement after a freeing keeps its name, such as "arguing an appeal".
+- Whole days of bookings, absences, freeings, undos and rises, which are compared with a plain model
+  and read back from JSON at each step.
 
 So is everything else: the margin notes, the sentence, saving, two tabs at once, asking before the
 court rises, the warnings about the real date, and the figures and bars. Outlasting a real crash has
@@ -172,10 +195,10 @@ only been tried by hand.
 
 ## The code
 
-In site/src, the rules have no vars or views: `calendar`, `lawyers`, `cases`, `diary`, `search`,
-`margin`, `shorthand`, `offer`, `listings` and `wording`. `promises` and `free_time` are only there
-for their claims. `cast` and `sample` make up the county, `saving`, `real_date` and `desk` have the
-state, and `keys` has the keyboard. The views start at `app`.
+In site/src, the rules have no vars or views: `calendar`, `lawyers`, `cases`, `periods`, `diary`,
+`search`, `margin`, `shorthand`, `offer`, `notices`, `listings` and `wording`. `promises`, `free_time`
+and `time_away` are only there for their claims. `cast` and `sample` make up the county, `saving`,
+`real_date` and `desk` have the state, and `keys` has the keyboard. The views start at `app`.
 
 It uses Stet's look, icons, dialog, toasts, combobox and data_table, and the key names, key caps
 and help sheet of shortcuts. It leaves out three parts:
