@@ -13,6 +13,13 @@ says so, and asks before it's closed. The county, its people and its rules are m
     stet test           # runs the tests, a few of which need Chromium
     stet prove          # proves the claims
 
+## An open question
+
+What should happen if a case's new lawyer is engaged elsewhere during its next hearing? A change of
+counsel keeps the date and every engagement, but no lawyer is ever booked in two places. So for now
+that change is refused, and she moves the hearing or frees the time first. The other way would be to
+accept it and vacate the hearing.
+
 ## Using it
 
 Type a case, an interval and a length, in that order. The rest is optional.
@@ -27,20 +34,22 @@ Type a case, an interval and a length, in that order. The rest is optional.
 | Override | `! the judge's reason`, at the end |
 
 To say where a lawyer is, type `away` or `free`, a surname or its first letters, and a first day. A
-last day may follow, and then `am` or `pm`.
+last day may follow, and then `am` or `pm`. To change a case's lawyer, type `counsel`, the case's
+number, and the new lawyer's surname or its first letters. On these lines the main button says "Note".
 
 | Line | What it does |
 |-|-|
 | `away pike mar8 mar12` | Notes his absence, and vacates his hearings within it |
 | `free pike mar10 pm` | Takes those times out of his engagements |
+| `counsel 412 quill` | Gives the case to her, in place of its lawyer on that side |
 
 | Key | What it does |
 |-|-|
-| Enter | Books the date on offer, or notes the absence or the freeing |
+| Enter | Books the date on offer, or notes the absence, the freeing or the change of counsel |
 | = or F8 | Counts this delay against the allowance, or excludes it. While the line has a `!`, `=` is plain text, and the button shows F8 |
 | ↓ and ↑ | Step through the workable sessions. From a late date, ↑ goes to the last day in time |
 | Space | On a clear line, calls the next case. For a vacated one it fills in the whole line, as a click on the call does |
-| Ctrl+Z or ⌘Z | Undoes the last booking, absence or freeing, and puts its line back. While new text is on the line, it edits that instead |
+| Ctrl+Z or ⌘Z | Undoes the last booking, absence, freeing or change of counsel, and puts its line back. While new text is on the line, it edits that instead |
 | Page Up, Page Down, Esc | Turn the pages, and clear the line |
 | Tab, then ↓ and ↑ | Scroll the page, in a window that's too small for it |
 | F1, F2, F4 | Open the guide, list all the cases, and rise for the day |
@@ -61,8 +70,8 @@ last day may follow, and then `am` or `pm`.
   trial, and takes no more.
 - The diary keeps its own date. A new one starts on the first court day from today, and it moves on
   only when the court rises, which needs every case that still awaits trial to have a date. Until
-  then all of the day's bookings, absences and freeings can be undone, latest first, even after a
-  reload.
+  then all of the day's bookings, absences, freeings and changes of counsel can be undone, latest
+  first, even after a reload.
 - While the real local date is later than the diary's, a notice gives both, and the slip says if the
   day on offer has already passed. Enter still books it, since she may be catching up the record. An
   open page looks at the clock at each key or click, and hourly while it's left alone.
@@ -90,6 +99,23 @@ last day may follow, and then `am` or `pm`.
 - While such a line is typed, and while its sentence shows, the book opens at its first day and shows
   that lawyer's engagements. The slip and the sentence name five hearings, and count the rest.
 - A long call scrolls by itself. Where it stands beside the book, it follows the case at hand.
+  While any case lies below its lower edge, even in part, a band there says that there are more.
+
+### Changes of counsel
+
+- Adeyemi, Brandt, Castillo and Dunmore prosecute, and the other six defend. The named lawyer replaces
+  the case's lawyer on that side. From then on the slip, the register, searches and absences go by the
+  new one.
+- The case keeps its next date, ruling, override and days, and any place on the call. One that needed a
+  date still needs one. No other case changes, and nor does any lawyer's engagement.
+- It's refused for an unknown case or lawyer, a missing or extra word, a lawyer who already has the
+  case, or a case that has reached trial. A case that's on trial today may change counsel.
+- It's also refused if the new lawyer is away or engaged during any of the case's next hearing, and the
+  slip says where. A hearing that was vacated is no obstacle, and nor is today's, which is on the record.
+- The ruling on the delay doesn't apply, so its keys do nothing on such a line.
+- It's one step of undo, which leaves the diary exactly as it was.
+- While such a line is typed, and while its sentence shows, the book shows the new lawyer's engagements,
+  and opens at the case's next hearing if it has one.
 
 ## Limits
 
