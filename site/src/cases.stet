@@ -1,7 +1,7 @@
 // A case, its hearings, and how this court counts its days.
 import json { Json }
 import ./calendar { Day, Span }
-import ./lawyers { Lawyer }
+import ./lawyers { Lawyer, Side }
 
 pub type CaseNumber = Int where 100 <= it <= 999
 
@@ -52,6 +52,14 @@ pub fn Case.title(self) -> Text { "State v. {@surname}" }
 pub fn Case.defendant(self) -> Text { "{@first_name} {@surname}" }
 
 pub fn Case.needs(self, lawyer: Lawyer) -> Bool { lawyer == @prosecutor or lawyer == @defender }
+
+pub fn Case.lawyer_for(self, side: Side) -> Lawyer {
+  if side == :prosecution { @prosecutor } else { @defender }
+}
+
+pub fn Case.assign(edit self, side: Side, lawyer: Lawyer) {
+  if side == :prosecution { @prosecutor = lawyer } else { @defender = lawyer }
+}
 
 pub fn Case.hearings(self) -> List<Hearing> {
   claim every hearing: Hearing {

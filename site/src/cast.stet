@@ -2,8 +2,8 @@
 import ./cases { Case, CaseNumber }
 import ./lawyers { Lawyer }
 
-pub const prosecutors: List<Lawyer> = [:adeyemi, :brandt, :castillo, :dunmore]
-pub const defenders: List<Lawyer> = [:lindqvist, :mehta, :nakamura, :oyelaran, :pike, :quill]
+pub const prosecutors: List<Lawyer> = Lawyer.all.filter(lawyer => lawyer.side() == :prosecution)
+pub const defenders: List<Lawyer> = Lawyer.all.filter(lawyer => lawyer.side() == :defense)
 
 // The first day's call. Ferreira and Szabo are close to the end of their allowances.
 pub const first_call: List<(CaseNumber, Case)> = [

@@ -207,6 +207,8 @@ pub fn undo() {
     :booking(number, _) => wording.undone(undone.cases[number], undone.today)
     :absence(period, vacated, _) => wording.absence_undone(period, vacated.size)
     :freeing(period, _) => "Undone. {period.lawyer.title}’s engagements are as they were."
+    :counsel(number, _, outgoing) =>
+      "Undone. {outgoing.title} has {undone.cases[number].title()} again."
   })
 
   if @has_new_typing { return }

@@ -2,7 +2,7 @@
 import json { Json }
 import ./calendar { Day, Span }
 import ./cases { Case, CaseNumber, Hearing, has_lost_next, has_same_particulars }
-import ./lawyers { Engagement }
+import ./lawyers { Engagement, Lawyer }
 import ./periods { Cut, Period }
 
 // What the clerk has entered for one case.
@@ -20,12 +20,13 @@ pub type Change =
   | booking(number: CaseNumber, replaced: Hearing?)
   | absence(period: Period, vacated: List<CaseNumber>, engagements_before: Size)
   | freeing(period: Period, cuts: List<Cut>)
+  | counsel(number: CaseNumber, incoming: Lawyer, outgoing: Lawyer)
 
 pub Change is Json
 
 pub fn Change.period(self) -> Period? {
   match self {
-    :booking(_, _) => none
+    :booking(_, _) | :counsel(_, _, _) => none
     :absence(period, _, _) | :freeing(period, _) => period
   }
 }
@@ -45,6 +46,8 @@ data OrderV1 { number: CaseNumber, replaced: Hearing?, draft: Draft }
 pub OrderV1 is Json
 
 pub type Refusal = no_such_case | reached_trial | not_free | beyond_allowance
+
+pub type CounselRefusal = reached_trial | has_the_case | engaged(Engagement)
 
 pub type Diary {
   pub readonly today: Day,
@@ -214,6 +217,29 @@ proof fn pieces_are_apart(period: Period, engagements: [Engagement]) {
   prove every piece in period.all_pieces(others) { not clash(piece, last) }
 }
 
+// What would keep a lawyer from the case's next hearing.
+fn Diary.conflict(self, case: Case, lawyer: Lawyer) -> Engagement? {
+  @engagements.first_where(away => away.lawyer == lawyer and holds(case, away.span))
+}
+
+// Why a lawyer can't take a case over, or none if they can.
+pub fn Diary.counsel_refusal(self, case: Case, lawyer: Lawyer) -> CounselRefusal? {
+  if case.has_reached_trial(@today) { return :reached_trial }
+  if case.needs(lawyer) { return :has_the_case }
+
+  // The case keeps its date, so taking it mustn't put the lawyer in two places.
+  :engaged(try @conflict(case, lawyer))
+}
+
+// Gives a case to a lawyer, in place of the one on that side. Returns false if that's refused.
+pub fn Diary.change_counsel(edit self, number: CaseNumber, lawyer: Lawyer, draft: Draft) -> Bool {
+  case = @cases.get(number) else return false
+  if @counsel_refusal(case, lawyer) is not none { return false }
+  @orders.push(Order { change: :counsel(number, lawyer, case.lawyer_for(lawyer.side())), draft })
+  @cases[number].assign(lawyer.side(), lawyer)
+  true
+}
+
 // Takes back today's latest order, and returns it.
 pub fn Diary.undo(edit self) -> Order? {
   claim if result is none { identical(self, old self) }
@@ -236,6 +262,10 @@ pub fn Diary.undo(edit self) -> Order? {
     :freeing(period, cuts) => {
       engagements = try period.mended(@engagements, cuts)
       if not @go_back_to(copy @cases, engagements) { return none }
+    }
+    :counsel(number, incoming, outgoing) => {
+      if @conflict(try @cases.get(number), outgoing) is not none { return none }
+      @cases[number].assign(incoming.side(), outgoing)
     }
   }
 
@@ -385,7 +415,8 @@ pub fn Diary.engage(edit self, away: Engagement) -> Bool {
 }
 
 // A hearing that was moved today may yet be put back, so its lawyers have to stay free for that.
-// Any other order is undone by counting on the engagements being just as it left them.
+// So may a lawyer who was replaced, and the other orders are undone by counting on the engagements
+// being just as they left them.
 fn Diary.would_block_undo(self, away: Engagement, order: Order) -> Bool {
   :booking(number, replaced) = order.change else return true
   case = @cases.get(number) else return false

@@ -17,6 +17,15 @@ pub table Lawyer | title: Str {
 
 pub Lawyer is Json
 
+pub type Side = prosecution | defense
+
+pub fn Lawyer.side(self) -> Side {
+  match self {
+    :adeyemi | :brandt | :castillo | :dunmore => :prosecution
+    :lindqvist | :mehta | :nakamura | :oyelaran | :pike | :quill => :defense
+  }
+}
+
 pub table Duty   | whereabouts: Str {
   juvenile_court | "in Juvenile Court"
   traffic_court  | "in Traffic Court"

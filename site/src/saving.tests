@@ -1,6 +1,6 @@
 import json
 import test_tabs { open_blank_tab, open_tab }
-import ./clerk { enter, line, on_day, shown }
+import ./clerk { enter, line, on_day, saved_diary, shown }
 import ./fixtures { book, jan, small_diary, span }
 
 with test_tabs
@@ -80,4 +80,34 @@ test "a diary that was saved before there were absences opens, and its bookings 
   expect on_day(tab, "Fri Jan 29", "li") == ["9:30 Ferreira 415 30m Override: lab late"]
   tab.press("ctrl+z")
   expect tab.value(line) == "415 3w 30 ! lab late" and tab.is_disabled("Undo")
+}
+
+// The page wrote this before it had changes of counsel. It has a booking, an absence and a freeing.
+const saved_before_counsel = [
+  `{"today":20826,"cases":[[415,{"first_name":"Nora","surname":"Ferreira","charge":"Theft",`,
+  `"prosecutor":"brandt","defender":"quill","allowance":90,"used":78,"heard":[],`,
+  `"lost":[{"span":{"day":20830,"start":570,"end":600},"purpose":"status","is_counted":true}]}]],`,
+  `"engagements":[{"lawyer":"pike","span":{"day":20829,"start":540,"end":780},"duty":"leave"},`,
+  `{"lawyer":"quill","span":{"day":20830,"start":540,"end":1020},"duty":"absence"}],`,
+  `"orders":[{"stet_version":2,"change":{"booking":[415,null]},`,
+  `"draft":{"line":"415 4d 30","is_counted":true,"passes":0}},{"stet_version":2,`,
+  `"change":{"absence":[{"lawyer":"quill","first":20830,"last":20830,"hours":"whole_day"},[415],1]},`,
+  `"draft":{"line":"away quill jan12","is_counted":true,"passes":0}},{"stet_version":2,`,
+  `"change":{"freeing":[{"lawyer":"pike","first":20829,"last":20829,"hours":"pm"},[{"at":0,`,
+  `"was":{"lawyer":"pike","span":{"day":20829,"start":540,"end":1020},"duty":"leave"}}]]},`,
+  `"draft":{"line":"free pike jan11 pm","is_counted":true,"passes":0}}]}`,
+].join("")
+
+test "a diary that was saved before there were changes of counsel opens, and each step can be undone" {
+  tab = open_tab("/")
+  tab.store(:unsent, "diary", saved_before_counsel)
+  tab.reload()
+  expect shown(tab, ".call .lost") == ["Vacated, Tue Jan 12"]
+  for typed in ["free pike jan11 pm", "away quill jan12", "415 4d 30"] {
+    tab.press("ctrl+z")
+    expect tab.value(line) == typed
+  }
+
+  expect saved_diary(tab).engagements.map(away => away.span) == [span(jan(11), 900, 1700)]
+  expect saved_diary(tab).cases[415] == small_diary().cases[415] and tab.is_disabled("Undo")
 }
