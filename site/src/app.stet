@@ -18,6 +18,7 @@ import ./wording
 claim never uses Diary.book except [desk.book, sample.diary_for]
 claim never uses Diary.note_absence except [desk.note]
 claim never uses Diary.free except [desk.note]
+claim never uses Diary.change_counsel except [desk.note]
 claim never uses saving.save except [desk.save_booking, desk.note, desk.undo, desk.rise]
 
 view Page() {

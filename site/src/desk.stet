@@ -172,7 +172,7 @@ pub fn book() {
   set_draft(Draft {})
 }
 
-// Notes that a lawyer is away, or free.
+// Notes that a lawyer is away, or free, or is taking a case over.
 fn note(notice: Notice) {
   claim @draft == old @draft or (saving.save returned true and not @was_refused)
   claim if notice.objection is not none { @was_refused and @draft == old @draft }
@@ -182,12 +182,17 @@ fn note(notice: Notice) {
     return
   }
 
-  period = notice.period else panic("a notice that has no objection has its days")
   entered = copy @draft
   var noted = copy @diary
-  match notice.kind {
-    :away => noted.note_absence(period, entered)
-    :free => if not noted.free(period, entered) { panic("an idle freeing has an objection") }
+  match notice {
+    Notice { kind: :away, period: some(period), .. } => noted.note_absence(period, entered)
+    Notice { kind: :free, period: some(period), .. } => {
+      if not noted.free(period, entered) { panic("an idle freeing has an objection") }
+    }
+    Notice { kind: :counsel, number: some(number), lawyer: some(lawyer), .. } => {
+      if not noted.change_counsel(number, lawyer, entered) { panic("a refusal has an objection") }
+    }
+    else => panic("a notice that has no objection is complete")
   }
 
   is_saved = saving.save(copy @diary, noted)

@@ -1,20 +1,26 @@
-// Reads a line that's about a lawyer and not a case, and says what's in the way of noting it.
+// Reads a line that's about a lawyer and not a date, and says what's in the way of noting it.
 //
 //     away pike mar8 mar12
 //     free pike mar10 pm
+//     counsel 412 quill
 import ./calendar { Day }
-import ./diary { Diary }
+import ./cases { Case, CaseNumber }
+import ./diary { CounselRefusal, Diary }
 import ./lawyers { Lawyer }
 import ./offer
 import ./periods { Hours, Period }
 import ./shorthand
+import ./wording
 
-pub type Kind = away | free
+pub type Kind = away | free | counsel
 
 // It fills in as the line grows, so that the diary can follow each word.
 pub data Notice {
   kind: Kind,
+  // The case that's changing counsel.
+  number: CaseNumber? = none,
   lawyer: Lawyer? = none,
+  // The first day of the period, or the day of the case's next hearing.
   first: Day? = none,
   period: Period? = none,
   // Why Enter wouldn't note anything.
@@ -26,14 +32,26 @@ pub fn read(diary: Diary, line: Str) -> Notice? {
   lowered = line.lower_ascii()
   words = lowered.words().list()
   var notice = Notice { kind: try Kind.from_name(try words.first()) }
-  notice.objection = notice.fill_in(diary, words[1..])
+  notice.objection = match notice.kind {
+    :away | :free => notice.fill_in_period(diary, words[1..])
+    :counsel => notice.fill_in_counsel(diary, words[1..])
+  }
+
   notice
 }
 
-fn Notice.fill_in(edit self, diary: Diary, words: [Str]) -> Text? {
-  name = words.first() else return "Which lawyer? Add a surname, or its first letters."
-  lawyer = Lawyer.all.first_where(one => one.name.starts_with(name))
-    else return "There is no lawyer “{name}”."
+fn lawyer_named(name: Str?) -> Lawyer? {
+  start = try name
+  Lawyer.all.first_where(lawyer => lawyer.name.starts_with(start))
+}
+
+fn no_lawyer(name: Str?) -> Text {
+  typed = name else return "Which lawyer? Add a surname, or its first letters."
+  "There is no lawyer “{typed}”."
+}
+
+fn Notice.fill_in_period(edit self, diary: Diary, words: [Str]) -> Text? {
+  lawyer = lawyer_named(words.first()) else return no_lawyer(words.first())
   @lawyer = lawyer
 
   var days = List<Day>(), hours = Hours.whole_day
@@ -65,4 +83,32 @@ fn Notice.fill_in(edit self, diary: Diary, words: [Str]) -> Text? {
   @period = period
   if @kind == :away or diary.engagements.any(away => period.touches(away)) { return none }
   "{lawyer.title} has no engagement at any of those times."
+}
+
+fn Notice.fill_in_counsel(edit self, diary: Diary, words: [Str]) -> Text? {
+  word = words.first() else return "Which case? Add its number."
+  typed = word.parse_digits(10) else return "“{word}” isn’t a case number, which comes first."
+  number = CaseNumber.of(typed) else return "A case number has three digits."
+  case = diary.cases.get(number) else return "There is no case {number}."
+  @number = number
+  @first = case.next?.span.day
+
+  lawyer = lawyer_named(words.get(1)) else return no_lawyer(words.get(1))
+  @lawyer = lawyer
+  if words.get(2) is some(extra) {
+    return "“{extra}” can’t follow the lawyer, who ends the line."
+  }
+
+  explain(try diary.counsel_refusal(case, lawyer), case, lawyer)
+}
+
+fn explain(refusal: CounselRefusal, case: Case, lawyer: Lawyer) -> Text {
+  match refusal {
+    :reached_trial => "{case.title()} has reached trial, and can’t change counsel."
+    :has_the_case => "{lawyer.title} already has this case."
+    :engaged(away) => {
+      when = "{wording.hours_of(away.span)} on {wording.short_date(away.span.day)}"
+      "{lawyer.title} is {away.duty.whereabouts} {when}, during this case’s hearing. Move the hearing, or free that time, first."
+    }
+  }
 }

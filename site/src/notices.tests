@@ -53,3 +53,24 @@ test "a freeing needs an engagement to take its times out of" {
   expect read(diary, "free pike 1d 1w pm")?.objection
     == "Mr. Pike has no engagement at any of those times."
 }
+
+test "a change of counsel has a case and a lawyer" {
+  line = each("counsel 412 quill", "  Counsel  412 Q ", "counsel 412 qui")
+  expect read(small_diary(), line) == Notice { kind: :counsel, number: 412, lawyer: :quill }
+}
+
+test "each change of counsel that can't be noted says why" {
+  (rest, objection) = each(
+    ("", "Which case?"),
+    ("quill 412", "“quill” isn’t a case number"),
+    ("-412 quill", "“-412” isn’t a case number"),
+    ("41 quill", "A case number has three digits."),
+    ("{"9".repeat(30)} quill", "“999"),
+    ("412 quills", "There is no lawyer “quills”."),
+    ("412 a", "Ms. Adeyemi already has this case."),
+    ("412 quill brandt", "“brandt” can’t follow the lawyer"),
+    ("412 quill ! agreed", "“!” can’t follow the lawyer"),
+  )
+  notice = read(small_diary(), "counsel {rest}")
+  expect notice?.objection is some(text) and text.starts_with(objection)
+}

@@ -1,8 +1,9 @@
 // The slip of paper above the diary: the line, and what the clerk can tell the room.
 import ./allowance { Allowance }
-import ./cases { Case }
+import ./cases { Case, CaseNumber }
 import ./desk
 import ./keys { Action }
+import ./lawyers { Lawyer }
 import ./line { Line }
 import ./listings { Listing }
 import ./notices { Kind, Notice }
@@ -27,6 +28,8 @@ pub view Slip() {
         </ReadNotice>
       } else if desk.last_change is some(:freeing(period, _)) {
         <ReadNotice kind={:free} period={period}>"No hearing is moved."</ReadNotice>
+      } else if desk.last_change is some(:counsel(number, incoming, outgoing)) {
+        <ReadCounsel number={number} incoming={incoming} outgoing={outgoing}/>
       } else if desk.waiting.first() is some(listing) {
         <Welcome number={listing.number}/>
       } else {
@@ -75,11 +78,37 @@ view ReadNotice(kind: Kind, period: Period, children: view()) {
   </div>
 }
 
+view ReadCounsel(number: CaseNumber, incoming: Lawyer, outgoing: Lawyer) {
+  case = desk.diary.cases.get(number) else return
+
+  <div class="read-aloud notice">
+    <p class="caption">"Noted. Read to the room"</p>
+    <p class="sentence">
+      "In case {number}, the State against {case.defendant()}, "
+      <strong>"{incoming.title} replaces {outgoing.title}"</strong>
+      " for the {incoming.side().name}."
+    </p>
+  </div>
+}
+
+view ProposedCounsel(case: Case, incoming: Lawyer?) {
+  <CaseHeading case={case}/>
+  if incoming is some(lawyer) and not case.needs(lawyer) {
+    <p class="date">
+      <strong>"{lawyer.title} would replace {case.lawyer_for(lawyer.side()).title}"</strong>
+      " "
+      <span>"for the {lawyer.side().name}"</span>
+    </p>
+  }
+}
+
 view ProposedNotice(notice: Notice) {
   today = desk.diary.today
 
   <div class="proposal notice">
-    if notice.lawyer is some(lawyer) {
+    if notice.number is some(number) {
+      <ProposedCounsel case={desk.diary.cases[number]} incoming={notice.lawyer}/>
+    } else if notice.lawyer is some(lawyer) {
       <p class="lawyer"><b>"{lawyer.title} {notice.kind.name}"</b></p>
     }
     if notice.period is some(period) {
@@ -104,6 +133,11 @@ view ProposedNotice(notice: Notice) {
 view Proposal() {
   <div class="proposal">
     if desk.case is some(case) { <CaseHeading case={case}/> }
+    if desk.case?.next is some(hearing) {
+      <p class="moving">
+        "Already set for {wording.short_date(hearing.span.day)} at {wording.clock(hearing.span.start)}. Booking moves it."
+      </p>
+    }
     if desk.answer.offer?.hearing is some(hearing) {
       <p class="date">
         <strong>
@@ -126,11 +160,6 @@ view CaseHeading(case: Case) {
     <span class="prosecution">"{case.prosecutor.title} "</span>
     <span class="defense">{case.defender.title}</span>
   </p>
-  if case.next is some(hearing) {
-    <p class="moving">
-      "Already set for {wording.short_date(hearing.span.day)} at {wording.clock(hearing.span.start)}. Booking moves it."
-    </p>
-  }
 }
 
 // An objection is only a hint while the clerk is typing. It becomes a refusal when she presses
