@@ -40,7 +40,7 @@ pub live last_order = listings.last_ordered(@diary)
 pub live shown_lawyers: List<Lawyer> = if @case is some(case) {
   [case.prosecutor, case.defender]
 } else {
-  named = if @draft.line.is_blank() { @last_change?.period()?.lawyer } else { @notice?.lawyer }
+  named = if @draft.line.is_blank() { @last_change?.lawyer() } else { @notice?.lawyer }
   if named is some(lawyer) { [lawyer] } else { [] }
 }
 
@@ -50,11 +50,15 @@ pub live defender = @shown_lawyers.first_where(lawyer => cast.defenders.has(lawy
 // The diary follows the line, until the clerk turns its pages by hand.
 var turned_to: Day? = none
 
+live taken_over =
+  if @last_change is some(:counsel(number, _, _)) { @diary.cases.get(number) } else { none }
+
 live followed_day = @answer.offer?.hearing.span.day
   else @answer.asked_for
   else @notice?.first
   else @last_order?.hearing.span.day
   else @last_change?.period()?.first
+  else @taken_over?.next?.span.day
 
 pub live monday = @turned_to else monday_of(@followed_day else @diary.today)
 

@@ -31,6 +31,10 @@ pub fn Change.period(self) -> Period? {
   }
 }
 
+pub fn Change.lawyer(self) -> Lawyer? {
+  if self is :counsel(_, incoming, _) { incoming } else { @period()?.lawyer }
+}
+
 // A line that was entered today.
 pub data Order { change: Change, draft: Draft }
 

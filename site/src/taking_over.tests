@@ -1,7 +1,9 @@
 // The clerk notes that a lawyer is taking a case over. A new diary opens on Monday, March 1, 2027.
 import json
 import test_tabs { BrowserTab, css, open_tab, wait }
-import ./clerk { enter, finish_call, line, offered, open_with, rise, saved_diary, shown, type_more }
+import ./clerk {
+  enter, finish_call, line, offered, on_day, open_with, rise, saved_diary, shown, type_more,
+}
 import ./diary { Draft }
 import ./fixtures { book, day, engage, jan, small_diary, span }
 import ./sample
@@ -159,4 +161,17 @@ test "a lawyer whom this tab never showed isn't replaced" {
   ]
   tab.press("enter")
   expect saved_diary(tab).cases[412].defender == :quill
+}
+
+test "the book opens at the case's hearing, and shows the new lawyer's engagements" {
+  var diary = small_diary()
+  book(edit diary, 412, span(jan(26), 1000, 1030))
+  book(edit diary, 420, span(jan(12), 1000, 1030))
+  expect engage(edit diary, :quill, span(jan(27), 900, 1700))
+  expect engage(edit diary, :pike, span(jan(27), 900, 1700))
+  tab = open_with(diary)
+  tab.type(line, "counsel 412 quill")
+  if each(false, true) { tab.press("enter") }
+  expect on_day(tab, "Tue Jan 26", "li") == ["10:00 Hartley 412 30m"]
+  expect on_day(tab, "Wed Jan 27", ".note") == ["Ms. Quill on leave"]
 }
