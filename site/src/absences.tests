@@ -87,7 +87,7 @@ test "however she enters a notice, it takes no ruling and passes none on" {
   expect tab.is_disabled("Delay counts")
   way = each("enter", "button", "enter after a stray click")
   if way == "enter after a stray click" { tab.click(css(".week h2")) }
-  if way == "button" { tab.click("Book") } else { tab.press("enter") }
+  if way == "button" { tab.click("Note") } else { tab.press("enter") }
   expect shown(tab, ".sentence strong")
     == ["Friday, January 15, through Friday, January 22, in the mornings"]
   expect tab.is_enabled("Delay counts")

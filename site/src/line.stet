@@ -61,7 +61,10 @@ pub view Line() {
         if desk.is_equals_text { "F8" } else { "=" }
       </kbd>
     </button>
-    <button class="primary">"Book"<kbd aria-hidden="true">"Enter"</kbd></button>
+    <button class="primary">
+      if desk.notice is none { "Book" } else { "Note" }
+      <kbd aria-hidden="true">"Enter"</kbd>
+    </button>
     <button
       type="button"
       class="undo"

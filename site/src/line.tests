@@ -20,3 +20,12 @@ test "a name can be typed straight through, and means a waiting case before one 
   tab.type(line, "har 3w 30")
   expect tab.value(line) == "412 3w 30"
 }
+
+test "the main button says Note on a line about a lawyer, and Book on any other" {
+  tab = open_with(small_diary())
+  for typed in ["away pike 1w", "412 3w 30", "free", "", "counsel 412 quill", "coun"] {
+    tab.type(line, typed)
+    is_notice = typed is "away pike 1w" | "free" | "counsel 412 quill"
+    expect tab.is_visible("Note") == is_notice and tab.is_visible("Book") != is_notice
+  }
+}

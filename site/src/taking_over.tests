@@ -29,7 +29,7 @@ test "the slip and the sentence give the case and both names, and searches go by
     "Ms. Castillo would replace Ms. Adeyemi for the prosecution",
     "Enter notes it.",
   ]
-  expect tab.stored(:unsent, "diary") is none
+  expect tab.is_visible("Note") and tab.stored(:unsent, "diary") is none
 
   tab.press("enter")
   expect tab.value(line) == "" and tab.is_focused(line)
