@@ -25,13 +25,55 @@ footer p {
   line-height: 1.25;
 }
 
-ol {
+.call {
+  --band: 1.5rem;
+  container-type: scroll-state;
   max-height: calc(100dvh - 10rem);
   overflow-y: auto;
   scrollbar-width: thin;
+  /* The case at hand stops clear of the band. */
+  scroll-padding-bottom: var(--band);
+}
+
+ol {
   margin: 0;
   padding: 0;
   list-style: none;
+}
+
+/* It lies over the rows and takes no room, so it can't itself make the call too long. */
+.more {
+  display: none;
+  position: sticky;
+  bottom: 0;
+  margin-top: calc(-1 * var(--band));
+  background: var(--oxblood);
+  color: var(--paper);
+  font-size: 0.86rem;
+  font-weight: 600;
+  line-height: var(--band);
+  text-align: center;
+}
+
+@container scroll-state(scrollable: bottom) {
+  .more {
+    display: block;
+  }
+}
+
+/* A browser that can't ask that always has the band, and the last case covers it as it comes up. */
+@supports not (container-type: scroll-state) {
+  @media (width > 74rem) {
+    .more {
+      display: block;
+    }
+
+    li:last-child {
+      position: relative;
+      z-index: 1;
+      background: var(--paper);
+    }
+  }
 }
 
 li {

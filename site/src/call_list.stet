@@ -29,9 +29,13 @@ pub view CallList() {
         if desk.waiting.is_empty() { "all done" } else { "{desk.waiting.size} to go" }
       </p>
     </header>
-    <ol class="call">
-      for listing in desk.call { <Row listing={listing}/> }
-    </ol>
+    <div class="call">
+      <ol>
+        for listing in desk.call { <Row listing={listing}/> }
+      </ol>
+      // The style sheet shows this just while the call can scroll further down.
+      <p class="more" aria-hidden="true">"↓ More cases below"</p>
+    </div>
     <footer>
       if desk.diary.can_rise() and desk.diary.next_sitting() is some(day) {
         <button class="primary" on.click={keys.run(:rise)}>

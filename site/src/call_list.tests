@@ -1,5 +1,5 @@
 import test_tabs { BrowserTab, css, open_tab, wait }
-import ./clerk { enter, line, on_day, open_with, saved_diary, shown, type_more }
+import ./clerk { enter, finish_call, line, on_day, open_with, saved_diary, shown, type_more }
 import ./diary { Diary }
 import ./fixtures { book, jan, small_diary, span }
 import ./sample
@@ -123,4 +123,44 @@ test "a long call scrolls to the case at hand, but never takes the line out of v
 
     expect is_inside(tab, ".masthead", 0.0, F64(height))
   }
+}
+
+// Whether the call says that there are more, which has to be just when its last case is cut off.
+fn shows_more(tab: BrowserTab) -> Bool {
+  wait(1s)
+  list = tab.bounding_box(css(".call"))
+  is_shown = tab.is_visible("↓ More cases below")
+  expect is_shown != is_inside(tab, ".call li:last-child", list.y, list.height + 1.0)
+  if is_shown { expect is_inside(tab, ".more", list.y, list.height + 1.0) }
+  is_shown
+}
+
+test "a call says that there are more cases just while some lie below its edge" {
+  set_time_limit(120s)
+  tab = open_tab("/")
+  tab.resize(1280, 800)
+  expect not shows_more(tab)
+  finish_call(tab)
+  expect not shows_more(tab)
+  tab.type(line, "away pike mar8 mar12")
+  expect tab.is_visible("Note")
+  tab.press("enter")
+  expect tab.count(css(".call li")) == 9 and shows_more(tab)
+
+  // The band doesn't cover the case at hand, and goes once the last one is in view.
+  tab.type(line, "228")
+  expect shows_more(tab)
+  expect is_inside(tab, "#call-228 .lost", 0.0, tab.bounding_box(css(".more")).y)
+  tab.type(line, "238")
+  expect not shows_more(tab)
+  tab.scroll_by(css(".call"), 0.0, -500.0)
+  expect shows_more(tab)
+
+  for (width, height, is_long) in [(1280, 1100, false), (390, 600, true), (1280, 800, true)] {
+    tab.resize(width, height)
+    expect shows_more(tab) == is_long
+  }
+
+  for key in ["escape", "ctrl+z"] { tab.press(key) }
+  expect tab.count(css(".call li")) == 6 and not shows_more(tab)
 }
