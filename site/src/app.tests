@@ -45,6 +45,16 @@ test "the guide's absence and its freeing can be noted" {
   expect saved_diary(tab).orders.size == 2
 }
 
+test "the guide's change of counsel can be noted" {
+  set_time_limit(120s)
+  tab = open_tab("/")
+  tab.press("f1")
+  example = shown(tab, ".guide .counsel code")[0]
+  tab.press("escape")
+  enter(tab, example)
+  expect saved_diary(tab).cases[412].defender == :quill
+}
+
 test "a new diary starts from the real date, and not from the old diary's" {
   tab = open_with(small_diary())
   for button in ["Guide", "Start a new diary", "Start afresh"] { tab.click(button) }

@@ -12,7 +12,8 @@ section {
   gap: 0.7rem;
 }
 
-.absences {
+.absences,
+.counsel {
   grid-column: 1 / -1;
 }
 

@@ -25,6 +25,10 @@ pub view Guide(on.start_afresh) {
       <h3 class="caption">"When a lawyer is away"</h3>
       <Absences/>
     </section>
+    <section class="counsel">
+      <h3 class="caption">"When a case changes counsel"</h3>
+      <Counsel/>
+    </section>
   </div>
   <footer>
     <p>
@@ -42,7 +46,7 @@ pub view Crib() {
     <dt>"Purpose"</dt><dd>"status plea bail motion trial"</dd>
     <dt>"Only on"</dt><dd>"am pm mon … fri"</dd>
     <dt>"Override"</dt><dd>"! the reason"</dd>
-    <dt>"Lawyer"</dt><dd>"away pike 1w 2w"<br/>"free pike 9d pm"</dd>
+    <dt>"Lawyer"</dt><dd>"away pike 1w 2w"<br/>"free pike 9d pm"<br/>"counsel 412 quill"</dd>
   </dl>
 }
 
@@ -54,6 +58,17 @@ view Absences() {
     " takes those times out of his engagements, and moves no hearing. "
     "Give a surname or its first letters, and a first day. A last day may follow, and then am or pm, which divide each day at 1:00. "
     "Neither line takes a ruling on the delay, and each is one step of undo."
+  </p>
+}
+
+view Counsel() {
+  <p>
+    <code>"counsel 412 quill"</code>
+    " gives the case to her, in place of its lawyer on that side. "
+    "Adeyemi, Brandt, Castillo and Dunmore prosecute, and the other six defend. "
+    "The case keeps its date and its days, so the new lawyer has to be free for its next hearing. "
+    "A case that has reached trial can’t change counsel. "
+    "The line takes no ruling on the delay, and is one step of undo."
   </p>
 }
 
