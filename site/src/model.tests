@@ -1,5 +1,6 @@
-// Any mix of bookings, absences, freeings, undos and rises is compared with a plain model, which
-// is written from the rules in README.md and keeps each lawyer's time by the hour.
+// Any mix of bookings, absences, freeings, changes of counsel, undos and rises is compared with a
+// plain model, which is written from the rules in README.md and keeps each lawyer's time by the
+// hour.
 import json
 import ./calendar { Span }
 import ./cases { Case, CaseNumber, Hearing }
@@ -23,15 +24,20 @@ type Step =
   | book_all
   | away(Times)
   | free(Times)
+  | take_over(which: Which, who: Which)
   | undo
   | rise
 
 type Steps = List<Step> where it.size <= 30
 
 data Model {
+  // Each case's prosecutor, and then its defender.
+  lawyers: Map<CaseNumber, List<Lawyer>>,
   booked: Map<CaseNumber, Hearing> = Map(),
   vacated: Map<CaseNumber, Hearing> = Map(),
   busy: Set<(Lawyer, Int, Int)> = Set(),
+  // The day on which a case came for trial, unless it has been booked since.
+  tried_on: Map<CaseNumber, Int> = Map(),
 }
 
 data World { diary: Diary, model: Model, earlier: List<(Diary, Model)> = [] }
@@ -47,6 +53,8 @@ fn busy_hours(diary: Diary) -> Set<(Lawyer, Int, Int)> {
   busy
 }
 
+fn lawyers_in(one: Case) -> List<Lawyer> { [one.prosecutor, one.defender] }
+
 fn World.new() -> World {
   var diary = Diary(jan(4))
   expect diary.file(412, case("Hartley", :adeyemi, :pike))
@@ -54,7 +62,8 @@ fn World.new() -> World {
   expect diary.file(420, case("Harlow", :brandt, :pike))
   expect engage(edit diary, :pike, span(jan(6), 1100, 1500))
   expect engage(edit diary, :adeyemi, span(jan(7), 900, 1700))
-  World { diary, model: Model { busy: busy_hours(diary) } }
+  lawyers = Map.of(numbers, number => (number, lawyers_in(diary.cases[number])))
+  World { diary, model: Model { lawyers, busy: busy_hours(diary) } }
 }
 
 fn Half.word(self) -> Str {
@@ -72,6 +81,7 @@ fn World.book(edit self, line: Str, is_counted: Bool) {
   @earlier.push((@diary, @model))
   @diary.book(made.number, made.hearing, draft)
   @model.booked[made.number] = made.hearing
+  @model.tried_on.swap_remove(made.number)
   if @model.vacated.swap_remove(made.number)?.purpose == :trial {
     expect made.hearing.purpose == :trial
   }
@@ -100,7 +110,9 @@ fn World.note(edit self, kind: Str, times: Times) {
     return
   }
 
-  hit = @model.booked.filter((number, hearing) => is_due(@diary, number, hearing.span, hours))
+  hit = @model.booked.filter(
+    (number, hearing) => is_due(@model.lawyers[number], hearing.span, hours)
+  )
   expect Map.of(listings.hit_by(@diary, period), one => (one.number, one.hearing)) == hit
   @diary.note_absence(period, Draft { line })
   for hour in hours { @model.busy.add(hour) }
@@ -110,11 +122,28 @@ fn World.note(edit self, kind: Str, times: Times) {
   }
 }
 
-fn is_due(diary: Diary, number: CaseNumber, at: Span, hours: Set<(Lawyer, Int, Int)>) -> Bool {
+fn World.take_over(edit self, number: CaseNumber, lawyer: Lawyer) {
+  is_tried = @model.tried_on.get(number) is some(day) and day < @diary.today
+  is_busy =
+    @model.booked.get(number) is some(hearing) and is_due([lawyer], hearing.span, @model.busy)
+  is_refused = is_tried or is_busy or @model.lawyers[number].has(lawyer)
+
+  line = "counsel {number} {lawyer.name}"
+  notice = notices.read(@diary, line) else panic("not a notice")
+  expect notice.number == number and notice.lawyer == lawyer
+  expect (notice.objection is not none) == is_refused
+  if not is_refused { @earlier.push((@diary, @model)) }
+  call = listings.call(@diary).map(listing => listing.number)
+  expect @diary.change_counsel(number, lawyer, Draft { line }) != is_refused
+  expect listings.call(@diary).map(listing => listing.number) == call
+  if not is_refused {
+    @model.lawyers[number][if lawyer == :adeyemi { 0 } else { 1 }] = lawyer
+  }
+}
+
+fn is_due(lawyers: [Lawyer], at: Span, hours: Set<(Lawyer, Int, Int)>) -> Bool {
   hours.any(((lawyer, day, hour)) => {
-    [diary.cases[number].prosecutor, diary.cases[number].defender].has(lawyer)
-      and day == at.day
-      and at.start / 60 <= hour <= (at.end - 1) / 60
+    lawyers.has(lawyer) and day == at.day and at.start / 60 <= hour <= (at.end - 1) / 60
   })
 }
 
@@ -129,6 +158,10 @@ fn World.rise(edit self) {
   if not @diary.rise() { return }
   @earlier.clear()
   today = @diary.today
+  for number, hearing in @model.booked {
+    if hearing.span.day == today and hearing.purpose == :trial { @model.tried_on[number] = today }
+  }
+
   @model.booked.retain((_, hearing) => hearing.span.day != today)
 }
 
@@ -136,6 +169,7 @@ fn World.compare(self) {
   expect busy_hours(@diary) == @model.busy
   call = listings.call(@diary).map(listing => listing.number)
   for number in numbers {
+    expect lawyers_in(@diary.cases[number]) == @model.lawyers[number]
     expect @diary.cases[number].next == @model.booked.get(number)
     expect @diary.cases[number].vacated() == @model.vacated.get(number)
     if @model.vacated.has(number) {
@@ -144,7 +178,7 @@ fn World.compare(self) {
   }
 
   expect not @model.booked.any(
-    (number, hearing) => is_due(@diary, number, hearing.span, @model.busy)
+    (number, hearing) => is_due(@model.lawyers[number], hearing.span, @model.busy)
   )
 }
 
@@ -162,6 +196,7 @@ test "the diary agrees with the model at each step, and the day can be undone to
       :book_all => for number in numbers { world.book("{number} 1d 2h", true) }
       :away(times) => world.note("away", times)
       :free(times) => world.note("free", times)
+      :take_over(which, who) => world.take_over(numbers[which], counsel[who])
       :undo => world.undo()
       :rise => world.rise()
     }
