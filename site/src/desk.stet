@@ -50,8 +50,11 @@ pub live defender = @shown_lawyers.first_where(lawyer => cast.defenders.has(lawy
 // The diary follows the line, until the clerk turns its pages by hand.
 var turned_to: Day? = none
 
-live taken_over =
-  if @last_change is some(:counsel(number, _, _)) { @diary.cases.get(number) } else { none }
+live taken_over = if @last_change is some(:counsel(number, _, _)) {
+  @diary.cases.get(number)
+} else {
+  none
+}
 
 live followed_day = @answer.offer?.hearing.span.day
   else @answer.asked_for
