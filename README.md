@@ -127,7 +127,11 @@ number, and the new lawyer's surname or its first letters. On these lines the ma
   milliseconds, one may be lost. And ↓ counts steps, so if the second tab fills a session that she
   stepped past, her offer moves on by one.
 - Diaries from before there were absences still open. But that older page can't read one that has an
-  absence, or anything to undo, from this one.
+  absence, or anything to undo, from this one. Those from before changes of counsel open too, and that
+  page can't read one with such a change still to undo.
+- A case keeps no record of its earlier lawyers, once the court has risen.
+- The band for more cases needs CSS's scroll-state queries to be exact. Without them it only shows in a
+  wide window, and goes as the last case starts to come into view.
 
 ## What's proved
 
@@ -161,6 +165,14 @@ are in the named files of site/src.
   case. A refused one changes nothing.
 - An absence or a freeing followed by an undo leaves the diary exactly as it was.
 
+**Changes of counsel** (`new_counsel`)
+
+- A change of counsel replaces the case's lawyer on the new one's side, and changes nothing else about
+  the case, no other case and no engagement. A refused one changes nothing.
+- The diary refuses one just when the case is unknown or has reached trial, or the lawyer has it already
+  or is engaged in some minute of its next hearing.
+- A change of counsel followed by an undo leaves the diary exactly as it was.
+
 **Finding a date** (`free_time`, `search`, `offer`, `shorthand`)
 
 - A time is workable just when it's after today and, in each of its minutes, the court is sitting,
@@ -185,8 +197,8 @@ are in the named files of site/src.
   model of a page, which is experimental.
 - The list that a day is drawn from has all of that day's hearings and no others, in order, each
   with its override. The call's list begins with today's, and has every case that was vacated today.
-- The slip's list for an absence has just the hearings that it would vacate. Enter clears an `away`
-  or a `free` only after a save, and never if there's an objection.
+- The slip's list for an absence has just the hearings that it would vacate. Enter clears an `away`,
+  a `free` or a `counsel` only after a save, and never if there's an objection.
 
 ## What's checked as it runs
 
@@ -209,22 +221,24 @@ The proofs stop at these, which are tested:
 - That the page draws what's proved. So it's tests that find an override beside its date in the diary,
   the call, the register and the sentence, for counted and excluded delays, and after its day.
 - That a made-up engagement that's added later can't block an undo.
-- How an `away` or a `free` is read, when it's objected to, and that Enter saves what the slip showed.
+- How an `away`, a `free` or a `counsel` is read, when it's objected to, and that Enter saves what the
+  slip showed.
+- That a case keeps its place on the call when it changes counsel.
 - The order of the vacated cases on the call and in the sentence, and the line that resets one.
 - That what's left of an engagement after a freeing keeps its name, such as "arguing an appeal".
-- Whole days of bookings, absences, freeings, undos and rises, which are compared with a plain model
-  and read back from JSON at each step.
+- Whole days of bookings, absences, freeings, changes of counsel, undos and rises, which are compared
+  with a plain model and read back from JSON at each step.
 
 So is everything else: the margin notes, the sentence, saving, two tabs at once, asking before the
-court rises, the warnings about the real date, and the figures and bars. Outlasting a real crash has
-only been tried by hand.
+court rises, the warnings about the real date, the band for more cases, and the figures and bars.
+Outlasting a real crash has only been tried by hand, and so has the band without scroll-state queries.
 
 ## The code
 
 In site/src, the rules have no vars or views: `calendar`, `lawyers`, `cases`, `periods`, `diary`,
-`search`, `margin`, `shorthand`, `offer`, `notices`, `listings` and `wording`. `promises`, `free_time`
-and `time_away` are only there for their claims. `cast` and `sample` make up the county, `saving`,
-`real_date` and `desk` have the state, and `keys` has the keyboard. The views start at `app`.
+`search`, `margin`, `shorthand`, `offer`, `notices`, `listings` and `wording`. `promises`, `free_time`,
+`time_away` and `new_counsel` are only there for their claims. `cast` and `sample` make up the county,
+`saving`, `real_date` and `desk` have the state, and `keys` has the keyboard. The views start at `app`.
 
 It uses Stet's look, icons, dialog, toasts, combobox and data_table, and the key names, key caps
 and help sheet of shortcuts. It leaves out three parts:
