@@ -55,24 +55,29 @@ ol {
   text-align: center;
 }
 
-@container scroll-state(scrollable: bottom) {
+/* For a browser that lacks the queries below, the last case covers the band as it comes up. */
+@media (width > 74rem) {
   .more {
     display: block;
   }
+
+  li:last-child {
+    position: relative;
+    z-index: 1;
+    background: var(--paper);
+  }
 }
 
-/* A browser that can't ask that always has the band, and the last case covers it as it comes up. */
-@supports not (container-type: scroll-state) {
-  @media (width > 74rem) {
-    .more {
-      display: block;
-    }
+@container scroll-state(scrollable: bottom) {
+  .more {
+    display: block;
+    z-index: 2;
+  }
+}
 
-    li:last-child {
-      position: relative;
-      z-index: 1;
-      background: var(--paper);
-    }
+@container not scroll-state(scrollable: bottom) {
+  .more {
+    display: none;
   }
 }
 
