@@ -136,22 +136,25 @@ number, and the new lawyer's surname or its first letters. On these lines the ma
 ## What's proved
 
 These hold for every diary that the code can make, and for every call that doesn't panic. The claims
-are in the named files of site/src.
+are in the named files of site/src. A "hearing to come" is one after the diary's date. Today's are on
+the record, and the rules for hearings to come don't cover them. So a lawyer who takes over a case
+that's on trial today may be away today.
 
 **The diary** (`diary`, `promises`, `cases`)
 
-- No lawyer is in two places in any minute, among the hearings to come and their engagements elsewhere,
-  and none is booked while away. Only an absence may overlap another engagement.
+- No lawyer is due at a hearing to come while at another, engaged elsewhere or away. No two of a
+  lawyer's engagements overlap, unless one is an absence.
 - Every hearing to come lies inside a session that the court holds, no two overlap, and together
   they never exceed their session.
 - A hearing to come that's beyond its case's allowance has an override, whose reason isn't blank.
 - A counted delay takes its calendar days from the allowance, and an excluded one takes none.
 - A booking changes no other case and no engagement, and a refused one changes nothing.
 - A booking followed by an undo leaves the diary exactly as it was.
-- No booking gives back a day that was counted, even if it puts off a trial, and nor does the rise
-  after it. The case is left with what it had in hand, less the new delay if that counts.
-- The court can rise just when some case has a date, and each of the others has one or was last here
-  for its trial and has had nothing vacated today. It rises to the first day on which a case is due.
+- No booking gives back a counted day that has already passed, even if it puts off a trial, and nor
+  does the rise after it. The case is left with its unused days, less the new delay if that counts.
+- The court can rise just when no case needs a date, and at least one has a date. A case without one
+  needs one, unless its last hearing was its trial and it has had nothing vacated today. The court
+  rises to the first day on which a case is due.
 - Rising keeps every engagement, and every case with its days left. Each hearing, with its override,
   goes on the record if its day has come and otherwise stays booked. Nothing leaves the record.
 
@@ -176,29 +179,36 @@ are in the named files of site/src.
 **Finding a date** (`free_time`, `search`, `offer`, `shorthand`)
 
 - A time is workable just when it's after today and, in each of its minutes, the court is sitting,
-  no other case is being heard, and neither lawyer is away. The diary accepts any such time, unless
-  the case has reached trial, or would be over its allowance with no override.
+  no other case is being heard, and neither lawyer is engaged or away. The diary accepts any such time,
+  unless the case has reached trial, or would be over its allowance with no override.
 - The first offer is the earliest workable time, in steps of five minutes, that fits the line, from
   the day asked for until 366 days from today. A case that hasn't reached trial gets one if there is one.
-- Among the workable times that fit the line, a step to a later session skips no session. The last
-  day in time is the latest within the allowance, even if that's tomorrow, and is found if there is one.
+- An offer after ↓ is workable too, and fits the line. The search for the next such session skips none.
+  It's only tested that each press moves on by just one.
+- The last day in time is the latest workable day that fits the line and the allowance, even if that's
+  tomorrow. It's found if there is one.
 - An offer has the right days left and purpose, and carries her ruling on the delay. It has an
-  override only if it's late and she typed `!`, and then its reason has a letter or a digit. A line
-  that can be read and has an offer is objected to just when the diary would refuse that offer.
+  override only if it's late and she typed `!`, and then its reason has a letter or a digit.
+- If all of a line can be read and it has an offer, the slip objects just when the diary would refuse
+  that offer.
 
 **The page** (`desk`, `app`, `listings`)
 
-- Booking a line that has no objection asks to save the diary with the very hearing on offer: its
-  case, time, length, purpose, ruling and override. No other case changes, and no entry is sent to be
-  saved as any other hearing, or despite an objection.
+The next three rules rest on Stet's model of a page, which is experimental. They stop where the diary
+is sent to be saved, and don't prove that the browser keeps it. If the browser's storage is full, the
+line still clears, and the page warns her.
+
+- Booking sends the very hearing on offer to be saved: its case, time, length, purpose, ruling and
+  override. No other case changes. Nothing is booked if the slip objects, and the page has no other
+  way to book an entry.
 - A refused entry keeps her typing, her ruling on the delay and how many sessions she stepped past,
   even if it's refused because another tab changed the diary. Booking clears the line only once the
-  diary has accepted a hearing, and no handler books an entry another way. Both rest on Stet's
-  model of a page, which is experimental.
+  diary has accepted the hearing.
+- An `away`, a `free` or a `counsel` keeps her typing if the slip objects, and clears only once a diary
+  has been sent to be saved. It's only tested that what's sent is the change that the slip showed.
 - The list that a day is drawn from has all of that day's hearings and no others, in order, each
   with its override. The call's list begins with today's, and has every case that was vacated today.
-- The slip's list for an absence has just the hearings that it would vacate. Enter clears an `away`,
-  a `free` or a `counsel` only after a save, and never if there's an objection.
+- The slip's list for an absence has just the hearings that it would vacate.
 
 ## What's checked as it runs
 
@@ -215,14 +225,15 @@ The proofs stop at these, which are tested:
 - How the shorthand is read, including which day an interval means, and the words of a reason.
 - Whether a case is on trial today, which is what makes trial its usual purpose.
 - That typing a reason never changes the ruling, for each printable ASCII character.
-- That each press of ↓ takes just one step, and that ↑ rewrites the line for the last day in time.
+- That ↑ rewrites the line for the last day in time.
 - That the keys, the buttons and the field are wired to the desk, and that the slip shows the offer.
   After generated runs of keys, a test compares the slip with the booking that's really saved.
 - That the page draws what's proved. So it's tests that find an override beside its date in the diary,
   the call, the register and the sentence, for counted and excluded delays, and after its day.
+- That undoing or rising on the page saves its result, and that an undo puts the line back, even after
+  a reload. What's proved of undoing and rising is the diary's part.
 - That a made-up engagement that's added later can't block an undo.
-- How an `away`, a `free` or a `counsel` is read, when it's objected to, and that Enter saves what the
-  slip showed.
+- How an `away`, a `free` or a `counsel` is read, and when it's objected to.
 - That a case keeps its place on the call when it changes counsel.
 - The order of the vacated cases on the call and in the sentence, and the line that resets one.
 - That what's left of an engagement after a freeing keeps its name, such as "arguing an appeal".
