@@ -51,7 +51,7 @@ number, and the new lawyer's surname or its first letters. On these lines the ma
 | Space | On a clear line, calls the next case. For a vacated one it fills in the whole line, as a click on the call does |
 | Ctrl+Z or ⌘Z | Undoes the last booking, absence, freeing or change of counsel, and puts its line back. While new text is on the line, it edits that instead |
 | Page Up, Page Down, Esc | Turn the pages, and clear the line |
-| Tab, then ↓ and ↑ | Scroll the page, in a window that's too small for it |
+| Tab, then ↓ and ↑ | Scroll the page, in a window that's too small for it. Enter then does just what it does on the line, and never changes the ruling |
 | F1, F2, F4 | Open the guide, list all the cases, and rise for the day |
 
 ## This court's rules
@@ -225,6 +225,7 @@ The proofs stop at these, which are tested:
 - How the shorthand is read, including which day an interval means, and the words of a reason.
 - Whether a case is on trial today, which is what makes trial its usual purpose.
 - That typing a reason never changes the ruling, for each printable ASCII character.
+- That Enter does the same after scrolling as on the line, for each kind of line and either ruling.
 - That ↑ rewrites the line for the last day in time.
 - That the keys, the buttons and the field are wired to the desk, and that the slip shows the offer.
   After generated runs of keys, a test compares the slip with the booking that's really saved.

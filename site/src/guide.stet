@@ -15,7 +15,7 @@ pub view Guide(on.start_afresh) {
     <section>
       <h3 class="caption">"The keys"</h3>
       <shortcuts.Sheet commands={keys.commands}/>
-      <p>"To scroll the page, press Tab and then the arrows."</p>
+      <p>"To scroll the page, press Tab and then the arrows. Enter still books."</p>
     </section>
     <section>
       <h3 class="caption">"How this court counts"</h3>

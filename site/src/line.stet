@@ -19,12 +19,19 @@ pub view Line() {
     }
   }
 
-  <form
-    on.submit={
-      desk.submit()
-      Window.focus("line")
-    }
-  >
+  fn submit() {
+    desk.submit()
+    Window.focus("line")
+  }
+
+  // The Tab that lets her scroll lands on the ruling's button, and her Enter is meant for the line.
+  fn press_on_ruling(event: KeyEvent) {
+    if event.key != "Enter" { return }
+    event.prevent_default()
+    submit()
+  }
+
+  <form on.submit={submit()}>
     <input
       id="line"
       aria-label="Case, interval and length"
@@ -55,6 +62,7 @@ pub view Line() {
       class.excluded={not desk.draft.is_counted}
       disabled={desk.notice is not none}
       on.click={keys.run(:toggle_counting)}
+      on.keydown={press_on_ruling(event)}
     >
       if desk.draft.is_counted { "Delay counts" } else { "Delay excluded" }
       <kbd aria-hidden="true">
