@@ -1,7 +1,9 @@
 // Ctrl+Z takes back what's new on the line, whoever wrote it, and only then undoes an entry.
 import test_tabs { BrowserTab, css, open_tab }
+import ./cases { Hearing }
 import ./clerk { enter, line, open_with, saved_diary, shown, type_more }
-import ./fixtures { small_diary }
+import ./diary { Draft }
+import ./fixtures { book, jan, period, small_diary, span }
 
 with test_tabs
 
@@ -67,4 +69,70 @@ test "Ctrl+Z takes back a click on another case, and her ruling and her session 
   expect tab.value(line) == "433 " and tab.is_visible("Delay counts")
   expect line_after(tab, "ctrl+z") == "412 3w 30" and tab.is_visible("Delay excluded")
   expect shown(tab, ".date strong") == ["Monday, February 1 at 9:30"]
+}
+
+// Each way in which text can reach the line, or leave it.
+type Way = typing | backspace | space | up | click | name | stray_typing
+
+fn write(tab: BrowserTab, way: Way) {
+  match way {
+    :typing => type_more(tab, "7")
+    :backspace | :space | :up => tab.press(way.name)
+    :click => tab.click(css(".call li:nth-child(1) button"))
+    :name => type_more(tab, "v ")
+    :stray_typing => {
+      tab.click(css(".week h2"))
+      type_more(tab, "7")
+    }
+  }
+}
+
+// Hartley's hearing has been vacated. The line is empty, or undo has put one back.
+fn open_at_clear_line(is_returned: Bool) -> BrowserTab {
+  var diary = small_diary()
+  book(edit diary, 412, span(jan(11), 930, 1000))
+  diary.note_absence(period(:pike, jan(11), jan(11)), Draft { line: "away pike jan11" })
+  if is_returned {
+    late = Hearing { span: span(jan(29), 930, 1000), override: "ill" }
+    diary.book(415, late, Draft { line: "415 3w 30 ! ill" })
+  }
+
+  tab = open_with(diary)
+  if is_returned { tab.press("ctrl+z") }
+  tab
+}
+
+test "however the line was written, Ctrl+Z goes back to a clear line, and only then undoes" {
+  set_time_limit(120s)
+  tab = open_at_clear_line(each(false, true))
+  (clear, entries) = (tab.value(line), saved_diary(tab).orders.size)
+  var passed = List<Text>()
+  for way in [each(Way.all), each(Way.all)] {
+    passed.push(tab.value(line))
+    write(tab, way)
+  }
+
+  // The two ways come to four changes at most.
+  for _ in 0..4 {
+    was = tab.value(line)
+    if was == clear or was.is_blank() { break }
+    now = line_after(tab, "ctrl+z")
+    expect now != was and saved_diary(tab).orders.size == entries
+    expect passed.any(earlier => now.strip_prefix(earlier) is some("" | "v"))
+  }
+
+  expect tab.value(line) == clear or tab.value(line).is_blank()
+  expect line_after(tab, "ctrl+z") == "away pike jan11"
+  expect saved_diary(tab).orders.size == entries - 1
+}
+
+test "however the line was written, no key for redo brings in pieces of an earlier one" {
+  set_time_limit(120s)
+  tab = open_at_clear_line(false)
+  type_more(tab, "433 2w 45")
+  tab.press("escape")
+  write(tab, each(Way.all))
+  var passed: List<Text> = [tab.value(line)]
+  for _ in 0..3 { passed.push(line_after(tab, "ctrl+z")) }
+  for key in ["ctrl+shift+z", "ctrl+y", "ctrl+shift+z"] { expect passed.has(line_after(tab, key)) }
 }
