@@ -49,10 +49,13 @@ number, and the new lawyer's surname or its first letters. On these lines the ma
 | = or F8 | Counts this delay against the allowance, or excludes it. While the line has a `!`, `=` is plain text, and the button shows F8 |
 | ↓ and ↑ | Step through the workable sessions. From a late date, ↑ goes to the last day in time |
 | Space | On a clear line, calls the next case. For a vacated one it fills in the whole line, as a click on the call does |
-| Ctrl+Z or ⌘Z | Undoes the last booking, absence, freeing or change of counsel, and puts its line back. While new text is on the line, it edits that instead |
+| Ctrl+Z or ⌘Z | Takes back the last change to the line, whether she typed it or the page wrote it. From a clear line, it undoes the last booking, absence, freeing or change of counsel, and puts its line back, which still counts as clear |
 | Page Up, Page Down, Esc | Turn the pages, and clear the line |
 | Tab, then ↓ and ↑ | Scroll the page, in a window that's too small for it. Enter then does just what it does on the line, and never changes the ruling |
 | F1, F2, F4 | Open the guide, list all the cases, and rise for the day |
+
+Ctrl+Z takes back typing a word at a time. If the change dropped her ruling or the sessions that she had
+stepped past, as a click on another case does, those come back with it. There's no redo.
 
 ## This court's rules
 
@@ -192,6 +195,11 @@ that's on trial today may be away today.
 - If all of a line can be read and it has an offer, the slip objects just when the diary would refuse
   that offer.
 
+**The line** (`typing`)
+
+- There's a change to take back just while there's new text on the line. Taking one back always changes
+  the line, to what it was before that change, and enough of them reach a clear line.
+
 **The page** (`desk`, `app`, `listings`)
 
 The next three rules rest on Stet's model of a page, which is experimental. They stop where the diary
@@ -226,6 +234,8 @@ The proofs stop at these, which are tested:
 - Whether a case is on trial today, which is what makes trial its usual purpose.
 - That typing a reason never changes the ruling, for each printable ASCII character.
 - That Enter does the same after scrolling as on the line, for each kind of line and either ruling.
+- That Ctrl+Z takes a change back while there's new text, and otherwise undoes an entry, after any two
+  ways of writing on the line. Also which ruling it leaves, and that redo brings nothing in.
 - That ↑ rewrites the line for the last day in time.
 - That the keys, the buttons and the field are wired to the desk, and that the slip shows the offer.
   After generated runs of keys, a test compares the slip with the booking that's really saved.
@@ -248,14 +258,15 @@ Outlasting a real crash has only been tried by hand, and so has the band without
 ## The code
 
 In site/src, the rules have no vars or views: `calendar`, `lawyers`, `cases`, `periods`, `diary`,
-`search`, `margin`, `shorthand`, `offer`, `notices`, `listings` and `wording`. `promises`, `free_time`,
-`time_away` and `new_counsel` are only there for their claims. `cast` and `sample` make up the county,
+`search`, `margin`, `shorthand`, `offer`, `notices`, `typing`, `listings` and `wording`. `promises`,
+`free_time`, `time_away` and `new_counsel` are only there for their claims. `cast` and `sample` make up the county,
 `saving`, `real_date` and `desk` have the state, and `keys` has the keyboard. The views start at `app`.
 
 It uses Stet's look, icons, dialog, toasts, combobox and data_table, and the key names, key caps
 and help sheet of shortcuts. It leaves out three parts:
 
 - The `Listener` of shortcuts gives plain keys to a text field, which is where the clerk always is.
-- extra/undo keeps whole copies in memory. This undo is saved with the diary, and is proved.
+- extra/undo keeps whole copies in memory. This undo is saved with the diary, and is proved. The line's
+  own history is proved too, and has to keep a ruling that she made after the change.
 - tooltips would only serve the thin bars for lawyers' absences, which have a plain `title`. What
   they say is also written in the margin, since the clerk works without a mouse.

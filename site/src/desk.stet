@@ -11,23 +11,22 @@ import ./notices { Notice }
 import ./offer { Answer }
 import ./saving
 import ./shorthand
+import ./typing { Typing }
 import ./wording
 
 pub live diary = saving.diary
 pub live call = listings.call(@diary)
 pub live waiting = @call.filter(listing => listing.case.awaits_date())
 
-pub var draft = Draft {}
+var typed = Typing()
+pub live draft = @typed.draft
+pub live has_new_typing = @typed.has_new_text()
 
 // A reason may have an =, so that isn't the ruling's key once the line has the mark for one.
 pub live is_equals_text = @draft.line.has('!')
 
 // Whether Enter has been refused for the draft as it stands.
 pub var was_refused = false
-
-// The line that undo last put back, which another undo may replace without losing any typing.
-var returned_line = ""
-pub live has_new_typing = not @draft.line.is_blank() and @draft.line != @returned_line
 
 pub live answer = offer.answer(@diary, @draft)
 pub live notice = notices.read(@diary, @draft.line)
@@ -65,19 +64,33 @@ live followed_day = @answer.offer?.hearing.span.day
 
 pub live monday = @turned_to else monday_of(@followed_day else @diary.today)
 
-fn set_draft(take next: Draft) {
-  if next.line.is_blank() { @returned_line = "" }
-  @draft = next
+fn follow_draft() {
   @was_refused = false
   @turned_to = none
 }
 
-pub fn type_line(line: Str) {
+fn set_draft(take next: Draft, after_caret: Str = "") {
+  @typed.set(next, after_caret)
+  follow_draft()
+}
+
+fn draft_with(line: Str) -> Draft {
   // A ruling on one case's delay mustn't carry over to another case, and a notice has none.
   leaves_case = @answer.number is some(number) and shorthand.read(line).number != number
   passes = if offer.is_same_search(line, @draft.line) { @draft.passes } else { 0 }
   is_notice = notices.read(@diary, line) is not none
-  set_draft(Draft { line, is_counted: @draft.is_counted or leaves_case or is_notice, passes })
+  Draft { line, is_counted: @draft.is_counted or leaves_case or is_notice, passes }
+}
+
+pub fn type_line(line: Str, after_caret: Str = "") { set_draft(draft_with(line), after_caret) }
+
+// Takes back the last change to the line, whether she made it or the page did.
+pub fn take_back() {
+  earlier = @typed.earlier_line() else return
+  before_caret = @typed.take_back(draft_with(earlier))
+  follow_draft()
+  Window.focus("line")
+  Window.place_caret("line", before_caret)
 }
 
 pub fn pick_case(number: CaseNumber) {
@@ -146,24 +159,24 @@ pub fn submit() {
 // Books the hearing that's on offer.
 pub fn book() {
   // A refused entry keeps her typing, her ruling on the delay and her count of steps.
-  claim if @was_refused { @draft == old @draft }
-  claim if old @answer.objection is not none { @draft == old @draft }
-  claim @draft == old @draft
-    or (Diary.book returned _ and saving.save returned true and @draft == Draft {})
+  claim if @was_refused { @typed.draft == old @typed.draft }
+  claim if old @answer.objection is not none { @typed.draft == old @typed.draft }
+  claim @typed.draft == old @typed.draft
+    or (Diary.book returned _ and saving.save returned true and @typed.draft == Draft {})
 
   // A line with no objection is booked as it was offered when she pressed Enter.
-  claim if old @answer.objection is none and not (old @draft).line.is_blank() {
+  claim if old @answer.objection is none and not (old @typed.draft).line.is_blank() {
     any save_booking(changed) returned _ { has_offer_booked(changed, old @diary, old @answer) }
   }
 
-  if @draft.line.is_blank() { return }
+  if @typed.draft.line.is_blank() { return }
   if @answer.objection is not none {
     @was_refused = true
     return
   }
 
   offered = copy (@answer.offer else panic("a line that has no objection has an offer"))
-  entered = copy @draft
+  entered = copy @typed.draft
   var booked = copy @diary
   booked.book(offered.number, offered.hearing, entered) catch _ {
     panic("the diary accepts an offer that has no objection")
@@ -181,15 +194,15 @@ pub fn book() {
 
 // Notes that a lawyer is away, or free, or is taking a case over.
 fn note(notice: Notice) {
-  claim @draft == old @draft or (saving.save returned true and not @was_refused)
-  claim if notice.objection is not none { @was_refused and @draft == old @draft }
+  claim @typed.draft == old @typed.draft or (saving.save returned true and not @was_refused)
+  claim if notice.objection is not none { @was_refused and @typed.draft == old @typed.draft }
 
   if notice.objection is not none {
     @was_refused = true
     return
   }
 
-  entered = copy @draft
+  entered = copy @typed.draft
   var noted = copy @diary
   match notice {
     Notice { kind: :away, period: some(period), .. } => noted.note_absence(period, entered)
@@ -224,8 +237,8 @@ pub fn undo() {
   })
 
   if @has_new_typing { return }
-  @returned_line = order.draft.line
-  set_draft(order.draft)
+  @typed = typing.returned(order.draft)
+  follow_draft()
 }
 
 pub fn turn_to(day: Day) {

@@ -16,7 +16,20 @@ pub view Line() {
       @list.pick(index)
     } else if @list.press(event) {
       event.stop_propagation()
+    } else if shortcuts.keys_of(event) == "mod+z" {
+      // Taking back a name that she picked offers the names again.
+      @list.start_over()
     }
+  }
+
+  // The desk's history of the line stands in for the browser's, which has pieces of earlier lines.
+  fn use_own_history(event: TextEvent) {
+    if event.input_type is not "historyUndo" | "historyRedo" { return }
+    event.prevent_default()
+
+    // The browser's Undo may come from its menu, but also from a sheet that lies over the desk.
+    has_focus = Window.find("#line", "id").has(("line", true))
+    if event.input_type == "historyUndo" and has_focus { desk.take_back() }
   }
 
   fn submit() {
@@ -47,9 +60,10 @@ pub view Line() {
       spellcheck="false"
       value={desk.draft.line}
       on.input={
-        desk.type_line(value)
+        desk.type_line(value, after_caret: value[event.selection?.1 else value.size..])
         @list.start_over()
       }
+      on.beforeinput={use_own_history(event)}
       on.keydown={press(event)}
       on.blur={@list.close()}
     />

@@ -136,3 +136,45 @@ test "however the line was written, no key for redo brings in pieces of an earli
   for _ in 0..3 { passed.push(line_after(tab, "ctrl+z")) }
   for key in ["ctrl+shift+z", "ctrl+y", "ctrl+shift+z"] { expect passed.has(line_after(tab, key)) }
 }
+
+test "Ctrl+Z keeps a ruling that she has made since" {
+  tab = open_with(small_diary())
+  type_more(tab, "415 3w 30")
+  for key in ["up", "="] { tab.press(key) }
+  expect line_after(tab, "ctrl+z") == "415 3w 30" and tab.is_visible("Delay excluded")
+}
+
+test "Ctrl+Z doesn't pass a ruling to another case" {
+  tab = open_at_clear_line(true)
+  write(tab, :click)
+  tab.press("=")
+  expect line_after(tab, "ctrl+z") == "415 3w 30 ! ill" and tab.is_visible("Delay counts")
+}
+
+test "held down, Ctrl+Z goes back to a clear line and no further" {
+  tab = open_with(small_diary())
+  enter(tab, "412 3w 30")
+  type_more(tab, "420 2w 45")
+  for key in ["ctrl", "z"] { tab.key_down(key) }
+  for _ in 0..5 { tab.key_repeat("z") }
+  expect tab.value(line) == "" and saved_diary(tab).orders.size == 1
+}
+
+test "after Ctrl+Z she types on where she was, even in the middle of the line" {
+  set_time_limit(120s)
+  tab = open_with(small_diary())
+  type_more(tab, "415 3w 30")
+  for key in ["up", "tab", "ctrl+z"] { tab.press(key) }
+  type_more(tab, " ! é")
+  for _ in 0..8 { tab.press("left") }
+  for key in ["backspace", "ctrl+z", "0"] { tab.press(key) }
+  expect tab.value(line) == "415 30w 30 ! é"
+}
+
+test "Ctrl+Z in the register's search leaves the line alone" {
+  set_time_limit(120s)
+  tab = open_with(small_diary())
+  type_more(tab, "412 3w")
+  for key in ["f2", "v", "ctrl+z", "ctrl+z", "ctrl+z", "escape"] { tab.press(key) }
+  expect tab.value(line) == "412 3w"
+}
