@@ -2,7 +2,8 @@
 import json
 import test_tabs { css, open_tab }
 import ./clerk { enter, line, offered, on_day, open_with, saved_diary, shown, type_more }
-import ./fixtures { book, jan, small_diary, span }
+import ./fixtures { book, day, jan, small_diary, span }
+import ./sample
 
 with test_tabs
 
@@ -111,4 +112,62 @@ test "an absence doesn't vacate a hearing that this tab never showed" {
   ]
   tab.press("enter")
   expect saved_diary(tab).cases[412].next is none
+}
+
+test "an absence that starts today runs from tomorrow" {
+  set_time_limit(120s)
+  tab = open_tab("/")
+  began = sample.diary_for(day("2027-03-01"))
+  (days, hearing) =
+    ("Tuesday, March 2, through Friday, March 5", "105 Sutton on Wednesday, March 3")
+  tab.type(line, "away pike mar1 mar5")
+  expect shown(tab, ".proposal p")
+    == ["Mr. Pike away", days, "This would vacate 1 hearing: {hearing}.", "Enter notes it."]
+  tab.press("enter")
+  expect shown(tab, ".sentence")
+    == ["Mr. Pike is away from {days}. That vacates 1 hearing: {hearing}."]
+  expect on_day(tab, "Mon Mar 1", "li")[0] == "9:30 Hartley 412 15m"
+  expect saved_diary(tab).cases[412] == began.cases[412]
+
+  tab.press("ctrl+z")
+  expect tab.value(line) == "away pike mar1 mar5" and saved_diary(tab) == began
+}
+
+test "so does a freeing" {
+  set_time_limit(120s)
+  tab = open_tab("/")
+  enter(tab, "away pike mar2 mar4")
+  enter(tab, "free pike mar2 mar5")
+  (sentence, freed) = (shown(tab, ".sentence"), saved_diary(tab))
+  tab.press("ctrl+z")
+  enter(tab, "free pike mar1 mar5")
+  expect shown(tab, ".sentence") == sentence and saved_diary(tab).engagements == freed.engagements
+  expect saved_diary(tab).orders.last()?.change == freed.orders.last()?.change
+}
+
+test "a period that ends today, or before it starts, is refused with its true cause" {
+  set_time_limit(120s)
+  tab = open_tab("/")
+  on_record = "Today is already on the record, so the last day has to be later."
+  for (typed, cause) in [
+    ("away pike mar1", on_record),
+    ("away pike mar1 pm", on_record),
+    ("free pike mar1 mar1", on_record),
+    (
+      "away pike feb26 mar5",
+      "The last day, Friday, March 5, 2027, is before the first, Saturday, February 26, 2028.",
+    ),
+    (
+      "away pike mar5 mar1",
+      "The last day, Monday, March 1, 2027, is before the first, Friday, March 5, 2027. {on_record}",
+    ),
+  ] {
+    enter(tab, typed)
+    expect shown(tab, ".refusal") == ["Not noted. {cause}"]
+    expect tab.value(line) == typed and tab.stored(:unsent, "diary") is none
+  }
+}
+
+test "on a booking line, the diary's own date still means next year's" {
+  expect offered(open_tab("/"), "412 mar1 30") == "Wednesday, March 1, 2028 at 9:30"
 }
