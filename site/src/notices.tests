@@ -1,4 +1,4 @@
-import ./fixtures { engage, feb, jan, period, small_diary, span }
+import ./fixtures { day, diary_on, engage, feb, jan, period, small_diary, span }
 
 test "a notice has a lawyer, one or two days that count from the diary's date, and its hours" {
   (line, meant) = each(
@@ -73,4 +73,39 @@ test "each change of counsel that can't be noted says why" {
   )
   notice = read(small_diary(), "counsel {rest}")
   expect notice?.objection is some(text) and text.starts_with(objection)
+}
+
+// The day that a date means, found by leafing through a calendar from today to the diary's end.
+fn day_meant(written: Day, today: Day) -> Day? {
+  for candidate in today..=today + 366 {
+    if shorthand.date_word(candidate) == shorthand.date_word(written) { return candidate }
+  }
+
+  none
+}
+
+test "any two dates near today are noted for the days that are left, or refused with the true cause" {
+  today =
+    day(each("2027-01-01", "2027-03-01", "2027-12-31", "2028-02-28", "2028-02-29", "2028-03-01"))
+  (from, to) = (today + each(-2..3), today + each(-2..3))
+  (kind, hours) = each(("away", ""), ("free", " pm"))
+  line = "{kind} pike {shorthand.date_word(from)} {shorthand.date_word(to)}{hours}"
+  notice = read(diary_on(today), line) else panic("not a notice")
+  cause = notice.objection else ""
+
+  (some(first), some(last)) = (day_meant(from, today), day_meant(to, today)) else {
+    expect notice.period is none and cause == "There is no such date in the coming year."
+    return
+  }
+
+  if today < last and first <= last {
+    left = List.filled_by(last + 1 - first, it => first + it).filter(it => it != today)
+    expect notice.period?.first == left.first() and notice.period?.last == left.last()
+    expect notice.first == left.first()
+  } else {
+    expect notice.period is none
+    expect cause.contains("already on the record") == (last == today)
+    expect cause.contains("before the first") == (last < first)
+    expect first <= last or [first, last].all(it => cause.contains(wording.full_date(it)))
+  }
 }
