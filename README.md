@@ -84,6 +84,10 @@ stepped past, as a click on another case does, those come back with it. There's 
 - Both days of an `away` or a `free` count from the diary's date, up to 366 days ahead, and both are
   included. A whole day is 9:00–5:00, and `am` and `pm` divide each day at 1:00. Any other word is
   refused, even a `!`. The ruling on the delay doesn't apply, so its keys do nothing on such a line.
+- On these lines the diary's own date means today, which is already on the record. So a period that
+  starts today runs from tomorrow, as the slip and the sentence show, and one that ends today is refused,
+  with that cause. An earlier date means next year's, and so does today's on a booking line.
+- Whenever the last day is before the first, the refusal gives both as it read them, with their years.
 - An absence vacates exactly that lawyer's hearings within it, and he's never booked while he's away.
   It may overlap his other engagements, which stand.
 - A vacated hearing gives back the court's time and the days that haven't passed. Its override goes
@@ -161,8 +165,9 @@ that's on trial today may be away today.
 - Rising keeps every engagement, and every case with its days left. Each hearing, with its override,
   goes on the record if its day has come and otherwise stays booked. Nothing leaves the record.
 
-**Absences and freeings** (`time_away`, `diary`)
+**Absences and freeings** (`time_away`, `diary`, `notices`)
 
+- The period that's read from an `away` or a `free` starts after today. Which days it means is only tested.
 - An absence vacates just that lawyer's hearings within it, and changes nothing else about any case.
   It adds just its own minutes to those in which he's engaged, and keeps every engagement.
 - While a vacated case has no date, the court can't rise. The case isn't on trial and hasn't reached

@@ -70,7 +70,10 @@ test "a refused notice gives its cause, keeps the line and changes nothing" {
   for (typed, cause) in [
     ("away smith mar8", "There is no lawyer “smith”."),
     ("away pike", "Which day? Add one: 10d, 3w, 2m or feb12."),
-    ("away pike mar12 mar8", "The last day is before the first."),
+    (
+      "away pike mar12 mar8",
+      "The last day, Monday, March 8, 2027, is before the first, Friday, March 12, 2027.",
+    ),
     ("away pike 1d 367d", "The diary only runs a year ahead."),
     ("away pike mar8 trial", "“trial” isn’t a day. Try 10d, 3w, 2m or feb12."),
     ("free pike mar23", "Mr. Pike has no engagement at any of those times."),
@@ -170,4 +173,10 @@ test "a period that ends today, or before it starts, is refused with its true ca
 
 test "on a booking line, the diary's own date still means next year's" {
   expect offered(open_tab("/"), "412 mar1 30") == "Wednesday, March 1, 2028 at 9:30"
+}
+
+test "the guide says what today's date means on these lines" {
+  tab = open_with(small_diary())
+  tab.press("f1")
+  expect tab.has_text(css(".guide .absences"), "a period that starts today runs from tomorrow")
 }

@@ -57,6 +57,9 @@ view Absences() {
     <code>"free pike mar10 pm"</code>
     " takes those times out of his engagements, and moves no hearing. "
     "Give a surname or its first letters, and a first day. A last day may follow, and then am or pm, which divide each day at 1:00. "
+    "On these lines the diary’s own date means today, which is already on the record. So a period that starts today runs from tomorrow, and one that ends today is refused. "
+    "An earlier date means next year’s, and so does today’s on a booking line. "
+    "If the last day is before the first, the refusal gives both, with their years. "
     "Neither line takes a ruling on the delay, and each is one step of undo."
   </p>
 }

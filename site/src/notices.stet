@@ -3,13 +3,13 @@
 //     away pike mar8 mar12
 //     free pike mar10 pm
 //     counsel 412 quill
-import ./calendar { Day }
+import ./calendar { Day, date_of }
 import ./cases { Case, CaseNumber }
 import ./diary { CounselRefusal, Diary }
 import ./lawyers { Lawyer }
 import ./offer
 import ./periods { Hours, Period }
-import ./shorthand
+import ./shorthand { When }
 import ./wording
 
 pub type Kind = away | free | counsel
@@ -29,6 +29,9 @@ pub data Notice {
 
 // It's none if the line is of any other kind.
 pub fn read(diary: Diary, line: Str) -> Notice? {
+  // Today is on the record, so no absence or freeing takes it in.
+  claim if result?.period is some(period) { period.first > diary.today }
+
   lowered = line.lower_ascii()
   words = lowered.words().list()
   var notice = Notice { kind: try Kind.from_name(try words.first()) }
@@ -48,6 +51,28 @@ fn lawyer_named(name: Str?) -> Lawyer? {
 fn no_lawyer(name: Str?) -> Text {
   typed = name else return "Which lawyer? Add a surname, or its first letters."
   "There is no lawyer “{typed}”."
+}
+
+// A hearing can't be booked for today, but a lawyer's time away can begin with it.
+fn day_for(when: When, today: Day) -> Day? {
+  now = date_of(today)
+  if when == :on(now.month, now.day) { today } else { when.day(today) }
+}
+
+// Why there's no day left from `first` through `last`.
+fn no_days(first: Day, last: Day, today: Day) -> Text {
+  var causes = List<Text>()
+  if last < first {
+    causes.push(
+      "The last day, {wording.full_date(last)}, is before the first, {wording.full_date(first)}."
+    )
+  }
+
+  if last == today {
+    causes.push("Today is already on the record, so the last day has to be later.")
+  }
+
+  causes.join(" ")
 }
 
 fn Notice.fill_in_period(edit self, diary: Diary, words: [Str]) -> Text? {
@@ -70,7 +95,7 @@ fn Notice.fill_in_period(edit self, diary: Diary, words: [Str]) -> Text? {
     }
 
     when = shorthand.read_when(word) else return "“{word}” isn’t a day. Try 10d, 3w, 2m or feb12."
-    day = when.day(diary.today) else return "There is no such date in the coming year."
+    day = day_for(when, diary.today) else return "There is no such date in the coming year."
     if day > offer.last_open_day(diary) { return "The diary only runs a year ahead." }
     days.push(day)
     @first = days[0]
@@ -78,8 +103,9 @@ fn Notice.fill_in_period(edit self, diary: Diary, words: [Str]) -> Text? {
 
   first = days.first() else return "Which day? Add one: 10d, 3w, 2m or feb12."
   last = days[days.size - 1]
-  if last < first { return "The last day is before the first." }
-  period = Period { lawyer, first, last, hours }
+  if last < first or last <= diary.today { return no_days(first, last, diary.today) }
+  period = Period { lawyer, first: max(first, diary.today + 1), last, hours }
+  @first = period.first
   @period = period
   if @kind == :away or diary.engagements.any(away => period.touches(away)) { return none }
   "{lawyer.title} has no engagement at any of those times."

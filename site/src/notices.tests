@@ -32,7 +32,10 @@ test "each notice that can't be noted says why" {
     ("pike am", "Which day?"),
     ("pike 0d", "“0d” isn’t a day."),
     ("pike feb30", "There is no such date"),
-    ("pike jan12 jan11", "The last day is before the first."),
+    (
+      "pike jan12 jan11",
+      "The last day, Monday, January 11, 2027, is before the first, Tuesday, January 12, 2027.",
+    ),
     ("pike 367d", "The diary only runs a year ahead."),
     ("pike 1d 367d", "The diary only runs a year ahead."),
     ("pike 65535m", "The diary only runs a year ahead."),
