@@ -1,4 +1,4 @@
-import test_tabs { css }
+import test_tabs { css, open_tab }
 import ./clerk { enter, line, on_day, open_with, shown }
 import ./fixtures { book, engage, feb, jan, small_diary, span }
 
@@ -163,4 +163,29 @@ test "the book shows a lawyer's engagements while a notice is typed, and once it
   expect shown(tab, ".note") == ["Mr. Brandt away", "Mr. Brandt away 9:00–1:00"]
   tab.type(line, "412 jan25 30")
   expect shown(tab, ".note").is_empty() and tab.count(css(".away i")) == 0
+}
+
+test "the margin shows an absence in each session that it covers, whatever else is in the way" {
+  set_time_limit(120s)
+  (halves, afternoon) = each<(List<Text>, List<Text>)>(
+    ([""], ["Afternoon: Mr. Pike away"]),
+    (["am", "pm"], ["Mr. Pike away 1:00–5:00"]),
+    (["am"], []),
+  )
+  tab = open_tab("/")
+  for half in halves { enter(tab, "away pike mar24 {half}") }
+  tab.type(line, "412 3w 1h30")
+  expect shown(tab, ".date strong") == ["Thursday, March 25 at 10:15"]
+  expect on_day(tab, "Wed Mar 24", ".note")
+    == ["Morning: Mr. Pike away", "Afternoon: Longest gap is 1h15"] + afternoon
+}
+
+test "the margin gives a morning's absence once, after a freeing has left two of it" {
+  set_time_limit(120s)
+  tab = open_tab("/")
+  for typed in ["away pike mar24 am", "away pike mar24", "free pike mar24 pm"] { enter(tab, typed) }
+  expect on_day(tab, "Wed Mar 24", ".note") == ["Mr. Pike away 9:00–1:00"]
+  tab.type(line, "412 3w 30")
+  expect shown(tab, ".date strong") == ["Wednesday, March 24 at 3:15"]
+  expect on_day(tab, "Wed Mar 24", ".note") == ["Morning: Mr. Pike away"]
 }
