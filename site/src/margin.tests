@@ -1,4 +1,7 @@
-import ./fixtures { book, engage, jan, small_diary, span }
+import ./diary { Draft }
+import ./fixtures { book, engage, jan, period, small_diary, span }
+import ./lawyers { Duty }
+import ./periods { Hours }
 
 const half_hour = Wish { number: 412, length: 30 }
 
@@ -61,3 +64,94 @@ test "sessions that the judge didn't want say so" {
 }
 
 expect notes(small_diary(), half_hour, jan(11), span(jan(11), 930, 1000)).is_empty()
+
+// The kinds of engagement that a new diary makes up, and the hours of each.
+table MadeUp | duty: Duty      | from: Int | to: Int {
+  all_day    | :leave          | 900       | 1700
+  early      | :traffic_court  | 900       | 1100
+  morning    | :juvenile_court | 900       | 1300
+  midday     | :appeal         | 1100      | 1500
+  afternoon  | :jail_visits    | 1300      | 1700
+}
+
+type Counsel = adeyemi | pike
+
+fn Counsel.lawyer(self) -> Lawyer {
+  if self == :pike { :pike } else { :adeyemi }
+}
+
+type Entered = engage(Counsel, MadeUp) | away(Counsel, Hours) | free(Counsel, Hours)
+type Few = List<Entered> where it.size <= 6
+
+// Whether a phrase of the margin says that a lawyer is at this duty then. Its hours say when, or
+// else its note's session does, or else it's about the whole day.
+fn says(phrase: Str, session: Session?, lawyer: Lawyer, duty: Duty, moment: Span) -> Bool {
+  hours = phrase.strip_prefix("{lawyer.title} {duty.whereabouts}") else return false
+  if hours.is_empty() {
+    return session is none or session is some(only) and moment.is_within(only)
+  }
+
+  [900, 1100, 1300].any(from => [1100, 1300, 1500, 1700].any(to => {
+    from < to
+      and hours == " {wording.hours_of(span(moment.day, from, to))}"
+      and span(moment.day, from, to).overlaps(moment)
+  }))
+}
+
+// The margin, read as she would read it, has each engagement once at each time that the court sits.
+fn expect_whole_truth(diary: Diary, day: Day, searched: [Note]) {
+  lawyers: List<Lawyer> = [:adeyemi, :pike]
+  lines = searched.map(note => (note.session, note.text))
+    + other_absences(diary, lawyers, day, searched).map(text => (none, text))
+  phrases = lines.flat_map(((session, text)) => text.split_text("; ").map(it => (session, "{it}")))
+  for time in [930, 1100, 1400, 1500] {
+    moment = span(day, time, time + 5)
+    if not moment.is_in_session() { continue }
+    for lawyer in lawyers {
+      for duty in Duty.all {
+        is_there = diary.engagements.any(
+          away => away.lawyer == lawyer and away.duty == duty and away.span.overlaps(moment)
+        )
+        told = phrases.count(((session, phrase)) => says(phrase, session, lawyer, duty, moment))
+        expect told == if is_there { 1 } else { 0 }
+      }
+    }
+  }
+}
+
+test "whatever was entered and asked for, the margin says where each lawyer is, and says it once" (
+  entered: Few,
+  is_friday: Bool,
+  crowded: Session?,
+) {
+  set_time_limit(120s)
+  day = if is_friday { jan(15) } else { jan(12) }
+  var diary = small_diary()
+  for one in entered {
+    if one is :engage(who, kind) {
+      _ = engage(edit diary, who.lawyer(), span(day, kind.from, kind.to), duty: kind.duty)
+    }
+  }
+
+  for one in entered {
+    match one {
+      :engage(_, _) => {}
+      :away(who, hours) => diary.note_absence(period(who.lawyer(), day, day, hours), Draft {})
+      :free(who, hours) => _ = diary.free(period(who.lawyer(), day, day, hours), Draft {})
+    }
+  }
+
+  if crowded is some(session) and closure(day, session) is none {
+    book(edit diary, 420, Span { day, start: session.opens + 45, end: session.closes })
+  }
+
+  expect_whole_truth(diary, day, [])
+  for length in [30, 120, 180] {
+    for only_session in [none, some(Session.morning), some(Session.afternoon)] {
+      for offered in [span(day, 1400, 1430), span(day + 1, 930, 1000)] {
+        wish = Wish { number: 412, length, only_session }
+        expect_whole_truth(diary, day, notes(diary, wish, day, offered))
+      }
+    }
+  }
+}
