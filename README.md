@@ -105,6 +105,9 @@ stepped past, as a click on another case does, those come back with it. There's 
 - Undoing an absence or a freeing leaves the diary exactly as it was, with every ruling and override.
 - While such a line is typed, and while its sentence shows, the book opens at its first day and shows
   that lawyer's engagements. The slip and the sentence name five hearings, and count the rest.
+- A day's margin tells of every session that the court holds in which a shown lawyer is away or engaged,
+  whatever else is in the way, and says nothing twice. The list of days skipped before the open week gives
+  only why each was skipped.
 - A long call scrolls by itself. Where it stands beside the book, it follows the case at hand.
   While any case lies below its lower edge, even in part, a band there says that there are more.
 
@@ -253,6 +256,7 @@ The proofs stop at these, which are tested:
 - That a case keeps its place on the call when it changes counsel.
 - The order of the vacated cases on the call and in the sentence, and the line that resets one.
 - That what's left of an engagement after a freeing keeps its name, such as "arguing an appeal".
+- That a day's margin gives each engagement of its lawyers once, after generated absences and freeings.
 - Whole days of bookings, absences, freeings, changes of counsel, undos and rises, which are compared
   with a plain model and read back from JSON at each step.
 

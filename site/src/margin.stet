@@ -8,8 +8,14 @@ import ./wording
 
 pub type Obstacle = closed | not_wanted | no_room | lawyer | passed_over
 
-// A note with no session is about the whole day.
-pub data Note { day: Day, session: Session?, obstacle: Obstacle, text: Text }
+// A note with no session is about the whole day. `named` has the engagements that its text names.
+pub data Note {
+  day: Day,
+  session: Session?,
+  obstacle: Obstacle,
+  text: Text,
+  named: List<Engagement> = [],
+}
 
 // One note, which stands for each day from its own to `last`.
 pub data Run { note: Note, last: Day }
@@ -18,16 +24,27 @@ pub data Run { note: Note, last: Day }
 pub fn notes(diary: Diary, wish: Wish, first: Day, offered: Span) -> List<Note> {
   var found = List<Note>()
   for day in first..offered.day {
-    morning = explain(diary, wish, day, :morning)
-    afternoon = explain(diary, wish, day, :afternoon)
-    if morning.text == afternoon.text {
-      found.push(Note { ..morning, session: none })
-    } else {
-      found.extend([morning, afternoon])
-    }
+    found += joined(explain(diary, wish, day, :morning), explain(diary, wish, day, :afternoon))
   }
 
   if offered.is_within(:afternoon) { found.push(explain(diary, wish, offered.day, :morning)) }
+  found
+}
+
+// A day's notes, in which what both sessions would say is said once, for the whole day.
+fn joined(morning: Note, afternoon: Note) -> List<Note> {
+  if morning.text == afternoon.text {
+    return [Note { ..morning, session: none, named: morning.named + afternoon.named }]
+  }
+
+  shared = morning.named.filter(away => morning.gives_hours(away) and afternoon.gives_hours(away))
+  if shared.is_empty() { return [morning, afternoon] }
+  var found: List<Note> = [naming(shared, morning.day, none)]
+  for note in [morning, afternoon] {
+    rest = note.named.filter(away => not shared.has(away))
+    if not rest.is_empty() { found.push(naming(rest, note.day, note.session)) }
+  }
+
   found
 }
 
@@ -49,11 +66,27 @@ pub fn runs(all: [Note]) -> List<Run> {
 }
 
 fn explain(diary: Diary, wish: Wish, day: Day, session: Session) -> Note {
-  (obstacle, text) = obstacle_in(diary, wish, day, session)
-  Note { day, session, obstacle, text }
+  if obstacle_in(diary, wish, day, session) is some((obstacle, text)) {
+    return Note { day, session, obstacle, text }
+  }
+
+  gaps = gaps_in(diary, wish, day, session)
+  longest = gaps.map(gap => gap.minutes()).max()
+    else return Note { day, session, obstacle: :no_room, text: "Session full" }
+  if longest < wish.length {
+    return Note {
+      day,
+      session,
+      obstacle: :no_room,
+      text: "Longest gap is {wording.short_length(longest)}",
+    }
+  }
+
+  naming(absences(diary, wish, gaps.filter(gap => gap.minutes() >= wish.length)), day, session)
 }
 
-fn obstacle_in(diary: Diary, wish: Wish, day: Day, session: Session) -> (Obstacle, Text) {
+// Why a session was skipped, unless it's for want of room or of a lawyer.
+fn obstacle_in(diary: Diary, wish: Wish, day: Day, session: Session) -> (Obstacle, Text)? {
   if day_closure(day) is some(reason) { return (:closed, reason.label) }
   if wish.only_weekday is some(weekday) and weekday != weekday_of(day) {
     return (:not_wanted, "Not the day asked for")
@@ -65,13 +98,7 @@ fn obstacle_in(diary: Diary, wish: Wish, day: Day, session: Session) -> (Obstacl
     return (:passed_over, "Passed over")
   }
 
-  gaps = gaps_in(diary, wish, day, session)
-  longest = gaps.map(gap => gap.minutes()).max() else return (:no_room, "Session full")
-  if longest < wish.length {
-    return (:no_room, "Longest gap is {wording.short_length(longest)}")
-  }
-
-  (:lawyer, absences(diary, wish, gaps.filter(gap => gap.minutes() >= wish.length), session))
+  none
 }
 
 // The stretches of a session in which the court is free.
@@ -86,45 +113,66 @@ fn gaps_in(diary: Diary, wish: Wish, day: Day, session: Session) -> List<Span> {
   gaps
 }
 
-// Names the engagements that keep the case's lawyers out of these gaps.
-fn absences(diary: Diary, wish: Wish, gaps: [Span], session: Session) -> Text {
+// The engagements that keep the case's lawyers out of these gaps.
+fn absences(diary: Diary, wish: Wish, gaps: [Span]) -> List<Engagement> {
   case = diary.cases[wish.number]
-  blamed = diary.engagements.filter(
-    away => case.needs(away.lawyer) and gaps.any(gap => gap.overlaps(away.span))
+  without_repeats(
+    diary.engagements.filter(
+      away => case.needs(away.lawyer) and gaps.any(gap => gap.overlaps(away.span))
+    )
   )
-  without_repeats(blamed).map(away => absence(away, session)).join("; ")
 }
 
-// A morning's absence needn't be told once the whole day's has been noted too.
+// A morning's absence needn't be told once the whole day's has been noted too, and a freeing can
+// leave two that are just alike.
 fn without_repeats(engagements: [Engagement]) -> List<Engagement> {
-  engagements.filter(away => not engagements.any(other => other != away and other.includes(away)))
+  var kept = List<Engagement>()
+  for away in engagements {
+    if not kept.has(away) and not engagements.any(other => other != away and other.includes(away)) {
+      kept.push(away)
+    }
+  }
+
+  kept
 }
 
-// The hours are only given if the lawyer is free for part of the session.
-pub fn absence(away: Engagement, session: Session) -> Text {
-  absence_between(away, session.opens, session.closes)
+fn naming(named: [Engagement], day: Day, session: Session?) -> Note {
+  text = named.map(away => absence(away, session)).join("; ")
+  Note { day, session, obstacle: :lawyer, text, named }
 }
 
-fn absence_between(away: Engagement, opens: Minute, closes: Minute) -> Text {
+// The hours are only given if the lawyer is free for part of the session, or of the day if there's
+// no session.
+pub fn absence(away: Engagement, session: Session?) -> Text {
   whereabouts = "{away.lawyer.title} {away.duty.whereabouts}"
-  if away.span.start <= opens and closes <= away.span.end { return whereabouts }
-  "{whereabouts} {wording.hours_of(away.span)}"
+  if fills(away, session) { whereabouts } else { "{whereabouts} {wording.hours_of(away.span)}" }
+}
+
+fn fills(away: Engagement, session: Session?) -> Bool {
+  away.span.start <= (session else :morning).opens
+    and (session else :afternoon).closes <= away.span.end
+}
+
+fn Note.gives_hours(self, away: Engagement) -> Bool {
+  @named.has(away) and not fills(away, @session)
+}
+
+// Without its hours, an engagement that's named for one session says nothing of the other.
+fn Note.tells(self, away: Engagement, session: Session) -> Bool {
+  @gives_hours(away) or (@named.has(away) and (@session is none or @session == session))
 }
 
 // Where else these lawyers are on a day, apart from what that day's notes already say.
-pub fn other_absences(diary: Diary, lawyers: [Lawyer], day: Day, written: [Note]) -> List<Text> {
-  without_repeats(
-    diary.engagements.filter(away => away.span.day == day and lawyers.has(away.lawyer))
-  )
-    .filter(away => is_untold(away, written))
-    .map(away => absence_between(away, Session.morning.opens, Session.afternoon.closes))
-}
+pub fn other_absences(diary: Diary, lawyers: [Lawyer], day: Day, written: [Note]) -> List<Note> {
+  engagements = diary.engagements.filter(away => away.span.day == day and lawyers.has(away.lawyer))
+  without_repeats(engagements).filter_map(away => {
+    sittings = Session.all.filter(session => {
+      sitting = Span { day, start: session.opens, end: session.closes }
+      sitting.is_in_session() and sitting.overlaps(away.span)
+    })
 
-fn is_untold(away: Engagement, written: [Note]) -> Bool {
-  Session.all.any(session => {
-    sitting = Span { day: away.span.day, start: session.opens, end: session.closes }
-    sitting.is_in_session()
-      and sitting.overlaps(away.span)
-      and not written.any(note => note.text.contains(absence(away, session)))
+    untold = sittings.filter(session => not written.any(note => note.tells(away, session)))
+    first = try untold.first()
+    naming([away], day, if untold == sittings { none } else { first })
   })
 }

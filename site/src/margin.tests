@@ -57,6 +57,17 @@ test "a whole day's absence is one note" {
     == ["11 all day: Mr. Pike on leave"]
 }
 
+test "hours that reach into both sessions are given once, whoever else is in the way" {
+  var diary = small_diary()
+  expect engage(edit diary, :pike, span(jan(11), 1100, 1500), duty: :appeal)
+  expect engage(edit diary, :adeyemi, span(jan(11), 900, 1100), duty: :traffic_court)
+  expect written(notes(diary, Wish { number: 412, length: 120 }, jan(11), span(jan(12), 930, 1130)))
+    == [
+      "11 all day: Mr. Pike arguing an appeal 11:00–3:00",
+      "11 morning: Ms. Adeyemi in Traffic Court 9:00–11:00",
+    ]
+}
+
 test "sessions that the judge didn't want say so" {
   wish = Wish { ..half_hour, only_weekday: :tuesday, only_session: :afternoon }
   expect written(notes(small_diary(), wish, jan(11), span(jan(12), 1400, 1430)))
@@ -101,9 +112,9 @@ fn says(phrase: Str, session: Session?, lawyer: Lawyer, duty: Duty, moment: Span
 // The margin, read as she would read it, has each engagement once at each time that the court sits.
 fn expect_whole_truth(diary: Diary, day: Day, searched: [Note]) {
   lawyers: List<Lawyer> = [:adeyemi, :pike]
-  lines = searched.map(note => (note.session, note.text))
-    + other_absences(diary, lawyers, day, searched).map(text => (none, text))
-  phrases = lines.flat_map(((session, text)) => text.split_text("; ").map(it => (session, "{it}")))
+  phrases = (searched + other_absences(diary, lawyers, day, searched)).flat_map(
+    note => note.text.split_text("; ").map(it => (note.session, "{it}"))
+  )
   for time in [930, 1100, 1400, 1500] {
     moment = span(day, time, time + 5)
     if not moment.is_in_session() { continue }

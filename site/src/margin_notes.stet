@@ -8,15 +8,17 @@ pub view DayNotes(day: Day) {
   live written = desk.notes.filter(note => note.day == day)
 
   for index, note in @written key index {
-    <p class="note {note.obstacle.name}">
-      if note.session is some(session) { <b>"{session.label}: "</b> }
-      {note.text}
-    </p>
+    <p class="note {note.obstacle.name}"><Words note={note}/></p>
   }
-  for index, text in margin.other_absences(desk.diary, desk.shown_lawyers, day, @written)
+  for index, note in margin.other_absences(desk.diary, desk.shown_lawyers, day, @written)
       key index {
-    <p class="note aside">{text}</p>
+    <p class="note aside"><Words note={note}/></p>
   }
+}
+
+view Words(note: Note) {
+  if note.session is some(session) { <b>"{session.label}: "</b> }
+  {note.text}
 }
 
 // The notes for days before the week that's open, so that the clerk needn't turn back for them.
