@@ -1,4 +1,4 @@
-import test_tabs { css }
+import test_tabs { BrowserTab, css, open_tab }
 import ./cases { Hearing }
 import ./diary { Draft }
 import ./clerk { enter, line, open_with, shown, type_more }
@@ -52,4 +52,32 @@ test "a case's row gives its next hearing or its trial, and not one that's over"
   tab.press("f2")
   expect shown(tab, "tbody .wrap")
     == ["On trial, Mon Jan 11", "Status, Mon Jan 25", "Needs a date", "Needs a date"]
+}
+
+// The surnames in the rows that a search finds, in alphabetical order.
+fn search(tab: BrowserTab, typed: Str) -> List<Text> {
+  tab.type("Search", typed)
+  test_tabs.wait(1s)
+  shown(tab, "tbody .link").map(name => "{name.cut(',').0}").sorted()
+}
+
+test "a month and day find just the rows that show that date" {
+  set_time_limit(120s)
+  tab = open_tab("/")
+  tab.press("f2")
+  for typed in ["Mon Mar 8", "mar 8", " MON  MAR 8 "] {
+    expect search(tab, typed) == ["Navarro", "Sato", "Vance", "Whitlock"]
+  }
+
+  expect search(tab, "Mar 2") == ["Kaplan", "Rhodes"]
+  expect search(tab, "Tue Mar 8").is_empty() and tab.has_text(css("dialog"), "No results")
+}
+
+test "any other search finds the rows that show its words" {
+  set_time_limit(120s)
+  tab = open_tab("/")
+  enter(tab, "415 3w 30 ! lab late")
+  tab.press("f2")
+  for typed in ["over", "lab late", "11 Days Over"] { expect search(tab, typed) == ["Ferreira"] }
+  for typed in ["412", "hartley"] { expect search(tab, typed) == ["Hartley"] }
 }
