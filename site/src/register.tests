@@ -2,7 +2,7 @@ import test_tabs { BrowserTab, css, open_tab }
 import ./cases { Hearing }
 import ./diary { Draft }
 import ./clerk { enter, line, open_with, shown, type_more }
-import ./fixtures { book, jan, small_diary, span }
+import ./fixtures { book, jan, overdue_diary, small_diary, span }
 
 with test_tabs
 
@@ -80,4 +80,67 @@ test "any other search finds the rows that show its words" {
   tab.press("f2")
   for typed in ["over", "lab late", "11 Days Over"] { expect search(tab, typed) == ["Ferreira"] }
   for typed in ["412", "hartley"] { expect search(tab, typed) == ["Hartley"] }
+}
+
+// A row of each kind, with dates that begin alike, and a reason that has a date of its own.
+fn open_varied_register() -> BrowserTab {
+  var diary = overdue_diary()
+  diary.book(433, Hearing { span: span(jan(11), 930, 1130), purpose: :trial }, Draft {})
+  for (number, start) in [(412, 1400), (415, 1430), (420, 1500), (441, 1530)] {
+    diary.book(
+      number,
+      Hearing { span: span(jan(11), start, start + 15), override: "ill" },
+      Draft {},
+    )
+  }
+
+  expect diary.rise()
+  tab = open_with(diary)
+  for typed in [
+    "412 feb2 30 plea",
+    "415 feb22 30 ! René’s due feb 2.",
+    "420 feb1 30",
+    "away mehta feb1",
+  ] {
+    enter(tab, typed)
+  }
+
+  tab.press("f2")
+  tab
+}
+
+test "each word that any row shows finds just the rows that show it, as do those that none shows" {
+  set_time_limit(120s)
+  tab = open_varied_register()
+  rows = shown(tab, "tbody tr").map(row => row.lower_ascii())
+  surnames = shown(tab, "tbody .link").map(name => "{name.cut(',').0}")
+  var searches = Set.of<Text>(["2027", "-33", "feb 412", "feb 2 plea", "left vacated"])
+  for word in rows.join(" ").words() { searches.add(word) }
+  for typed in searches {
+    words = typed.words().list()
+    showing = surnames.filter(
+      surname => rows.any(
+        row => row.starts_with(surname.lower_ascii()) and words.all(it => row.contains(it))
+      )
+    )
+    expect search(tab, typed.upper_ascii()) == showing.sorted()
+  }
+}
+
+test "a date finds no row that only has its pieces" {
+  set_time_limit(120s)
+  tab = open_varied_register()
+  searches: List<(Text, List<Text>)> = [
+    ("Jan 11", ["Voss"]),
+    ("Mon Jan 11", ["Voss"]),
+    ("Jan 1", []),
+    ("Feb 1", ["Harlow"]),
+    ("Mon Feb 1", ["Harlow"]),
+    ("Feb 2", ["Ferreira", "Hartley"]),
+    ("Tue Feb 2", ["Hartley"]),
+    ("Mon Feb 2", []),
+    ("Feb 22", ["Ferreira"]),
+    ("Feb 4", []),
+  ]
+  for (typed, showing) in searches { expect search(tab, typed) == showing }
 }
