@@ -57,6 +57,10 @@ number, and the new lawyer's surname or its first letters. On these lines the ma
 Ctrl+Z takes back typing a word at a time. If the change dropped her ruling or the sessions that she had
 stepped past, as a click on another case does, those come back with it. There's no redo.
 
+In the list of all the cases, a month and day such as `Mar 8` or `Mon Mar 8` finds just the rows that show
+that date, whether as their hearing's or in an override's reason. Any other search finds the rows that show
+all of its words, or words that contain them. Capitals don't matter.
+
 ## This court's rules
 
 - It has one courtroom, and sits 9:30–12:30 and 2:00–4:30 on weekdays, apart from holidays and
@@ -257,6 +261,7 @@ The proofs stop at these, which are tested:
 - The order of the vacated cases on the call and in the sentence, and the line that resets one.
 - That what's left of an engagement after a freeing keeps its name, such as "arguing an appeal".
 - That a day's margin gives each engagement of its lawyers once, after generated absences and freeings.
+- The register's search, which is compared with the words that each kind of row draws.
 - Whole days of bookings, absences, freeings, changes of counsel, undos and rises, which are compared
   with a plain model and read back from JSON at each step.
 
@@ -267,9 +272,10 @@ Outlasting a real crash has only been tried by hand, and so has the band without
 ## The code
 
 In site/src, the rules have no vars or views: `calendar`, `lawyers`, `cases`, `periods`, `diary`,
-`search`, `margin`, `shorthand`, `offer`, `notices`, `typing`, `listings` and `wording`. `promises`,
-`free_time`, `time_away` and `new_counsel` are only there for their claims. `cast` and `sample` make up the county,
-`saving`, `real_date` and `desk` have the state, and `keys` has the keyboard. The views start at `app`.
+`search`, `margin`, `shorthand`, `offer`, `notices`, `typing`, `listings`, `date_search` and `wording`.
+`promises`, `free_time`, `time_away` and `new_counsel` are only there for their claims. `cast` and `sample`
+make up the county, `saving`, `real_date` and `desk` have the state, and `keys` has the keyboard.
+The views start at `app`.
 
 It uses Stet's look, icons, dialog, toasts, combobox and data_table, and the key names, key caps
 and help sheet of shortcuts. It leaves out three parts:

@@ -144,3 +144,16 @@ test "a date finds no row that only has its pieces" {
   ]
   for (typed, showing) in searches { expect search(tab, typed) == showing }
 }
+
+test "the rows that a date finds can be sorted, and all the pages are back once it's cleared" {
+  set_time_limit(120s)
+  tab = open_tab("/")
+  tab.press("f2")
+  expect search(tab, "mar 8").size == 4
+  tab.click("Defendant")
+  expect shown(tab, "tbody .link").map(name => "{name.cut(',').0}")
+    == ["Navarro", "Sato", "Vance", "Whitlock"]
+  expect search(tab, "").size == 25
+  tab.click("Next page")
+  expect tab.has_text(css("dialog"), "26–50 of 146")
+}

@@ -8,7 +8,7 @@ import ./calendar { Day, Length, Session, Weekday, date_of }
 import ./cases { CaseNumber, Hearing, Purpose, Reason }
 import ./wording
 
-const month_words = [
+pub const month_words = [
   "jan", "feb", "mar", "apr", "may", "jun", "jul", "aug", "sep", "oct", "nov", "dec",
 ]
 
