@@ -13,13 +13,6 @@ says so, and asks before it's closed. The county, its people and its rules are m
     stet test           # runs the tests, a few of which need Chromium
     stet prove          # proves the claims
 
-## An open question
-
-What should happen if a case's new lawyer is engaged elsewhere during its next hearing? A change of
-counsel keeps the date and every engagement, but no lawyer is ever booked in two places. So for now
-that change is refused, and she moves the hearing or frees the time first. The other way would be to
-accept it and vacate the hearing.
-
 ## Using it
 
 Type a case, an interval and a length, in that order. The rest is optional.
@@ -125,7 +118,8 @@ all of its words, or words that contain them. Capitals don't matter.
 - It's refused for an unknown case or lawyer, a missing or extra word, a lawyer who already has the
   case, or a case that has reached trial. A case that's on trial today may change counsel.
 - It's also refused if the new lawyer is away or engaged during any of the case's next hearing, and the
-  slip says where. A hearing that was vacated is no obstacle, and nor is today's, which is on the record.
+  slip says where. She moves the hearing or frees the time first. A hearing that was vacated is no
+  obstacle, and nor is today's, which is on the record.
 - The ruling on the delay doesn't apply, so its keys do nothing on such a line.
 - It's one step of undo, which leaves the diary exactly as it was.
 - While such a line is typed, and while its sentence shows, the book shows the new lawyer's engagements,
