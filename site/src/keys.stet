@@ -27,8 +27,7 @@ pub const commands: List<Command<Action>> = [
   Command { id: :previous_week, label: "Turn back a week", keys: "pageup" },
   Command { id: :next_week, label: "Turn forward a week", keys: "pagedown" },
   Command { id: :clear, label: "Clear the line", keys: "escape" },
-  Command { id: :take_back, label: "Take back the last change to the line", keys: "mod+z" },
-  Command { id: :undo, label: "Undo the last entry, from a clear line", keys: "mod+z" },
+  Command { id: :take_back, label: "Take back new text, then undo the last entry", keys: "mod+z" },
   Command { id: :rise, label: "Rise for the day, once the call is done", keys: "f4" },
   Command { id: :open_register, label: "List all the cases", keys: "f2" },
   Command { id: :open_guide, label: "Show this guide", keys: "f1" },
@@ -43,7 +42,8 @@ pub fn run(chosen: Action) {
     :next_week => desk.turn_to(desk.monday + 7)
     :previous_week => desk.turn_to(desk.monday - 7)
     :clear => desk.clear()
-    :take_back => desk.take_back()
+    // While she types, she's undoing a slip of the finger, and not a date that the room has heard.
+    :take_back => if desk.has_new_typing { desk.take_back() } else { desk.undo() }
     :undo => desk.undo()
     :rise => desk.rise()
     :open_register => panels.open(:register)
@@ -56,8 +56,8 @@ pub fn run(chosen: Action) {
 // A shortcuts.Listener would leave most of these keys to the text field, where the clerk always is.
 pub fn press(event: KeyEvent) {
   pressed = shortcuts.keys_of(event) else return
-  if commands.first_where(command => command.keys == pressed and applies(command, event))
-      is some(command) {
+  if commands.first_where(command => command.keys == pressed) is some(command)
+      and applies(command, event) {
     event.prevent_default()
     if not event.repeat or may_repeat(command.id) { run(command.id) }
   } else if not event.in_text_field {
@@ -69,9 +69,6 @@ fn applies(command: Command<Action>, event: KeyEvent) -> Bool {
   match command.id {
     :call_next => desk.draft.line.is_empty() and not is_on_a_button(event)
     :toggle_counting => not (command.keys == "=" and desk.is_equals_text)
-    // While she types, she's undoing a slip of the finger, and not a date that the room has heard.
-    :take_back => desk.has_new_typing
-    :undo => not desk.has_new_typing
     // After a Tab the arrows scroll, since a small window can't show the whole week.
     :later | :earlier => not is_on_a_button(event)
     else => true
@@ -81,7 +78,7 @@ fn applies(command: Command<Action>, event: KeyEvent) -> Bool {
 fn is_on_a_button(event: KeyEvent) -> Bool { not event.in_text_field and not event.target_is_self }
 
 fn may_repeat(chosen: Action) -> Bool {
-  chosen is :take_back | :later | :next_week | :previous_week
+  chosen is :later | :next_week | :previous_week or (chosen == :take_back and desk.has_new_typing)
 }
 
 // A stray click takes the focus off the line, but the clerk's next keys are still meant for it.

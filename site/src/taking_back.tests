@@ -178,3 +178,9 @@ test "Ctrl+Z in the register's search leaves the line alone" {
   for key in ["f2", "v", "ctrl+z", "ctrl+z", "ctrl+z", "escape"] { tab.press(key) }
   expect tab.value(line) == "412 3w"
 }
+
+test "the guide gives both things that Ctrl+Z does" {
+  tab = open_with(small_diary())
+  tab.press("f1")
+  expect tab.has_text(css(".guide"), "Take back new text, then undo the last entry")
+}
