@@ -204,7 +204,9 @@ that's on trial today may be away today.
 **The line** (`typing`)
 
 - There's a change to take back just while there's new text on the line. Taking one back always changes
-  the line, to what it was before that change, and enough of them reach a clear line.
+  the line, and enough of them reach a clear line.
+- Taking back a change that left new text gives the very line that it replaced, unless it only added a
+  character at the end. That those go a word at a time is only tested.
 
 **The page** (`desk`, `app`, `listings`)
 

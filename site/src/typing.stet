@@ -40,6 +40,13 @@ pub fn Typing.has_new_text(self) -> Bool { not is_clear(@draft.line, @returned_l
 pub fn Typing.set(edit self, next: Draft, after_caret: Str = "") {
   claim @draft == next
 
+  // Only a single character that's added at the end may be taken back along with what came before.
+  spec is_typed_on =
+    next.line.strip_prefix(old @draft.line) is some(rest) and rest.char_count() == 1
+  claim if @has_new_text() and next.line != old @draft.line and not is_typed_on {
+    @earlier_line() == old @draft.line
+  }
+
   added = next.line.strip_prefix(@draft.line) else ""
   is_keystroke = added.char_count() == 1
   if next.line.is_blank() { @returned_line = "" }
