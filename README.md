@@ -263,7 +263,8 @@ The proofs stop at these, which are tested:
 
 So is everything else: the margin notes, the sentence, saving, two tabs at once, asking before the
 court rises, the warnings about the real date, the band for more cases, and the figures and bars.
-Outlasting a real crash has only been tried by hand, and so has the band without scroll-state queries.
+Outlasting a real crash has only been tried by hand, and so have the band without scroll-state queries
+and the browser's own Undo command, which takes back a change to the line as Ctrl+Z does.
 
 ## The code
 
