@@ -30,6 +30,22 @@ test "the slip lists what an absence would vacate, and Enter vacates just that" 
   expect offered(tab, "420 mar8 2h30") == "Monday, March 8 at 2:00"
 }
 
+test "the sentence names five hearings and counts the rest, and the undo counts them all" {
+  five = "234 Maddox on Thursday, March 4; 378 Rowe on Tuesday, March 16; 318 Dalton on Wednesday, March 17; 126 Patel on Tuesday, March 23;"
+  moreau = "289 Moreau on Wednesday, March 24"
+  tab = open_tab("/")
+  enter(tab, "away quill mar2 mar26")
+  expect shown(tab, ".outcome") == ["That vacates 5 hearings: {five} and {moreau}."]
+  tab.press("ctrl+z")
+  expect tab.is_visible("Undone. Ms. Quill’s absence is taken back, and 5 hearings stand again.")
+
+  enter(tab, "away quill mar2 mar29")
+  expect shown(tab, ".outcome") == ["That vacates 6 hearings: {five} {moreau}; and 1 more."]
+  enter(tab, "away pike mar24 pm")
+  tab.press("ctrl+z")
+  expect tab.is_visible("Undone. Mr. Pike’s absence is taken back.")
+}
+
 test "half a day's absence leaves the other half alone" {
   set_time_limit(120s)
   (half, outcome, time) = each(

@@ -1,4 +1,4 @@
-import test_tabs { css, open_tab }
+import test_tabs { BrowserTab, css, open_tab }
 import ./clerk { enter, line, on_day, open_with, shown }
 import ./fixtures { book, engage, feb, jan, small_diary, span }
 
@@ -188,4 +188,44 @@ test "the margin gives a morning's absence once, after a freeing has left two of
   tab.type(line, "412 3w 30")
   expect shown(tab, ".date strong") == ["Wednesday, March 24 at 3:15"]
   expect on_day(tab, "Wed Mar 24", ".note") == ["Morning: Mr. Pike away"]
+}
+
+// The Monday at which the book lies open, as in "22 March 2027".
+fn open_week(tab: BrowserTab) -> Text {
+  "{shown(tab, ".day h3 b")[0]} {shown(tab, ".week h2")[0]}"
+}
+
+test "the book follows each entry, and goes back to the one before as each is undone" {
+  tab = open_tab("/")
+  entries: List<(Text, Text, Text, List<Text>)> = [
+    ("412 3w 30", "Nora Hartley, is set for", "22", []),
+    ("away pike mar8 mar12", "Mr. Pike is away from", "8", ["Mr. Pike away"]),
+    ("free adeyemi mar23", "Ms. Adeyemi is free on", "22", ["Ms. Adeyemi away"]),
+    ("counsel 420 quill", "Ms. Quill replaces Mr. Mehta", "1", ["Ms. Quill away"]),
+  ]
+  for (typed, _, monday, _) in entries {
+    enter(tab, typed)
+    expect open_week(tab) == "{monday} March 2027"
+  }
+
+  for (_, sentence, monday, legend) in reverse entries {
+    expect tab.has_text(css(".sentence"), sentence) and open_week(tab) == "{monday} March 2027"
+    expect shown(tab, ".legend :is(.prosecution, .defense)") == legend
+    for key in ["ctrl+z", "escape"] { tab.press(key) }
+  }
+
+  expect tab.is_visible("The judge says") and open_week(tab) == "1 March 2027"
+}
+
+test "the pages turn no further than a year ahead, and typing turns them back" {
+  tab = open_tab("/")
+  for _ in 0..51 { tab.press("pagedown") }
+  expect open_week(tab) == "21 February 2028"
+  for _ in 0..3 {
+    tab.press("pagedown")
+    expect open_week(tab) == "28 February 2028"
+  }
+
+  tab.press("4")
+  expect open_week(tab) == "1 March 2027"
 }

@@ -1,4 +1,4 @@
-import test_tabs { role }
+import test_tabs { BrowserTab, open_tab, role }
 import ./clerk { enter, line, open_with, shown }
 import ./fixtures { small_diary }
 
@@ -19,6 +19,18 @@ test "a name can be typed straight through, and means a waiting case before one 
   enter(tab, "420 3w 30")
   tab.type(line, "har 3w 30")
   expect tab.value(line) == "412 3w 30"
+}
+
+fn surnames_for(tab: BrowserTab, typed: Str) -> List<Text> {
+  tab.type(line, typed)
+  tab.texts(role(:option)).map(option => "{option.words().list()[2]}")
+}
+
+test "six names are listed at most, with those that await a date first" {
+  tab = open_tab("/")
+  expect surnames_for(tab, "s") == ["Szabo", "Salazar", "Sato", "Sayer", "Shaw", "Silva"]
+  enter(tab, "441 2w 30")
+  expect surnames_for(tab, "s") == ["Salazar", "Sato", "Sayer", "Shaw", "Silva", "Sloan"]
 }
 
 test "the main button says Note on a line about a lawyer, and Book on any other" {

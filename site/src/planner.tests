@@ -1,4 +1,4 @@
-import test_tabs { css }
+import test_tabs { css, open_tab }
 import ./clerk { enter, line, open_with, shown }
 import ./fixtures { small_diary }
 
@@ -22,6 +22,15 @@ test "the days after the allowance's last are red, unless the delay is excluded"
   expect tab.count(squares("Jan 18", ".chosen:nth-child(3)")) == 1
   tab.press("=")
   expect tab.count(css(".planner .late")) == 0
+}
+
+test "the caption explains the red days just while there are some" {
+  tab = open_tab("/")
+  expect shown(tab, "figcaption") == ["Weeks ahead, darker if fuller"]
+  tab.type(line, "412 3w 30")
+  expect shown(tab, "figcaption") == ["Red is beyond the allowance"]
+  tab.press("=")
+  expect shown(tab, "figcaption") == ["Weeks ahead, darker if fuller"]
 }
 
 test "a click on a week turns to it" {

@@ -145,6 +145,15 @@ test "a date finds no row that only has its pieces" {
   for (typed, showing) in searches { expect search(tab, typed) == showing }
 }
 
+test "the hearings sort by their dates, and not by the words that are shown" {
+  tab = open_tab("/")
+  tab.press("f2")
+  for (first, second) in [("Rhodes", "Kaplan"), ("Ramsey", "Doyle")] {
+    tab.click("Hearing")
+    expect shown(tab, "tbody .link")[..2].map(name => "{name.cut(',').0}") == [first, second]
+  }
+}
+
 test "the rows that a date finds can be sorted, and all the pages are back once it's cleared" {
   set_time_limit(120s)
   tab = open_tab("/")

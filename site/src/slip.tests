@@ -44,6 +44,26 @@ test "a refused entry keeps the typing, and the refusal goes when it's corrected
   expect shown(tab, ".refusal").is_empty()
 }
 
+test "a number that's far too long is refused, in the words for its kind of line" {
+  (typed, refusal) = each(
+    ("99999 3w 30", "Not booked. Start with a case number, or type a name and pick its case."),
+    ("counsel 99999 quill", "Not noted. A case number has three digits."),
+  )
+  tab = open_tab("/")
+  enter(tab, typed)
+  expect shown(tab, ".refusal") == [refusal]
+}
+
+test "a weekday can be written in full, and half of one leaves the offer but is refused" {
+  tab = open_tab("/")
+  tab.type(line, "412 3w 30 thursday")
+  expect shown(tab, ".date strong, .balance strong")
+    == ["Thursday, March 25 at 10:15", "48 days left"]
+  enter(tab, "412 3w 30 thurs")
+  expect shown(tab, ".date strong") == ["Wednesday, March 24 at 11:00"]
+  expect tab.has_text(css(".refusal"), "Not booked. “thurs” isn’t in the shorthand.")
+}
+
 test "however she tries to book, a refusal keeps her ruling and her session, and she types on" {
   tab = open_with(overdue_diary())
   tab.type(line, "441 3w 30")

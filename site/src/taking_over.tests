@@ -136,6 +136,17 @@ test "a lawyer who would be in two places is refused, until the hearing is moved
   expect saved_diary(tab).cases[412].defender == :quill
 }
 
+test "so is one who is away, and the hearing stands once she's free" {
+  tab = open_tab("/")
+  for typed in ["412 3w 30", "away quill mar24 am", "counsel 412 quill"] { enter(tab, typed) }
+  expect shown(tab, ".refusal") == [
+    "Not noted. Ms. Quill is away 9:00–1:00 on Wed Mar 24, during this case’s hearing. Move the hearing, or free that time, first.",
+  ]
+  for typed in ["free quill mar24 am", "counsel 412 quill"] { enter(tab, typed) }
+  expect tab.has_text(css(".sentence"), "Ms. Quill replaces Mr. Pike")
+  expect shown(tab, "#call-412 .set") == ["✓ Wed Mar 24, 11:00"]
+}
+
 test "a change of counsel takes no ruling, and leaves the case's own alone" {
   tab = open_with(small_diary())
   enter(tab, "412 3w 30=")
