@@ -1,13 +1,14 @@
 // A meter of the case's allowance, with what the delay on offer would take from it.
 import ./cases { Case }
 import ./desk
+import ./drafting
 import ./wording
 
 pub view Allowance(case: Case) {
   today = desk.diary.today
-  day = desk.answer.offer?.hearing.span.day else today
-  counted = if desk.draft.is_counted { day - today } else { 0 }
-  days_left = case.days_left_on(day, today, desk.draft.is_counted)
+  day = drafting.answer.offer?.hearing.span.day else today
+  counted = if drafting.draft.is_counted { day - today } else { 0 }
+  days_left = case.days_left_on(day, today, drafting.draft.is_counted)
   whole = max(Int(case.allowance), Int(case.used) + counted)
 
   <div class="allowance" class.over={days_left < 0}>
@@ -23,7 +24,7 @@ pub view Allowance(case: Case) {
     <p class="sum">
       "{case.used} used so far"
       if day > today {
-        ", and {day - today} more {if desk.draft.is_counted { "counted" } else { "excluded" }}"
+        ", and {day - today} more {if drafting.draft.is_counted { "counted" } else { "excluded" }}"
       }
     </p>
   </div>

@@ -8,18 +8,25 @@ import ./diary { Diary }
 import ./keys
 import ./panels { OpenPanel }
 import ./real_date
+import ./recording
 import ./sample
 import ./saving
 import ./slip { Slip }
 import ./wording
 
-// No handler goes around `desk.book`, which claims to book the offer and to keep a refused entry.
-// Nor does one go around `desk.note`.
-claim never uses Diary.book except [desk.book, sample.diary_for]
-claim never uses Diary.note_absence except [desk.note]
-claim never uses Diary.free except [desk.note]
-claim never uses Diary.change_counsel except [desk.note]
-claim never uses saving.save except [desk.save_booking, desk.note, desk.undo, desk.rise]
+// No handler goes around `recording.book`, which claims to book the offer and to keep a refused
+// entry. Nor does one go around `recording.note`.
+claim never uses Diary.book except [recording.book, sample.diary_for]
+claim never uses Diary.note_absence except [recording.note]
+claim never uses Diary.free except [recording.note]
+claim never uses Diary.change_counsel except [recording.note]
+
+claim never uses saving.save except [
+  recording.save_booking,
+  recording.note,
+  recording.undo,
+  recording.rise,
+]
 
 view Page() {
   <div class="desk light" on.keydown={keys.press(event)}>

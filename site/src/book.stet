@@ -2,28 +2,30 @@
 import icons { Icon }
 import ./calendar { Day, Session, closure, date_of, day_closure }
 import ./desk
+import ./drafting
 import ./keys
 import ./listings
 import ./margin_notes { DayNotes, EarlierNotes }
+import ./open_week
 import ./planner { Planner }
 import ./session_column { SessionColumn }
 import ./wording
 
 pub view Book() {
   <section class="book" aria-label="Diary">
-    <div class="leaf left" key={desk.monday}>
+    <div class="leaf left" key={open_week.monday}>
       <header class="week">
         <div>
-          <h2>{wording.month_and_year(desk.monday)}</h2>
+          <h2>{wording.month_and_year(open_week.monday)}</h2>
           <EarlierNotes/>
         </div>
         <Planner/>
         <Legend/>
       </header>
-      for day in desk.monday..desk.monday + 2 { <DayRow day={day}/> }
+      for day in open_week.monday..open_week.monday + 2 { <DayRow day={day}/> }
     </div>
-    <div class="leaf right" key={desk.monday}>
-      for day in desk.monday + 2..desk.monday + 5 { <DayRow day={day}/> }
+    <div class="leaf right" key={open_week.monday}>
+      for day in open_week.monday + 2..open_week.monday + 5 { <DayRow day={day}/> }
     </div>
     <nav aria-label="Turn the pages">
       <button
@@ -47,7 +49,7 @@ view DayRow(day: Day) {
     <h3>
       <span>{wording.short_weekday(day)}</span>
       <b>"{date_of(day).day}"</b>
-      if date_of(day).month != date_of(desk.monday).month {
+      if date_of(day).month != date_of(open_week.monday).month {
         <span>{wording.short_month(day)}</span>
       }
     </h3>
@@ -66,7 +68,7 @@ view DayRow(day: Day) {
     }
     <div class="margin">
       if day == desk.diary.today { <p class="today">"Today"</p> }
-      if day == desk.answer.asked_for { <p class="asked">"Asked for"</p> }
+      if day == drafting.answer.asked_for { <p class="asked">"Asked for"</p> }
       <DayNotes day={day}/>
     </div>
   </article>
@@ -76,7 +78,9 @@ view DayRow(day: Day) {
 view Legend() {
   <p class="legend" aria-hidden="true">
     <span>"Court booked"</span>
-    if desk.prosecutor is some(lawyer) { <span class="prosecution">"{lawyer.title} away"</span> }
-    if desk.defender is some(lawyer) { <span class="defense">"{lawyer.title} away"</span> }
+    if open_week.prosecutor is some(lawyer) {
+      <span class="prosecution">"{lawyer.title} away"</span>
+    }
+    if open_week.defender is some(lawyer) { <span class="defense">"{lawyer.title} away"</span> }
   </p>
 }

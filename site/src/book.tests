@@ -191,9 +191,7 @@ test "the margin gives a morning's absence once, after a freeing has left two of
 }
 
 // The Monday at which the book lies open, as in "22 March 2027".
-fn open_week(tab: BrowserTab) -> Text {
-  "{shown(tab, ".day h3 b")[0]} {shown(tab, ".week h2")[0]}"
-}
+fn open_week(tab: BrowserTab) -> Text { "{shown(tab, ".day h3 b")[0]} {shown(tab, ".week h2")[0]}" }
 
 test "the book follows each entry, and goes back to the one before as each is undone" {
   tab = open_tab("/")

@@ -1,6 +1,7 @@
 // Today's calendar call, which the clerk works down until every case has its next date.
 import ./cases { Case }
 import ./desk
+import ./drafting
 import ./guide { Crib }
 import ./keys
 import ./listings { Listing }
@@ -10,7 +11,7 @@ import ./wording
 const few_days = 25
 
 pub view CallList() {
-  live at_hand = desk.answer.number else desk.waiting.first()?.number
+  live at_hand = drafting.answer.number else desk.waiting.first()?.number
 
   // In a narrow window the call is under the book, and following it would scroll her line away.
   task follow_the_call {
@@ -57,8 +58,8 @@ view Row(listing: Listing) {
   <li id="call-{listing.number}" class.settled={not case.awaits_date()}>
     <button
       class="plain"
-      aria-current={listing.number == desk.answer.number}
-      on.click={desk.call_case(listing.number)}
+      aria-current={listing.number == drafting.answer.number}
+      on.click={drafting.call_case(listing.number)}
     >
       <code>"{listing.number} "</code>
       <b>"{case.surname} "</b>

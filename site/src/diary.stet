@@ -24,15 +24,12 @@ pub type Change =
 
 pub Change is Json
 
-pub fn Change.period(self) -> Period? {
-  match self {
-    :booking(_, _) | :counsel(_, _, _) => none
-    :absence(period, _, _) | :freeing(period, _) => period
-  }
-}
-
 pub fn Change.lawyer(self) -> Lawyer? {
-  if self is :counsel(_, incoming, _) { incoming } else { @period()?.lawyer }
+  match self {
+    :booking(_, _) => none
+    :absence(period, _, _) | :freeing(period, _) => period.lawyer
+    :counsel(_, incoming, _) => incoming
+  }
 }
 
 // A line that was entered today.

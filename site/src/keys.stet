@@ -1,8 +1,10 @@
 // The keys that work the desk. The buttons run the same actions.
 import unicode
 import widgets/shortcuts { Command }
-import ./desk
+import ./drafting
+import ./open_week
 import ./panels
+import ./recording
 
 pub type Action =
   | call_next
@@ -35,17 +37,17 @@ pub const commands: List<Command<Action>> = [
 
 pub fn run(chosen: Action) {
   match chosen {
-    :call_next => desk.call_next_case()
-    :toggle_counting => desk.toggle_counting()
-    :later => desk.offer_later()
-    :earlier => desk.offer_earlier()
-    :next_week => desk.turn_to(desk.monday + 7)
-    :previous_week => desk.turn_to(desk.monday - 7)
-    :clear => desk.clear()
+    :call_next => drafting.call_next_case()
+    :toggle_counting => drafting.toggle_counting()
+    :later => drafting.offer_later()
+    :earlier => drafting.offer_earlier()
+    :next_week => open_week.turn_to(open_week.monday + 7)
+    :previous_week => open_week.turn_to(open_week.monday - 7)
+    :clear => drafting.clear()
     // While she types, she's undoing a slip of the finger, and not a date that the room has heard.
-    :take_back => if desk.has_new_typing { desk.take_back() } else { desk.undo() }
-    :undo => desk.undo()
-    :rise => desk.rise()
+    :take_back => if drafting.has_new_text { drafting.take_back() } else { recording.undo() }
+    :undo => recording.undo()
+    :rise => recording.rise()
     :open_register => panels.open(:register)
     :open_guide => panels.open(:guide)
   }
@@ -67,8 +69,8 @@ pub fn press(event: KeyEvent) {
 
 fn applies(command: Command<Action>, event: KeyEvent) -> Bool {
   match command.id {
-    :call_next => desk.draft.line.is_empty() and not is_on_a_button(event)
-    :toggle_counting => not (command.keys == "=" and desk.is_equals_text)
+    :call_next => drafting.draft.line.is_empty() and not is_on_a_button(event)
+    :toggle_counting => not (command.keys == "=" and drafting.is_equals_text)
     // After a Tab the arrows scroll, since a small window can't show the whole week.
     :later | :earlier => not is_on_a_button(event)
     else => true
@@ -78,24 +80,24 @@ fn applies(command: Command<Action>, event: KeyEvent) -> Bool {
 fn is_on_a_button(event: KeyEvent) -> Bool { not event.in_text_field and not event.target_is_self }
 
 fn may_repeat(chosen: Action) -> Bool {
-  chosen is :later | :next_week | :previous_week or (chosen == :take_back and desk.has_new_typing)
+  chosen is :later | :next_week | :previous_week or (chosen == :take_back and drafting.has_new_text)
 }
 
 // A stray click takes the focus off the line, but the clerk's next keys are still meant for it.
 fn redirect_to_line(event: KeyEvent, pressed: Str) {
   if pressed is "enter" | "space" and is_on_a_button(event) { return }
   if pressed == "enter" {
-    desk.submit()
+    recording.submit()
   } else if pressed == "backspace" {
-    kept = max(unicode.grapheme_count(desk.draft.line) - 1, 0)
-    desk.type_line(copy unicode.first_graphemes(desk.draft.line, kept))
+    kept = max(unicode.grapheme_count(drafting.draft.line) - 1, 0)
+    drafting.type_line(copy unicode.first_graphemes(drafting.draft.line, kept))
   } else if event.key.char_count() == 1 and not (event.ctrl or event.meta or event.alt) {
-    desk.type_line(desk.draft.line + event.key)
+    drafting.type_line(drafting.draft.line + event.key)
   } else {
     return
   }
 
   event.prevent_default()
   Window.focus("line")
-  Window.place_caret("line", desk.draft.line)
+  Window.place_caret("line", drafting.draft.line)
 }

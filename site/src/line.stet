@@ -2,12 +2,14 @@
 import widgets/combobox
 import widgets/shortcuts
 import ./desk
+import ./drafting
 import ./keys
 import ./listings
+import ./recording
 
 pub view Line() {
-  live matches = listings.named(desk.diary, desk.draft.line)
-  live list = combobox.choices(@matches, mode: :in_text, on.pick: desk.pick_case(value.number))
+  live matches = listings.named(desk.diary, drafting.draft.line)
+  live list = combobox.choices(@matches, mode: :in_text, on.pick: drafting.pick_case(value.number))
 
   // While names are on offer, the list has first claim on the keys, and a space picks one too.
   fn press(event: KeyEvent) {
@@ -29,11 +31,11 @@ pub view Line() {
 
     // The browser's Undo may come from its menu, but also from a sheet that lies over the desk.
     has_focus = Window.find("#line", "id").has(("line", true))
-    if event.input_type == "historyUndo" and has_focus { desk.take_back() }
+    if event.input_type == "historyUndo" and has_focus { drafting.take_back() }
   }
 
   fn submit() {
-    desk.submit()
+    recording.submit()
     Window.focus("line")
   }
 
@@ -52,15 +54,15 @@ pub view Line() {
       aria-controls={@list.id}
       aria-activedescendant={@list.active_id}
       aria-describedby="prompt"
-      aria-invalid={desk.was_refused}
+      aria-invalid={drafting.was_refused}
       placeholder={invitation()}
       autofocus
       autocomplete="off"
       autocapitalize="none"
       spellcheck="false"
-      value={desk.draft.line}
+      value={drafting.draft.line}
       on.input={
-        desk.type_line(value, after_caret: value[event.selection?.1 else value.size..])
+        drafting.type_line(value, after_caret: value[event.selection?.1 else value.size..])
         @list.start_over()
       }
       on.beforeinput={use_own_history(event)}
@@ -73,18 +75,18 @@ pub view Line() {
     <button
       type="button"
       class="counting"
-      class.excluded={not desk.draft.is_counted}
-      disabled={desk.notice is not none}
+      class.excluded={not drafting.draft.is_counted}
+      disabled={drafting.notice is not none}
       on.click={keys.run(:toggle_counting)}
       on.keydown={press_on_ruling(event)}
     >
-      if desk.draft.is_counted { "Delay counts" } else { "Delay excluded" }
+      if drafting.draft.is_counted { "Delay counts" } else { "Delay excluded" }
       <kbd aria-hidden="true">
-        if desk.is_equals_text { "F8" } else { "=" }
+        if drafting.is_equals_text { "F8" } else { "=" }
       </kbd>
     </button>
     <button class="primary">
-      if desk.notice is none { "Book" } else { "Note" }
+      if drafting.notice is none { "Book" } else { "Note" }
       <kbd aria-hidden="true">"Enter"</kbd>
     </button>
     <button
@@ -95,7 +97,7 @@ pub view Line() {
       on.click={keys.run(:undo)}
     >
       "Undo"
-      if not desk.has_new_typing { <shortcuts.KeyCaps keys="mod+z"/> }
+      if not drafting.has_new_text { <shortcuts.KeyCaps keys="mod+z"/> }
     </button>
   </form>
 }

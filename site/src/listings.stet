@@ -68,10 +68,18 @@ pub fn percent_booked(diary: Diary, day: Day) -> Int {
 }
 
 // The hearing that the latest order booked, if it was a booking.
-pub fn last_ordered(diary: Diary) -> Listing? {
+pub fn last_booked(diary: Diary) -> Listing? {
   :booking(number, _) = (try diary.orders.last()).change else return none
   case = try diary.cases.get(number)
   Listing { number, case, hearing: try case.next }
+}
+
+// The day that the latest order is about. For a change of counsel, that's the case's next hearing.
+pub fn day_of_last_order(diary: Diary) -> Day? {
+  match (try diary.orders.last()).change {
+    :booking(number, _) | :counsel(number, _, _) => diary.cases.get(number)?.next?.span.day
+    :absence(period, _, _) | :freeing(period, _) => period.first
+  }
 }
 
 fn earliest_first(listed: [Listing]) -> List<Listing> {

@@ -1,17 +1,20 @@
 // The notes in red ink, which explain the days that were skipped, and fainter ones on the lawyers.
 import ./calendar { Day }
 import ./desk
+import ./drafting
 import ./margin { Note, Run }
+import ./open_week
 import ./wording
 
+live skipped_notes = drafting.answer.offer?.notes else []
+
 pub view DayNotes(day: Day) {
-  live written = desk.notes.filter(note => note.day == day)
+  live written = @skipped_notes.filter(note => note.day == day)
 
   for index, note in @written key index {
     <p class="note {note.obstacle.name}"><Words note={note}/></p>
   }
-  for index, note in margin.other_absences(desk.diary, desk.shown_lawyers, day, @written)
-      key index {
+  for index, note in margin.other_absences(desk.diary, open_week.lawyers, day, @written) key index {
     <p class="note aside"><Words note={note}/></p>
   }
 }
@@ -23,10 +26,10 @@ view Words(note: Note) {
 
 // The notes for days before the week that's open, so that the clerk needn't turn back for them.
 pub view EarlierNotes() {
-  live runs = margin.runs(desk.notes.filter(note => note.day < desk.monday))
+  live runs = margin.runs(@skipped_notes.filter(note => note.day < open_week.monday))
 
-  if @runs.first() is some(first) and desk.answer.offer is some(offer) {
-    skipped = min(offer.hearing.span.day, desk.monday) - first.note.day
+  if @runs.first() is some(first) and drafting.answer.offer is some(offer) {
+    skipped = min(offer.hearing.span.day, open_week.monday) - first.note.day
     <p class="summary">
       <span class="caption">
         if skipped == 0 { "Skipped earlier" } else { "{wording.days(skipped)} skipped earlier" }

@@ -1,7 +1,8 @@
 // The sheets that can be laid over the desk, one at a time.
 import widgets/dialog
-import ./desk
+import ./drafting
 import ./guide { Guide }
+import ./recording
 import ./register { Register }
 
 pub table Panel | title: Str {
@@ -27,13 +28,13 @@ pub view OpenPanel() {
       :guide => <Guide
         on.start_afresh={
           close()
-          desk.start_afresh()
+          recording.start_afresh()
         }
       />
       :register => <Register
         on.pick={
           close()
-          desk.pick_case(value)
+          drafting.pick_case(value)
         }
       />
     }

@@ -1,7 +1,9 @@
 // A small chart of the coming weeks: how full each day is, and where the allowance runs out.
 import ./calendar { Day, day_closure, monday_of }
 import ./desk
+import ./drafting
 import ./listings
+import ./open_week
 import ./wording
 
 const weeks_shown = 13
@@ -17,9 +19,9 @@ pub view Planner() {
           class="plain"
           tabindex="-1"
           aria-label="Week of {wording.short_date(monday)}"
-          aria-current={monday == desk.monday}
+          aria-current={monday == open_week.monday}
           on.click={
-            desk.turn_to(monday)
+            open_week.turn_to(monday)
             Window.focus("line")
           }
         >
@@ -43,11 +45,12 @@ view Square(day: Day) {
   <i
     class.shut={day < desk.diary.today or day_closure(day) is not none}
     class.late={is_too_late(day)}
-    class.chosen={day == desk.answer.offer?.hearing.span.day}
+    class.chosen={day == drafting.answer.offer?.hearing.span.day}
     style.--fullness="{@fullness}%"
   ></i>
 }
 
 fn is_too_late(day: Day) -> Bool {
-  desk.case is some(case) and case.days_left_on(day, desk.diary.today, desk.draft.is_counted) < 0
+  drafting.case is some(case)
+    and case.days_left_on(day, desk.diary.today, drafting.draft.is_counted) < 0
 }

@@ -1,9 +1,11 @@
 // One session on a page of the diary.
 import ./calendar { Day, Session, Span, closure }
 import ./desk
+import ./drafting
 import ./lawyers { Lawyer }
 import ./listings { Listing }
 import ./margin
+import ./open_week
 import ./wording
 
 pub view SessionColumn(day: Day, session: Session, listed: List<Listing>) {
@@ -28,8 +30,8 @@ pub view SessionColumn(day: Day, session: Session, listed: List<Listing>) {
           <Bar span={listing.hearing.span} session={session} class="pencilled"/>
         }
       </div>
-      <AwayLane lawyer={desk.prosecutor} day={day} session={session} class="prosecution"/>
-      <AwayLane lawyer={desk.defender} day={day} session={session} class="defense"/>
+      <AwayLane lawyer={open_week.prosecutor} day={day} session={session} class="prosecution"/>
+      <AwayLane lawyer={open_week.defender} day={day} session={session} class="defense"/>
       <Lines listed={listed} pencilled={@pencilled}/>
     }
   </div>
@@ -37,9 +39,9 @@ pub view SessionColumn(day: Day, session: Session, listed: List<Listing>) {
 
 // The hearing that's on offer, if it's in this session.
 fn pencilled_in(day: Day, session: Session) -> Listing? {
-  offer = try desk.answer.offer
+  offer = try drafting.answer.offer
   if offer.hearing.span.day != day or not offer.hearing.span.is_within(session) { return none }
-  Listing { number: offer.number, case: try desk.case, hearing: offer.hearing }
+  Listing { number: offer.number, case: try drafting.case, hearing: offer.hearing }
 }
 
 // Marks the times at which a lawyer is elsewhere.
@@ -70,8 +72,8 @@ view InkedLine(listing: Listing) {
 
   <Line
     listing={listing}
-    class.vacated={is_upcoming and listing.number == desk.answer.offer?.number}
-    class.fresh={is_upcoming and listing.number == desk.last_order?.number}
+    class.vacated={is_upcoming and listing.number == drafting.answer.offer?.number}
+    class.fresh={is_upcoming and listing.number == desk.last_booking?.number}
   />
 }
 

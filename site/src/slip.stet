@@ -2,6 +2,7 @@
 import ./allowance { Allowance }
 import ./cases { Case, CaseNumber }
 import ./desk
+import ./drafting
 import ./keys { Action }
 import ./lawyers { Lawyer }
 import ./line { Line }
@@ -15,12 +16,12 @@ pub view Slip() {
   <section class="slip paper" aria-label="Next date">
     <Line/>
     <div class="reply" aria-live="polite">
-      if desk.notice is some(notice) {
+      if drafting.notice is some(notice) {
         <ProposedNotice notice={notice}/>
-      } else if not desk.draft.line.is_blank() {
+      } else if not drafting.draft.line.is_blank() {
         <Proposal/>
-        if desk.case is some(case) { <Allowance case={case}/> }
-      } else if desk.last_order is some(listing) {
+        if drafting.case is some(case) { <Allowance case={case}/> }
+      } else if desk.last_booking is some(listing) {
         <ReadAloud listing={listing}/>
       } else if desk.last_change is some(:absence(period, vacated, _)) {
         <ReadNotice kind={:away} period={period}>
@@ -119,7 +120,7 @@ view ProposedNotice(notice: Notice) {
         </p>
       }
     }
-    if desk.was_refused {
+    if drafting.was_refused {
       <p id="prompt" class="refusal" role="alert">
         <b>"Not noted. "</b>
         {notice.objection else "The diary has just changed. Check this, and press Enter again."}
@@ -132,13 +133,13 @@ view ProposedNotice(notice: Notice) {
 
 view Proposal() {
   <div class="proposal">
-    if desk.case is some(case) { <CaseHeading case={case}/> }
-    if desk.case?.next is some(hearing) {
+    if drafting.case is some(case) { <CaseHeading case={case}/> }
+    if drafting.case?.next is some(hearing) {
       <p class="moving">
         "Already set for {wording.short_date(hearing.span.day)} at {wording.clock(hearing.span.start)}. Booking moves it."
       </p>
     }
-    if desk.answer.offer?.hearing is some(hearing) {
+    if drafting.answer.offer?.hearing is some(hearing) {
       <p class="date">
         <strong>
           "{wording.long_date(hearing.span.day, desk.diary.today)} at {wording.clock(hearing.span.start)}"
@@ -165,20 +166,21 @@ view CaseHeading(case: Case) {
 // An objection is only a hint while the clerk is typing. It becomes a refusal when she presses
 // Enter.
 view Prompt() {
-  if desk.was_refused {
+  if drafting.was_refused {
     <p id="prompt" class="refusal" role="alert">
       <b>"Not booked. "</b>
       {
-        desk.answer.objection
+        drafting.answer.objection
           else "The diary has just changed. Check this date, and press Enter again."
       }
     </p>
-    if desk.answer.objection is none and desk.answer.offer?.hearing.override is some(reason) {
+    if drafting.answer.objection is none
+        and drafting.answer.offer?.hearing.override is some(reason) {
       <Override reason={reason}/>
     }
-  } else if desk.answer.objection is some(objection) {
+  } else if drafting.answer.objection is some(objection) {
     <p id="prompt">{objection}</p>
-  } else if desk.answer.offer?.hearing.override is some(reason) {
+  } else if drafting.answer.offer?.hearing.override is some(reason) {
     <Override id="prompt" reason={reason}/>
   } else {
     <p id="prompt">"The court has room, and both lawyers are free."</p>
@@ -190,11 +192,11 @@ view Override(reason: Str, ...p) {
 }
 
 view OtherDates() {
-  offer = desk.answer.offer else return
+  offer = drafting.answer.offer else return
 
   <div class="other-dates">
     <ArrowButton arrow="↓" runs={:later} label="Next session"/>
-    if desk.draft.passes > 0 {
+    if drafting.draft.passes > 0 {
       <ArrowButton arrow="↑" runs={:earlier} label="Previous session"/>
     } else if offer.last_day_in_time is some(day) {
       <ArrowButton arrow="↑" runs={:earlier} label="Last day in time: {wording.short_date(day)}"/>
