@@ -14,8 +14,10 @@ import ./saving
 import ./slip { Slip }
 import ./wording
 
-// No handler goes around `recording.book`, which claims to book the offer and to keep a refused
-// entry. Nor does one go around `recording.note`.
+// No handler goes around `recording.submit`, which claims to book the offer and to keep a refused
+// entry.
+claim never uses recording.book except [recording.submit]
+claim never uses recording.note except [recording.submit]
 claim never uses Diary.book except [recording.book, sample.diary_for]
 claim never uses Diary.note_absence except [recording.note]
 claim never uses Diary.free except [recording.note]

@@ -8,6 +8,8 @@ import ./open_week
 import ./shorthand
 import ./typing { Typing }
 
+// Code reads `draft`. Only claims read `typed.draft`, since the prover follows a var as it changes
+// more surely than a live value.
 pub var typed = Typing()
 pub live draft = @typed.draft
 pub live has_new_text = @typed.has_new_text()

@@ -1,5 +1,4 @@
-// Everything that changes the saved diary: entering a line, undoing one, rising and starting
-// afresh.
+// All that changes the saved diary: entering a line, undoing one, rising and starting afresh.
 import widgets/dialog
 import widgets/toasts
 import ./cases { Case }
@@ -10,6 +9,52 @@ import ./notices { Notice }
 import ./offer { Answer }
 import ./saving
 import ./wording
+
+// Books the line's hearing or notes its notice, and clears the line. A refused one stays.
+pub fn submit() {
+  spec is_booking = old drafting.notice is none
+  spec was = old drafting.typed.draft
+
+  // A refused entry keeps her typing, her ruling on the delay and her count of steps.
+  claim if drafting.was_refused { drafting.typed.draft == was }
+  claim if is_booking and old drafting.answer.objection is not none { drafting.typed.draft == was }
+  claim if old drafting.notice?.objection is not none { drafting.was_refused }
+
+  // The line only clears once a diary has been saved, and for a booking, one that accepted it.
+  claim drafting.typed.draft == was
+    or (saving.save returned true and drafting.typed.draft == Draft {} and not drafting.was_refused)
+  claim if is_booking { drafting.typed.draft == was or Diary.book returned _ }
+
+  // A line with no objection is booked as it was offered when she pressed Enter.
+  claim if is_booking and old drafting.answer.objection is none and not was.line.is_blank() {
+    any save_booking(changed) returned _ {
+      has_offer_booked(changed, old desk.diary, old drafting.answer)
+    }
+  }
+
+  (entered, reading) = (copy drafting.draft, copy drafting.notice)
+  if reading is none and entered.line.is_blank() { return }
+  objection = if reading is some(notice) { notice.objection } else { drafting.answer.objection }
+  if objection is not none { return drafting.refuse() }
+
+  // If another tab has changed the diary, her line is set out afresh against the newer one.
+  is_saved = if reading is some(notice) { note(notice, entered) } else { book(entered) }
+  drafting.set_draft(if is_saved { Draft {} } else { entered })
+  if not is_saved { drafting.refuse() }
+}
+
+// Returns whether the booking was saved.
+fn book(entered: Draft) -> Bool {
+  proved require drafting.answer.objection is none
+
+  offered = copy (drafting.answer.offer else panic("a line that has no objection has an offer"))
+  var booked = copy desk.diary
+  booked.book(offered.number, offered.hearing, entered) catch _ {
+    panic("the diary accepts an offer that has no objection")
+  }
+
+  save_booking(booked)
+}
 
 // Whether the only change to the cases is that one has the hearing on offer, with no objection.
 spec fn has_offer_booked(changed: Diary, shown: Diary, answer: Answer) -> Bool {
@@ -34,66 +79,8 @@ fn save_booking(booked: Diary) -> Bool {
   saving.save(copy desk.diary, booked)
 }
 
-pub fn submit() {
-  if drafting.notice is some(notice) { note(copy notice) } else { book() }
-}
-
-// Books the hearing that's on offer.
-pub fn book() {
-  // A refused entry keeps her typing, her ruling on the delay and her count of steps.
-  claim if drafting.was_refused { drafting.typed.draft == old drafting.typed.draft }
-  claim if old drafting.answer.objection is not none {
-    drafting.typed.draft == old drafting.typed.draft
-  }
-
-  claim drafting.typed.draft == old drafting.typed.draft
-    or (Diary.book returned _ and saving.save returned true and drafting.typed.draft == Draft {})
-
-  // A line with no objection is booked as it was offered when she pressed Enter.
-  claim if old drafting.answer.objection is none
-      and not (old drafting.typed.draft).line.is_blank() {
-    any save_booking(changed) returned _ {
-      has_offer_booked(changed, old desk.diary, old drafting.answer)
-    }
-  }
-
-  if drafting.typed.draft.line.is_blank() { return }
-  if drafting.answer.objection is not none {
-    drafting.refuse()
-    return
-  }
-
-  offered = copy (drafting.answer.offer else panic("a line that has no objection has an offer"))
-  entered = copy drafting.typed.draft
-  var booked = copy desk.diary
-  booked.book(offered.number, offered.hearing, entered) catch _ {
-    panic("the diary accepts an offer that has no objection")
-  }
-
-  if not save_booking(booked) {
-    // The same line now has an offer from the newer diary, so the pages turn to that.
-    drafting.set_draft(entered)
-    drafting.refuse()
-    return
-  }
-
-  drafting.set_draft(Draft {})
-}
-
-// Notes that a lawyer is away, or free, or is taking a case over.
-fn note(notice: Notice) {
-  claim drafting.typed.draft == old drafting.typed.draft
-    or (saving.save returned true and not drafting.was_refused)
-  claim if notice.objection is not none {
-    drafting.was_refused and drafting.typed.draft == old drafting.typed.draft
-  }
-
-  if notice.objection is not none {
-    drafting.refuse()
-    return
-  }
-
-  entered = copy drafting.typed.draft
+// Returns whether the notice was saved.
+fn note(notice: Notice, entered: Draft) -> Bool {
   var noted = copy desk.diary
   match notice {
     Notice { kind: :away, period: some(period), .. } => noted.note_absence(period, entered)
@@ -106,28 +93,18 @@ fn note(notice: Notice) {
     else => panic("a notice that has no objection is complete")
   }
 
-  is_saved = saving.save(copy desk.diary, noted)
-  drafting.set_draft(if is_saved { Draft {} } else { entered })
-  if not is_saved { drafting.refuse() }
+  saving.save(copy desk.diary, noted)
 }
 
 pub fn undo() {
   var undone = copy desk.diary
   order = undone.undo() else return
-  if not saving.save(copy desk.diary, undone) {
+  if saving.save(copy desk.diary, undone) {
+    toasts.show(wording.undone(order.change, undone))
+    drafting.put_back(order.draft)
+  } else {
     toasts.show("Not undone. The diary has just changed. Check the last booking, and try again.")
-    return
   }
-
-  toasts.show(match order.change {
-    :booking(number, _) => wording.undone(undone.cases[number], undone.today)
-    :absence(period, vacated, _) => wording.absence_undone(period, vacated.size)
-    :freeing(period, _) => "Undone. {period.lawyer.title}’s engagements are as they were."
-    :counsel(number, _, outgoing) =>
-      "Undone. {outgoing.title} has {undone.cases[number].title()} again."
-  })
-
-  drafting.put_back(order.draft)
 }
 
 pub action rise() {

@@ -3,6 +3,7 @@
 import zone
 import ./calendar { Day, Minute, Span, date_of }
 import ./cases { Case, CaseNumber, Hearing }
+import ./diary { Change, Diary }
 import ./listings { Listing }
 import ./periods { Period }
 
@@ -107,18 +108,30 @@ pub fn hearings(listed: [Listing], today: Day) -> Text {
   "{listed.size.with_noun("hearing", "hearings")}: {parts.join("; ")}"
 }
 
-pub fn undone(case: Case, today: Day) -> Text {
+// What undoing a change did. The diary is the one that the undo left.
+pub fn undone(change: Change, diary: Diary) -> Text {
+  outcome: Text = match change {
+    :booking(number, _) => booking_undone(diary.cases[number], diary.today)
+    :absence(period, vacated, _) => absence_undone(period, vacated.size)
+    :freeing(period, _) => "{period.lawyer.title}’s engagements are as they were"
+    :counsel(number, _, outgoing) => "{outgoing.title} has {diary.cases[number].title()} again"
+  }
+
+  "Undone. {outcome}."
+}
+
+fn booking_undone(case: Case, today: Day) -> Text {
   standing = if case.next is some(hearing) {
     "is back on {short_date(hearing.span.day)}, with"
   } else {
     "has no date, and"
   }
 
-  "Undone. {case.title()} {standing} {balance(case.days_left(today))}."
+  "{case.title()} {standing} {balance(case.days_left(today))}"
 }
 
-pub fn absence_undone(period: Period, count: Int) -> Text {
-  opening = "Undone. {period.lawyer.title}’s absence is taken back"
-  if count == 0 { return "{opening}." }
-  "{opening}, and {count.with_noun("hearing stands", "hearings stand")} again."
+fn absence_undone(period: Period, count: Int) -> Text {
+  opening = "{period.lawyer.title}’s absence is taken back"
+  if count == 0 { return opening }
+  "{opening}, and {count.with_noun("hearing stands", "hearings stand")} again"
 }
