@@ -5,6 +5,8 @@ import ./cases { Case, CaseNumber, Hearing, has_lost_next, has_same_particulars 
 import ./lawyers { Engagement, Lawyer }
 import ./periods { Cut, Period }
 
+const days_ahead = 366
+
 // What the clerk has entered for one case.
 pub data Draft {
   line: Text = "",
@@ -85,6 +87,9 @@ pub type Diary {
 pub Diary is Json { is_saved = true }
 
 pub fn Diary.new(today: Day) -> Diary { Diary { today } }
+
+// No line may ask for a later day than this.
+pub fn Diary.last_open_day(self) -> Day { @today + days_ahead }
 
 // Whether the case's next hearing takes up any of the span.
 fn holds(case: Case, span: Span) -> Bool {

@@ -100,10 +100,13 @@ fn World.note(edit self, kind: Str, times: Times) {
 
   line = "{kind} {lawyer.name} {first}d {last}d {times.half.word()}"
   notice = notices.read(@diary, line) else panic("not a notice")
-  period = notice.period else panic("no days")
+  (:away(read) | :free(read)) = notice.subject else panic("not a period")
+  period = read.period else panic("no days")
   is_refused = kind == "free" and not hours.any(hour => @model.busy.has(hour))
-  expect (notice.objection is not none) == is_refused
+  expect (notice.objection() is not none) == is_refused
   if not is_refused { @earlier.push((@diary, @model)) }
+  meant: notices.Request = if kind == "free" { :free(period) } else { :away(period) }
+  expect is_refused or notice.verdict == :ready(meant)
   if kind == "free" {
     expect @diary.free(period, Draft { line }) != is_refused
     for hour in hours { @model.busy.swap_remove(hour) }
@@ -130,9 +133,10 @@ fn World.take_over(edit self, number: CaseNumber, lawyer: Lawyer) {
 
   line = "counsel {number} {lawyer.name}"
   notice = notices.read(@diary, line) else panic("not a notice")
-  expect notice.number == number and notice.lawyer == lawyer
-  expect (notice.objection is not none) == is_refused
+  expect notice.subject == :counsel(notices.Handover { number, incoming: lawyer })
+  expect (notice.objection() is not none) == is_refused
   if not is_refused { @earlier.push((@diary, @model)) }
+  expect is_refused or notice.verdict == :ready(:counsel(number, lawyer))
   call = listings.call(@diary).map(listing => listing.number)
   expect @diary.change_counsel(number, lawyer, Draft { line }) != is_refused
   expect listings.call(@diary).map(listing => listing.number) == call

@@ -5,52 +5,101 @@
 //     counsel 412 quill
 import ./calendar { Day, date_of }
 import ./cases { Case, CaseNumber }
-import ./diary { CounselRefusal, Diary }
+import ./diary { CounselRefusal, Diary, Draft }
 import ./lawyers { Lawyer }
-import ./offer
+import ./objections { Objection }
 import ./periods { Hours, Period }
 import ./shorthand { When }
 import ./wording
 
-pub type Kind = away | free | counsel
+// As much as could be read of an `away` or a `free`. It has a first day before it has a period.
+pub data Times { lawyer: Lawyer? = none, first: Day? = none, period: Period? = none }
 
-// It fills in as the line grows, so that the diary can follow each word.
-pub data Notice {
-  kind: Kind,
-  // The case that's changing counsel.
-  number: CaseNumber? = none,
-  lawyer: Lawyer? = none,
-  // The first day of the period, or the day of the case's next hearing.
-  first: Day? = none,
-  period: Period? = none,
-  // Why Enter wouldn't note anything.
-  objection: Text? = none,
-}
+// As much as could be read of a `counsel`.
+pub data Handover { number: CaseNumber? = none, incoming: Lawyer? = none }
+
+// It fills in as the line grows, so that the slip and the book can follow each word.
+pub type Subject = away(Times) | free(Times) | counsel(Handover)
+
+// What a whole line asks of the diary.
+pub type Request = away(Period) | free(Period) | counsel(number: CaseNumber, incoming: Lawyer)
+
+// What Enter would note, or why it wouldn't note anything.
+pub type Verdict = ready(Request) | objection(Text)
+
+pub data Notice { subject: Subject, verdict: Verdict }
 
 // It's none if the line is of any other kind.
 pub fn read(diary: Diary, line: Str) -> Notice? {
-  // Today is on the record, so no absence or freeing takes it in.
-  claim if result?.period is some(period) { period.first > diary.today }
+  // Today is on the record, so no absence or freeing takes it in, as it's shown or as it's noted.
+  claim if result?.subject is some(:away(times) | :free(times)) and times.period is some(period) {
+    period.first > diary.today
+  }
+
+  claim if result?.verdict is some(:ready(:away(period) | :free(period))) {
+    period.first > diary.today
+  }
 
   lowered = line.lower_ascii()
   words = lowered.words().list()
-  var notice = Notice { kind: try Kind.from_name(try words.first()) }
-  notice.objection = match notice.kind {
-    :away | :free => notice.fill_in_period(diary, words[1..])
-    :counsel => notice.fill_in_counsel(diary, words[1..])
+  var subject: Subject = match try words.first() {
+    "away" => :away(Times {})
+    "free" => :free(Times {})
+    "counsel" => :counsel(Handover {})
+    else => return none
   }
 
-  notice
+  request = subject.fill_in(diary, words[1..]) catch objection {
+    return Notice { subject, verdict: :objection(objection.text) }
+  }
+
+  Notice { subject, verdict: :ready(request) }
 }
 
-fn lawyer_named(name: Str?) -> Lawyer? {
-  start = try name
+pub fn Notice.objection(self) -> Text? {
+  if @verdict is :objection(text) { text } else { none }
+}
+
+pub fn Notice.lawyer(self) -> Lawyer? {
+  match @subject {
+    :away(times) | :free(times) => times.lawyer
+    :counsel(handover) => handover.incoming
+  }
+}
+
+// The day that the notice is about. For a change of counsel, that's the case's next hearing.
+pub fn Notice.day(self, diary: Diary) -> Day? {
+  match @subject {
+    :away(times) | :free(times) => times.first
+    :counsel(handover) => diary.cases.get(try handover.number)?.next?.span.day
+  }
+}
+
+// Returns false if the diary refuses it.
+pub fn Request.carry_out(self, edit diary: Diary, draft: Draft) -> Bool {
+  match self {
+    :away(period) => {
+      diary.note_absence(period, draft)
+      true
+    }
+    :free(period) => diary.free(period, draft)
+    :counsel(number, incoming) => diary.change_counsel(number, incoming, draft)
+  }
+}
+
+// Goes as far as the words do, and fails if they can't be noted.
+fn Subject.fill_in(edit self, diary: Diary, words: [Str]) -> Request {
+  match edit self {
+    :away(times) => :away(times.fill_in(diary, words))
+    :free(times) => freeing(diary, times.fill_in(diary, words))
+    :counsel(handover) => handover.fill_in(diary, words)
+  }
+}
+
+fn lawyer_named(word: Str?) -> Lawyer {
+  start = word else fail Objection("Which lawyer? Add a surname, or its first letters.")
   Lawyer.all.first_where(lawyer => lawyer.name.starts_with(start))
-}
-
-fn no_lawyer(name: Str?) -> Text {
-  typed = name else return "Which lawyer? Add a surname, or its first letters."
-  "There is no lawyer “{typed}”."
+    else fail Objection("There is no lawyer “{start}”.")
 }
 
 // A hearing can't be booked for today, but a lawyer's time away can begin with it.
@@ -75,14 +124,14 @@ fn no_days(first: Day, last: Day, today: Day) -> Text {
   causes.join(" ")
 }
 
-fn Notice.fill_in_period(edit self, diary: Diary, words: [Str]) -> Text? {
-  lawyer = lawyer_named(words.first()) else return no_lawyer(words.first())
+fn Times.fill_in(edit self, diary: Diary, words: [Str]) -> Period {
+  lawyer = lawyer_named(words.first())
   @lawyer = lawyer
 
   var days = List<Day>(), hours = Hours.whole_day
   for word in words[1..] {
     if hours != :whole_day {
-      return "“{word}” can’t follow {hours.name}, which ends the line."
+      fail Objection("“{word}” can’t follow {hours.name}, which ends the line.")
     }
 
     if word is "am" | "pm" {
@@ -91,41 +140,48 @@ fn Notice.fill_in_period(edit self, diary: Diary, words: [Str]) -> Text? {
     }
 
     if days.size == 2 {
-      return "“{word}” can’t follow the last day. Only am or pm can."
+      fail Objection("“{word}” can’t follow the last day. Only am or pm can.")
     }
 
-    when = shorthand.read_when(word) else return "“{word}” isn’t a day. Try 10d, 3w, 2m or feb12."
-    day = day_for(when, diary.today) else return "There is no such date in the coming year."
-    if day > offer.last_open_day(diary) { return "The diary only runs a year ahead." }
-    days.push(day)
+    when = shorthand.read_when(word)
+      else fail Objection("“{word}” isn’t a day. Try 10d, 3w, 2m or feb12.")
+    days.push(objections.open_day(diary, day_for(when, diary.today)))
     @first = days[0]
   }
 
-  first = days.first() else return "Which day? Add one: 10d, 3w, 2m or feb12."
+  first = days.first() else fail Objection("Which day? Add one: 10d, 3w, 2m or feb12.")
   last = days[days.size - 1]
-  if last < first or last <= diary.today { return no_days(first, last, diary.today) }
+  if last < first or last <= diary.today { fail Objection(no_days(first, last, diary.today)) }
   period = Period { lawyer, first: max(first, diary.today + 1), last, hours }
   @first = period.first
   @period = period
-  if @kind == :away or diary.engagements.any(away => period.touches(away)) { return none }
-  "{lawyer.title} has no engagement at any of those times."
+  period
 }
 
-fn Notice.fill_in_counsel(edit self, diary: Diary, words: [Str]) -> Text? {
-  word = words.first() else return "Which case? Add its number."
-  typed = word.parse_digits(10) else return "“{word}” isn’t a case number, which comes first."
-  number = CaseNumber.of(typed) else return "A case number has three digits."
-  case = diary.cases.get(number) else return "There is no case {number}."
-  @number = number
-  @first = case.next?.span.day
+fn freeing(diary: Diary, period: Period) -> Request {
+  if diary.engagements.any(away => period.touches(away)) { return :free(period) }
+  fail Objection("{period.lawyer.title} has no engagement at any of those times.")
+}
 
-  lawyer = lawyer_named(words.get(1)) else return no_lawyer(words.get(1))
-  @lawyer = lawyer
+fn Handover.fill_in(edit self, diary: Diary, words: [Str]) -> Request {
+  word = words.first() else fail Objection("Which case? Add its number.")
+  typed =
+    word.parse_digits(10) else fail Objection("“{word}” isn’t a case number, which comes first.")
+  number = objections.known_case(diary, typed)
+  @number = number
+
+  incoming = lawyer_named(words.get(1))
+  @incoming = incoming
   if words.get(2) is some(extra) {
-    return "“{extra}” can’t follow the lawyer, who ends the line."
+    fail Objection("“{extra}” can’t follow the lawyer, who ends the line.")
   }
 
-  explain(try diary.counsel_refusal(case, lawyer), case, lawyer)
+  case = diary.cases[number]
+  if diary.counsel_refusal(case, incoming) is some(refusal) {
+    fail Objection(explain(refusal, case, incoming))
+  }
+
+  :counsel(number, incoming)
 }
 
 fn explain(refusal: CounselRefusal, case: Case, lawyer: Lawyer) -> Text {

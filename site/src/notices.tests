@@ -9,13 +9,14 @@ test "a notice has a lawyer, one or two days that count from the diary's date, a
     ("away a 1m am", period(:adeyemi, feb(8), feb(8), hours: :am)),
     ("away brandt 1d 366d", period(:brandt, jan(9), jan(8) + 366)),
   )
+  times = Times { lawyer: meant.lawyer, first: meant.first, period: meant }
   expect read(small_diary(), line)
-    == Notice { kind: :away, lawyer: meant.lawyer, first: meant.first, period: meant }
+    == Notice { subject: :away(times), verdict: :ready(:away(meant)) }
 }
 
 test "one letter is enough for each lawyer" {
   for lawyer in Lawyer.all {
-    expect read(small_diary(), "away {lawyer.name[..1]}")?.lawyer == lawyer
+    expect read(small_diary(), "away {lawyer.name[..1]}")?.lawyer() == lawyer
   }
 }
 
@@ -46,20 +47,24 @@ test "each notice that can't be noted says why" {
     ("pike jan11 pm jan12", "“jan12” can’t follow pm"),
   )
   notice = read(small_diary(), "{each("away", "free")} {rest}")
-  expect notice?.objection is some(text) and text.starts_with(objection)
+  expect notice?.objection() is some(text) and text.starts_with(objection)
 }
 
 test "a freeing needs an engagement to take its times out of" {
   var diary = small_diary()
   expect engage(edit diary, :pike, span(jan(11), 900, 1300))
-  expect read(diary, "free pike 1d 1w") is some(Notice { kind: :free, objection: none, .. })
-  expect read(diary, "free pike 1d 1w pm")?.objection
+  expect read(diary, "free pike 1d 1w")
+    is some(Notice { subject: :free(_), verdict: :ready(:free(_)) })
+  expect read(diary, "free pike 1d 1w pm")?.objection()
     == "Mr. Pike has no engagement at any of those times."
 }
 
 test "a change of counsel has a case and a lawyer" {
   line = each("counsel 412 quill", "  Counsel  412 Q ", "counsel 412 qui")
-  expect read(small_diary(), line) == Notice { kind: :counsel, number: 412, lawyer: :quill }
+  expect read(small_diary(), line) == Notice {
+    subject: :counsel(Handover { number: 412, incoming: :quill }),
+    verdict: :ready(:counsel(412, :quill)),
+  }
 }
 
 test "each change of counsel that can't be noted says why" {
@@ -75,7 +80,7 @@ test "each change of counsel that can't be noted says why" {
     ("412 quill ! agreed", "“!” can’t follow the lawyer"),
   )
   notice = read(small_diary(), "counsel {rest}")
-  expect notice?.objection is some(text) and text.starts_with(objection)
+  expect notice?.objection() is some(text) and text.starts_with(objection)
 }
 
 // The day that a date means, found by leafing through a calendar from today to the diary's end.
@@ -94,19 +99,20 @@ test "any two dates near today are noted for the days that are left, or refused 
   (kind, hours) = each(("away", ""), ("free", " pm"))
   line = "{kind} pike {shorthand.date_word(from)} {shorthand.date_word(to)}{hours}"
   notice = read(diary_on(today), line) else panic("not a notice")
-  cause = notice.objection else ""
+  cause = notice.objection() else ""
+  (:away(times) | :free(times)) = notice.subject else panic("not a period")
 
   (some(first), some(last)) = (day_meant(from, today), day_meant(to, today)) else {
-    expect notice.period is none and cause == "There is no such date in the coming year."
+    expect times.period is none and cause == "There is no such date in the coming year."
     return
   }
 
   if today < last and first <= last {
     left = List.filled_by(last + 1 - first, it => first + it).filter(it => it != today)
-    expect notice.period?.first == left.first() and notice.period?.last == left.last()
-    expect notice.first == left.first()
+    expect times.period?.first == left.first() and times.period?.last == left.last()
+    expect times.first == left.first()
   } else {
-    expect notice.period is none
+    expect times.period is none
     expect cause.contains("already on the record") == (last == today)
     expect cause.contains("before the first") == (last < first)
     expect first <= last or [first, last].all(it => cause.contains(wording.full_date(it)))

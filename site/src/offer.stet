@@ -3,11 +3,10 @@ import ./calendar { Day, Session, Span }
 import ./cases { Case, CaseNumber, Hearing, Purpose }
 import ./diary { Diary, Draft }
 import ./margin { Note }
+import ./objections { Objection }
 import ./search { Wish, suits }
 import ./shorthand { Entry, Mistake }
 import ./wording
-
-const days_ahead = 366
 
 pub data Offer {
   number: CaseNumber,
@@ -27,8 +26,6 @@ pub data Answer {
   // Why Enter wouldn't book anything.
   objection: Text? = none,
 }
-
-pub fn last_open_day(diary: Diary) -> Day { diary.today + days_ahead }
 
 // The time that a line asks for. The search starts on the day that was typed.
 spec fn span_wanted(diary: Diary, entry: Entry, passes: Size) -> Span? {
@@ -68,32 +65,33 @@ pub fn answer(diary: Diary, draft: Draft) -> Answer {
 
   var found = Answer {}
   entry = shorthand.read(draft.line)
-  objection = found.fill_in(diary, entry, draft)
 
   // A fault in an earlier word matters more than a later word that can't be read.
-  found.objection = objection else entry.mistake.map(explain) else still_needed(entry, found.offer)
+  found.fill_in(diary, entry, draft) catch fault {
+    return Answer { ..found, objection: fault.text }
+  }
+
+  found.objection = entry.mistake.map(explain) else still_needed(entry, found.offer)
   found
 }
 
-// Goes as far as the entry does, and says what's wrong if the diary can't go along with it.
-fn Answer.fill_in(edit self, diary: Diary, entry: Entry, draft: Draft) -> Text? {
-  typed_number = try entry.number
-  number = CaseNumber.of(typed_number) else return "A case number has three digits."
-  case = diary.cases.get(number) else return "There is no case {number}."
+// Goes as far as the entry does, and fails if the diary can't go along with it.
+fn Answer.fill_in(edit self, diary: Diary, entry: Entry, draft: Draft) {
+  number = objections.known_case(diary, entry.number else return)
   @number = number
+  case = diary.cases[number]
   if case.has_reached_trial(diary.today) {
-    return "{case.title()} has reached trial, and needs no more dates."
+    fail Objection("{case.title()} has reached trial, and needs no more dates.")
   }
 
-  day = (try entry.when).day(diary.today) else return "There is no such date in the coming year."
-  if day > last_open_day(diary) { return "The diary only runs a year ahead." }
+  when = entry.when else return
+  day = objections.open_day(diary, when.day(diary.today))
   @asked_for = day
 
-  wish = try wish_in(entry)
-  span =
-    find(diary, wish, day, draft.passes) else return "No session in the coming year suits that."
+  wish = wish_in(entry) else return
+  span = find(diary, wish, day, draft.passes)
+    else fail Objection("No session in the coming year suits that.")
   @offer = make_offer(diary, wish, day, hearing_for(diary, case, entry, span, draft.is_counted))
-  none
 }
 
 fn wish_in(entry: Entry) -> Wish? {
@@ -129,9 +127,9 @@ fn find(diary: Diary, wish: Wish, first: Day, passes: Size) -> Span? {
       and any session: Session { suits(diary, wish, found, session) }
   }
 
-  var span = try search.first_between(diary, wish, first, last_open_day(diary))
+  var span = try search.first_between(diary, wish, first, diary.last_open_day())
   for _ in 0..passes {
-    span = try search.first_after(diary, wish, span, last_open_day(diary))
+    span = try search.first_after(diary, wish, span, diary.last_open_day())
   }
 
   span

@@ -5,7 +5,7 @@ import ./cases { Case }
 import ./desk
 import ./diary { Diary, Draft }
 import ./drafting
-import ./notices { Notice }
+import ./notices { Request }
 import ./offer { Answer }
 import ./saving
 import ./wording
@@ -18,7 +18,7 @@ pub fn submit() {
   // A refused entry keeps her typing, her ruling on the delay and her count of steps.
   claim if drafting.was_refused { drafting.typed.draft == was }
   claim if is_booking and old drafting.answer.objection is not none { drafting.typed.draft == was }
-  claim if old drafting.notice?.objection is not none { drafting.was_refused }
+  claim if old drafting.notice?.verdict is some(:objection(_)) { drafting.was_refused }
 
   // The line only clears once a diary has been saved, and for a booking, one that accepted it.
   claim drafting.typed.draft == was
@@ -32,13 +32,15 @@ pub fn submit() {
     }
   }
 
-  (entered, reading) = (copy drafting.draft, copy drafting.notice)
-  if reading is none and entered.line.is_blank() { return }
-  objection = if reading is some(notice) { notice.objection } else { drafting.answer.objection }
-  if objection is not none { return drafting.refuse() }
+  entered = copy drafting.draft
+  is_saved = match copy drafting.notice?.verdict {
+    none if entered.line.is_blank() => return
+    none if drafting.answer.objection is none => book(entered)
+    some(:ready(request)) => note(request, entered)
+    none | some(:objection(_)) => return drafting.refuse()
+  }
 
   // If another tab has changed the diary, her line is set out afresh against the newer one.
-  is_saved = if reading is some(notice) { note(notice, entered) } else { book(entered) }
   drafting.set_draft(if is_saved { Draft {} } else { entered })
   if not is_saved { drafting.refuse() }
 }
@@ -80,19 +82,10 @@ fn save_booking(booked: Diary) -> Bool {
 }
 
 // Returns whether the notice was saved.
-fn note(notice: Notice, entered: Draft) -> Bool {
+fn note(request: Request, entered: Draft) -> Bool {
   var noted = copy desk.diary
-  match notice {
-    Notice { kind: :away, period: some(period), .. } => noted.note_absence(period, entered)
-    Notice { kind: :free, period: some(period), .. } => {
-      if not noted.free(period, entered) { panic("an idle freeing has an objection") }
-    }
-    Notice { kind: :counsel, number: some(number), lawyer: some(lawyer), .. } => {
-      if not noted.change_counsel(number, lawyer, entered) { panic("a refusal has an objection") }
-    }
-    else => panic("a notice that has no objection is complete")
-  }
-
+  is_accepted = request.carry_out(edit noted, entered)
+  if not is_accepted { panic("the diary accepts a notice that has no objection") }
   saving.save(copy desk.diary, noted)
 }
 

@@ -7,7 +7,7 @@ import ./keys { Action }
 import ./lawyers { Lawyer }
 import ./line { Line }
 import ./listings { Listing }
-import ./notices { Kind, Notice }
+import ./notices { Handover, Notice, Times }
 import ./periods { Period }
 import ./real_date
 import ./wording
@@ -24,11 +24,11 @@ pub view Slip() {
       } else if desk.last_booking is some(listing) {
         <ReadAloud listing={listing}/>
       } else if desk.last_change is some(:absence(period, vacated, _)) {
-        <ReadNotice kind={:away} period={period}>
+        <ReadPeriod period={period} state="away">
           "That vacates {wording.hearings(listings.vacated(desk.diary, vacated), desk.diary.today)}."
-        </ReadNotice>
+        </ReadPeriod>
       } else if desk.last_change is some(:freeing(period, _)) {
-        <ReadNotice kind={:free} period={period}>"No hearing is moved."</ReadNotice>
+        <ReadPeriod period={period} state="free">"No hearing is moved."</ReadPeriod>
       } else if desk.last_change is some(:counsel(number, incoming, outgoing)) {
         <ReadCounsel number={number} incoming={incoming} outgoing={outgoing}/>
       } else if desk.waiting.first() is some(listing) {
@@ -67,68 +67,75 @@ view ReadAloud(listing: Listing) {
   </div>
 }
 
-view ReadNotice(kind: Kind, period: Period, children: view()) {
+view ReadNotice(children: view()) {
   <div class="read-aloud notice">
     <p class="caption">"Noted. Read to the room"</p>
-    <p class="sentence">
-      "{period.lawyer.title} is {kind.name} {if period.first == period.last { "on" } else { "from" }} "
-      <strong>{wording.days_of(period, desk.diary.today)}</strong>
-      ". "
-      <span class="outcome">children()</span>
-    </p>
+    <p class="sentence">children()</p>
   </div>
+}
+
+view ReadPeriod(period: Period, state: Str, children: view()) {
+  <ReadNotice>
+    "{period.lawyer.title} is {state} {if period.first == period.last { "on" } else { "from" }} "
+    <strong>{wording.days_of(period, desk.diary.today)}</strong>
+    ". "
+    <span class="outcome">children()</span>
+  </ReadNotice>
 }
 
 view ReadCounsel(number: CaseNumber, incoming: Lawyer, outgoing: Lawyer) {
   case = desk.diary.cases.get(number) else return
 
-  <div class="read-aloud notice">
-    <p class="caption">"Noted. Read to the room"</p>
-    <p class="sentence">
-      "In case {number}, the State against {case.defendant()}, "
-      <strong>"{incoming.title} replaces {outgoing.title}"</strong>
-      " for the {incoming.side().name}."
-    </p>
+  <ReadNotice>
+    "In case {number}, the State against {case.defendant()}, "
+    <strong>"{incoming.title} replaces {outgoing.title}"</strong>
+    " for the {incoming.side().name}."
+  </ReadNotice>
+}
+
+view ProposedNotice(notice: Notice) {
+  <div class="proposal notice">
+    match notice.subject {
+      :away(times) => <ProposedAbsence times={times}/>
+      :free(times) => <ProposedTimes times={times} state="free"/>
+      :counsel(handover) => <ProposedCounsel handover={handover}/>
+    }
+    if drafting.was_refused {
+      <Refusal heading="Not noted." objection={notice.objection()} to_check="this"/>
+    } else {
+      <p id="prompt">{notice.objection() else "Enter notes it."}</p>
+    }
   </div>
 }
 
-view ProposedCounsel(case: Case, incoming: Lawyer?) {
+view ProposedTimes(times: Times, state: Str) {
+  if times.lawyer is some(lawyer) { <p class="lawyer"><b>"{lawyer.title} {state}"</b></p> }
+  if times.period is some(period) {
+    <p class="date"><strong>{wording.days_of(period, desk.diary.today)}</strong></p>
+  }
+}
+
+view ProposedAbsence(times: Times) {
+  <ProposedTimes times={times} state="away"/>
+  if times.period is some(period) {
+    <p class="outcome">
+      "This would vacate {wording.hearings(listings.hit_by(desk.diary, period), desk.diary.today)}."
+    </p>
+  }
+}
+
+view ProposedCounsel(handover: Handover) {
+  number = handover.number else return
+  case = desk.diary.cases[number]
+
   <CaseHeading case={case}/>
-  if incoming is some(lawyer) and not case.needs(lawyer) {
+  if handover.incoming is some(lawyer) and not case.needs(lawyer) {
     <p class="date">
       <strong>"{lawyer.title} would replace {case.lawyer_for(lawyer.side()).title}"</strong>
       " "
       <span>"for the {lawyer.side().name}"</span>
     </p>
   }
-}
-
-view ProposedNotice(notice: Notice) {
-  today = desk.diary.today
-
-  <div class="proposal notice">
-    if notice.number is some(number) {
-      <ProposedCounsel case={desk.diary.cases[number]} incoming={notice.lawyer}/>
-    } else if notice.lawyer is some(lawyer) {
-      <p class="lawyer"><b>"{lawyer.title} {notice.kind.name}"</b></p>
-    }
-    if notice.period is some(period) {
-      <p class="date"><strong>{wording.days_of(period, today)}</strong></p>
-      if notice.kind == :away {
-        <p class="outcome">
-          "This would vacate {wording.hearings(listings.hit_by(desk.diary, period), today)}."
-        </p>
-      }
-    }
-    if drafting.was_refused {
-      <p id="prompt" class="refusal" role="alert">
-        <b>"Not noted. "</b>
-        {notice.objection else "The diary has just changed. Check this, and press Enter again."}
-      </p>
-    } else {
-      <p id="prompt">{notice.objection else "Enter notes it."}</p>
-    }
-  </div>
 }
 
 view Proposal() {
@@ -167,13 +174,7 @@ view CaseHeading(case: Case) {
 // Enter.
 view Prompt() {
   if drafting.was_refused {
-    <p id="prompt" class="refusal" role="alert">
-      <b>"Not booked. "</b>
-      {
-        drafting.answer.objection
-          else "The diary has just changed. Check this date, and press Enter again."
-      }
-    </p>
+    <Refusal heading="Not booked." objection={drafting.answer.objection} to_check="this date"/>
     if drafting.answer.objection is none
         and drafting.answer.offer?.hearing.override is some(reason) {
       <Override reason={reason}/>
@@ -185,6 +186,14 @@ view Prompt() {
   } else {
     <p id="prompt">"The court has room, and both lawyers are free."</p>
   }
+}
+
+// A line that has no objection is only refused when another tab has changed the diary.
+view Refusal(heading: Str, objection: Text?, to_check: Str) {
+  <p id="prompt" class="refusal" role="alert">
+    <b>"{heading} "</b>
+    {objection else "The diary has just changed. Check {to_check}, and press Enter again."}
+  </p>
 }
 
 view Override(reason: Str, ...p) {
