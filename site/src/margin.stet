@@ -1,104 +1,102 @@
 // The notes in the diary's margin, which say why the search didn't stop sooner, and where the
 // lawyers are.
-import ./calendar { Day, Minute, Session, Span, closure, day_closure, step, weekday_of }
+//
+// One rule shapes them. A day's margin tells of each engagement of the lawyers that it shows, for
+// every session that the court holds and the engagement reaches, and it says nothing twice. So
+// `skipped` blames the engagements that stopped the search, and `asides` adds what that leaves out.
+import ./calendar { Closure, Day, Minute, Session, Span, closure, day_closure, step, weekday_of }
 import ./diary { Diary }
-import ./lawyers { Engagement, Lawyer }
+import ./lawyers { Duty, Engagement, Lawyer }
 import ./search { Wish, first_in_session }
 import ./wording
 
-pub type Obstacle = closed | not_wanted | no_room | lawyer | passed_over
+// What a note says of an engagement. Without hours, it lasts for all of the note's session or day.
+pub data Mention { lawyer: Lawyer, duty: Duty, hours: (Minute, Minute)? }
 
-// A note with no session is about the whole day. `named` has the engagements that its text names.
-pub data Note {
-  day: Day,
-  session: Session?,
-  obstacle: Obstacle,
-  text: Text,
-  named: List<Engagement> = [],
-}
+pub type Remark =
+  | closed(Closure)
+  | wrong_day
+  | wrong_session
+  | passed_over
+  | full
+  | too_short(longest_gap: Int)
+  | engaged(List<Mention>)
+
+// A note with no session is about the whole day.
+pub data Note { day: Day, session: Session?, remark: Remark }
 
 // One note, which stands for each day from its own to `last`.
 pub data Run { note: Note, last: Day }
 
+pub fn Remark.text(self) -> Text {
+  match self {
+    :closed(reason) => reason.label
+    :wrong_day => "Not the day asked for"
+    :wrong_session => "Not the session asked for"
+    :passed_over => "Passed over"
+    :full => "Session full"
+    :too_short(longest_gap) => "Longest gap is {wording.short_length(longest_gap)}"
+    :engaged(mentions) => mentions.map(one => one.text()).join("; ")
+  }
+}
+
+pub fn Mention.text(self) -> Text {
+  whereabouts = "{@lawyer.title} {@duty.whereabouts}"
+  (start, end) = @hours else return whereabouts
+  "{whereabouts} {wording.time_range(start, end)}"
+}
+
+// The hours are only given if the lawyer is free for part of the session, or of the day if there's
+// no session.
+pub fn mention(engagement: Engagement, session: Session?) -> Mention {
+  is_throughout = engagement.span.start <= (session else :morning).opens
+    and (session else :afternoon).closes <= engagement.span.end
+  if is_throughout {
+    Mention { ..with_hours(engagement), hours: none }
+  } else {
+    with_hours(engagement)
+  }
+}
+
+fn with_hours(engagement: Engagement) -> Mention {
+  span = engagement.span
+  Mention { lawyer: engagement.lawyer, duty: engagement.duty, hours: (span.start, span.end) }
+}
+
 // Explains every session from the day `first` up to the one that was offered.
-pub fn notes(diary: Diary, wish: Wish, first: Day, offered: Span) -> List<Note> {
+pub fn skipped(diary: Diary, wish: Wish, first: Day, offered: Span) -> List<Note> {
   var found = List<Note>()
   for day in first..offered.day {
-    found += joined(explain(diary, wish, day, :morning), explain(diary, wish, day, :afternoon))
+    morning = why_skipped(diary, wish, day, :morning)
+    afternoon = why_skipped(diary, wish, day, :afternoon)
+    found += notes_for(day, morning, afternoon)
   }
 
-  if offered.is_within(:afternoon) { found.push(explain(diary, wish, offered.day, :morning)) }
-  found
-}
-
-// A day's notes, in which what both sessions would say is said once, for the whole day.
-fn joined(morning: Note, afternoon: Note) -> List<Note> {
-  if morning.text == afternoon.text {
-    return [Note { ..morning, session: none, named: morning.named + afternoon.named }]
-  }
-
-  shared = morning.named.filter(away => morning.gives_hours(away) and afternoon.gives_hours(away))
-  if shared.is_empty() { return [morning, afternoon] }
-  var found: List<Note> = [naming(shared, morning.day, none)]
-  for note in [morning, afternoon] {
-    rest = note.named.filter(away => not shared.has(away))
-    if not rest.is_empty() { found.push(naming(rest, note.day, note.session)) }
+  if offered.is_within(:afternoon) {
+    remark = why_skipped(diary, wish, offered.day, :morning)
+    found.push(Note { day: offered.day, session: :morning, remark })
   }
 
   found
 }
 
-// Joins days in a row that have the same note, such as a weekend or a week of leave.
-pub fn runs(all: [Note]) -> List<Run> {
-  var found = List<Run>()
-  for note in all {
-    if note.session is none
-        and found.last() is some(run)
-        and run.note.session is none
-        and run.note.text == note.text {
-      found[found.size - 1].last = note.day
-    } else {
-      found.push(Run { note, last: note.day })
-    }
-  }
-
-  found
-}
-
-fn explain(diary: Diary, wish: Wish, day: Day, session: Session) -> Note {
-  if obstacle_in(diary, wish, day, session) is some((obstacle, text)) {
-    return Note { day, session, obstacle, text }
-  }
+fn why_skipped(diary: Diary, wish: Wish, day: Day, session: Session) -> Remark {
+  if day_closure(day) is some(reason) { return :closed(reason) }
+  if wish.only_weekday is some(weekday) and weekday != weekday_of(day) { return :wrong_day }
+  if closure(day, session) is some(reason) { return :closed(reason) }
+  if not wish.allows(day, session) { return :wrong_session }
+  if first_in_session(diary, wish, day, session) is not none { return :passed_over }
 
   gaps = gaps_in(diary, wish, day, session)
-  longest = gaps.map(gap => gap.minutes()).max()
-    else return Note { day, session, obstacle: :no_room, text: "Session full" }
-  if longest < wish.length {
-    return Note {
-      day,
-      session,
-      obstacle: :no_room,
-      text: "Longest gap is {wording.short_length(longest)}",
-    }
-  }
+  longest = gaps.map(gap => gap.minutes()).max() else return :full
+  if longest < wish.length { return :too_short(longest) }
 
-  naming(absences(diary, wish, gaps.filter(gap => gap.minutes() >= wish.length)), day, session)
-}
-
-// Why a session was skipped, unless it's for want of room or of a lawyer.
-fn obstacle_in(diary: Diary, wish: Wish, day: Day, session: Session) -> (Obstacle, Text)? {
-  if day_closure(day) is some(reason) { return (:closed, reason.label) }
-  if wish.only_weekday is some(weekday) and weekday != weekday_of(day) {
-    return (:not_wanted, "Not the day asked for")
-  }
-
-  if closure(day, session) is some(reason) { return (:closed, reason.label) }
-  if not wish.allows(day, session) { return (:not_wanted, "Not the session asked for") }
-  if first_in_session(diary, wish, day, session) is not none {
-    return (:passed_over, "Passed over")
-  }
-
-  none
+  // Only the engagements that spoil a long enough gap are to blame.
+  (case, usable) = (diary.cases[wish.number], gaps.filter(gap => gap.minutes() >= wish.length))
+  blamed = diary.engagements.filter(
+    one => case.needs(one.lawyer) and usable.any(gap => gap.overlaps(one.span))
+  )
+  :engaged(without_repeats(blamed).map(one => mention(one, session)))
 }
 
 // The stretches of a session in which the court is free.
@@ -113,66 +111,81 @@ fn gaps_in(diary: Diary, wish: Wish, day: Day, session: Session) -> List<Span> {
   gaps
 }
 
-// The engagements that keep the case's lawyers out of these gaps.
-fn absences(diary: Diary, wish: Wish, gaps: [Span]) -> List<Engagement> {
-  case = diary.cases[wish.number]
-  without_repeats(
-    diary.engagements.filter(
-      away => case.needs(away.lawyer) and gaps.any(gap => gap.overlaps(away.span))
-    )
-  )
+// What both sessions would say is said once, for the whole day. That's all of a remark, or else the
+// hours of an engagement that reaches from one into the other.
+fn notes_for(day: Day, morning: Remark, afternoon: Remark) -> List<Note> {
+  if morning == afternoon { return [Note { day, session: none, remark: morning }] }
+  (:engaged(early), :engaged(late)) = (morning, afternoon) else return [
+    Note { day, session: :morning, remark: morning },
+    Note { day, session: :afternoon, remark: afternoon },
+  ]
+
+  both = early.filter(one => one.hours is not none and late.has(one))
+  note_on(both, day, none)
+    + note_on(early.filter(one => not both.has(one)), day, :morning)
+    + note_on(late.filter(one => not both.has(one)), day, :afternoon)
+}
+
+// There's no note if there's nothing to mention.
+fn note_on(mentions: [Mention], day: Day, session: Session?) -> List<Note> {
+  if mentions.is_empty() { [] } else { [Note { day, session, remark: :engaged(mentions) }] }
+}
+
+// A note for each engagement of these lawyers that the day's other notes leave untold. It's about
+// the whole day, unless they have told of one of its sessions.
+pub fn asides(diary: Diary, lawyers: [Lawyer], day: Day, written: [Note]) -> List<Note> {
+  engagements = diary.engagements.filter(one => one.span.day == day and lawyers.has(one.lawyer))
+  without_repeats(engagements).filter_map(engagement => {
+    reached = sessions_reached(engagement.span)
+    untold = reached.filter(session => not written.any(note => note.tells_of(engagement, session)))
+    if untold.is_empty() { return none }
+    session = if untold == reached { none } else { untold.first() }
+    Note { day, session, remark: :engaged([mention(engagement, session)]) }
+  })
+}
+
+// The sessions that the court holds, and that have some of this span.
+fn sessions_reached(span: Span) -> List<Session> {
+  Session.all.filter(session => {
+    sitting = Span { day: span.day, start: session.opens, end: session.closes }
+    sitting.is_in_session() and sitting.overlaps(span)
+  })
+}
+
+// Hours speak for both sessions. Without them, a note only speaks for the time that it's about.
+fn Note.tells_of(self, engagement: Engagement, session: Session) -> Bool {
+  :engaged(mentions) = @remark else return false
+  is_about_session = @session is none or @session == session
+  mentions.has(with_hours(engagement))
+    or (is_about_session and mentions.has(mention(engagement, session)))
 }
 
 // A morning's absence needn't be told once the whole day's has been noted too, and a freeing can
 // leave two that are just alike.
 fn without_repeats(engagements: [Engagement]) -> List<Engagement> {
   var kept = List<Engagement>()
-  for away in engagements {
-    if not kept.has(away) and not engagements.any(other => other != away and other.includes(away)) {
-      kept.push(away)
+  for one in engagements {
+    if not kept.has(one) and not engagements.any(other => other != one and other.includes(one)) {
+      kept.push(one)
     }
   }
 
   kept
 }
 
-fn naming(named: [Engagement], day: Day, session: Session?) -> Note {
-  text = named.map(away => absence(away, session)).join("; ")
-  Note { day, session, obstacle: :lawyer, text, named }
-}
+// Joins days in a row that have the same note, such as a weekend or a week of leave.
+pub fn runs(all: [Note]) -> List<Run> {
+  var found = List<Run>()
+  for note in all {
+    if note.session is none
+        and found.last() is some(run)
+        and run.note.session is none
+        and run.note.remark == note.remark {
+      found[found.size - 1].last = note.day
+    } else {
+      found.push(Run { note, last: note.day })
+    }
+  }
 
-// The hours are only given if the lawyer is free for part of the session, or of the day if there's
-// no session.
-pub fn absence(away: Engagement, session: Session?) -> Text {
-  whereabouts = "{away.lawyer.title} {away.duty.whereabouts}"
-  if fills(away, session) { whereabouts } else { "{whereabouts} {wording.hours_of(away.span)}" }
-}
-
-fn fills(away: Engagement, session: Session?) -> Bool {
-  away.span.start <= (session else :morning).opens
-    and (session else :afternoon).closes <= away.span.end
-}
-
-fn Note.gives_hours(self, away: Engagement) -> Bool {
-  @named.has(away) and not fills(away, @session)
-}
-
-// Without its hours, an engagement that's named for one session says nothing of the other.
-fn Note.tells(self, away: Engagement, session: Session) -> Bool {
-  @gives_hours(away) or (@named.has(away) and (@session is none or @session == session))
-}
-
-// Where else these lawyers are on a day, apart from what that day's notes already say.
-pub fn other_absences(diary: Diary, lawyers: [Lawyer], day: Day, written: [Note]) -> List<Note> {
-  engagements = diary.engagements.filter(away => away.span.day == day and lawyers.has(away.lawyer))
-  without_repeats(engagements).filter_map(away => {
-    sittings = Session.all.filter(session => {
-      sitting = Span { day, start: session.opens, end: session.closes }
-      sitting.is_in_session() and sitting.overlaps(away.span)
-    })
-
-    untold = sittings.filter(session => not written.any(note => note.tells(away, session)))
-    first = try untold.first()
-    naming([away], day, if untold == sittings { none } else { first })
-  })
+  found
 }

@@ -6,11 +6,13 @@ import ./periods { Hours }
 const half_hour = Wish { number: 412, length: 30 }
 
 fn written(found: [Note]) -> List<Text> {
-  found.map(note => "{note.day - jan(1) + 1} {note.session?.name else "all day"}: {note.text}")
+  found.map(
+    note => "{note.day - jan(1) + 1} {note.session?.name else "all day"}: {note.remark.text()}"
+  )
 }
 
 test "closed days are named, and so is a free session that the clerk passed over" {
-  found = notes(small_diary(), half_hour, jan(15), span(jan(19), 930, 1000))
+  found = skipped(small_diary(), half_hour, jan(15), span(jan(19), 930, 1000))
   expect written(found) == [
     "15 morning: Passed over",
     "15 afternoon: Judge in chambers",
@@ -26,7 +28,7 @@ test "a full session is told apart from one whose gaps are too short" {
   var diary = small_diary()
   book(edit diary, 420, span(jan(11), 930, 1230))
   book(edit diary, 433, span(jan(11), 1415, 1610))
-  expect written(notes(diary, half_hour, jan(11), span(jan(12), 930, 1000)))
+  expect written(skipped(diary, half_hour, jan(11), span(jan(12), 930, 1000)))
     == ["11 morning: Session full", "11 afternoon: Longest gap is 20m"]
 }
 
@@ -34,7 +36,7 @@ test "a gap that's just long enough isn't blamed, when a lawyer is away for it" 
   var diary = small_diary()
   book(edit diary, 420, span(jan(11), 930, 1200))
   expect engage(edit diary, :pike, span(jan(11), 900, 1300))
-  expect written(notes(diary, half_hour, jan(11), span(jan(11), 1400, 1430)))
+  expect written(skipped(diary, half_hour, jan(11), span(jan(11), 1400, 1430)))
     == ["11 morning: Mr. Pike on leave"]
 }
 
@@ -45,7 +47,7 @@ test "only the engagements that spoil a gap are blamed" {
   expect engage(edit diary, :quill, span(jan(11), 900, 1700))
   expect engage(edit diary, :adeyemi, span(jan(11), 900, 1145), duty: :grand_jury)
   expect engage(edit diary, :pike, span(jan(11), 1200, 1300), duty: :jail_visits)
-  expect written(notes(diary, half_hour, jan(11), span(jan(11), 1400, 1430))) == [
+  expect written(skipped(diary, half_hour, jan(11), span(jan(11), 1400, 1430))) == [
     "11 morning: Ms. Adeyemi with the grand jury 9:00–11:45; Mr. Pike at the county jail 12:00–1:00",
   ]
 }
@@ -53,7 +55,7 @@ test "only the engagements that spoil a gap are blamed" {
 test "a whole day's absence is one note" {
   var diary = small_diary()
   expect engage(edit diary, :pike, span(jan(11), 900, 1700))
-  expect written(notes(diary, half_hour, jan(11), span(jan(12), 930, 1000)))
+  expect written(skipped(diary, half_hour, jan(11), span(jan(12), 930, 1000)))
     == ["11 all day: Mr. Pike on leave"]
 }
 
@@ -61,7 +63,9 @@ test "hours that reach into both sessions are given once, whoever else is in the
   var diary = small_diary()
   expect engage(edit diary, :pike, span(jan(11), 1100, 1500), duty: :appeal)
   expect engage(edit diary, :adeyemi, span(jan(11), 900, 1100), duty: :traffic_court)
-  expect written(notes(diary, Wish { number: 412, length: 120 }, jan(11), span(jan(12), 930, 1130)))
+  expect written(
+    skipped(diary, Wish { number: 412, length: 120 }, jan(11), span(jan(12), 930, 1130))
+  )
     == [
       "11 all day: Mr. Pike arguing an appeal 11:00–3:00",
       "11 morning: Ms. Adeyemi in Traffic Court 9:00–11:00",
@@ -70,11 +74,11 @@ test "hours that reach into both sessions are given once, whoever else is in the
 
 test "sessions that the judge didn't want say so" {
   wish = Wish { ..half_hour, only_weekday: :tuesday, only_session: :afternoon }
-  expect written(notes(small_diary(), wish, jan(11), span(jan(12), 1400, 1430)))
+  expect written(skipped(small_diary(), wish, jan(11), span(jan(12), 1400, 1430)))
     == ["11 all day: Not the day asked for", "12 morning: Not the session asked for"]
 }
 
-expect notes(small_diary(), half_hour, jan(11), span(jan(11), 930, 1000)).is_empty()
+expect skipped(small_diary(), half_hour, jan(11), span(jan(11), 930, 1000)).is_empty()
 
 // The kinds of engagement that a new diary makes up, and the hours of each.
 table MadeUp | duty: Duty      | from: Int | to: Int {
@@ -103,17 +107,17 @@ fn says(phrase: Str, session: Session?, lawyer: Lawyer, duty: Duty, moment: Span
   }
 
   [900, 1100, 1300].any(from => [1100, 1300, 1500, 1700].any(to => {
-    from < to
-      and hours == " {wording.hours_of(span(moment.day, from, to))}"
-      and span(moment.day, from, to).overlaps(moment)
+    if from >= to { return false }
+    told = span(moment.day, from, to)
+    hours == " {wording.time_range(told.start, told.end)}" and told.overlaps(moment)
   }))
 }
 
 // The margin, read as she would read it, has each engagement once at each time that the court sits.
 fn expect_whole_truth(diary: Diary, day: Day, searched: [Note]) {
   lawyers: List<Lawyer> = [:adeyemi, :pike]
-  phrases = (searched + other_absences(diary, lawyers, day, searched)).flat_map(
-    note => note.text.split_text("; ").map(it => (note.session, "{it}"))
+  phrases = (searched + asides(diary, lawyers, day, searched)).flat_map(
+    note => note.remark.text().split_text("; ").map(it => (note.session, "{it}"))
   )
   for time in [930, 1100, 1400, 1500] {
     moment = span(day, time, time + 5)
@@ -161,7 +165,7 @@ test "whatever was entered and asked for, the margin says where each lawyer is, 
     for only_session in [none, some(Session.morning), some(Session.afternoon)] {
       for offered in [span(day, 1400, 1430), span(day + 1, 930, 1000)] {
         wish = Wish { number: 412, length, only_session }
-        expect_whole_truth(diary, day, notes(diary, wish, day, offered))
+        expect_whole_truth(diary, day, skipped(diary, wish, day, offered))
       }
     }
   }

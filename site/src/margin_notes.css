@@ -7,8 +7,7 @@
 }
 
 .note.aside,
-.note.closed,
-.note.not_wanted {
+.note.routine {
   color: var(--faint-ink);
 }
 

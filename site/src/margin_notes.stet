@@ -12,16 +12,19 @@ pub view DayNotes(day: Day) {
   live written = @skipped_notes.filter(note => note.day == day)
 
   for index, note in @written key index {
-    <p class="note {note.obstacle.name}"><Words note={note}/></p>
+    <p class="note" class.routine={is_routine(note)}><Words note={note}/></p>
   }
-  for index, note in margin.other_absences(desk.diary, open_week.lawyers, day, @written) key index {
+  for index, note in margin.asides(desk.diary, open_week.lawyers, day, @written) key index {
     <p class="note aside"><Words note={note}/></p>
   }
 }
 
+// These are in faint ink too, since she expects such a session to be skipped.
+fn is_routine(note: Note) -> Bool { note.remark is :closed(_) | :wrong_day | :wrong_session }
+
 view Words(note: Note) {
   if note.session is some(session) { <b>"{session.label}: "</b> }
-  {note.text}
+  {note.remark.text()}
 }
 
 // The notes for days before the week that's open, so that the clerk needn't turn back for them.
@@ -38,7 +41,7 @@ pub view EarlierNotes() {
     </p>
     <ul class="earlier" aria-label="Skipped before this week">
       for index, run in @runs key index {
-        <li class="note {run.note.obstacle.name}"><b>"{dates_of(run)}: "</b>{run.note.text}</li>
+        <li class="note" class.routine={is_routine(run.note)}><b>"{dates_of(run)}: "</b>{run.note.remark.text()}</li>
       }
     </ul>
   }

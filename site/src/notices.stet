@@ -189,7 +189,8 @@ fn explain(refusal: CounselRefusal, case: Case, lawyer: Lawyer) -> Text {
     :reached_trial => "{case.title()} has reached trial, and can’t change counsel."
     :has_the_case => "{lawyer.title} already has this case."
     :engaged(away) => {
-      when = "{wording.hours_of(away.span)} on {wording.short_date(away.span.day)}"
+      span = away.span
+      when = "{wording.time_range(span.start, span.end)} on {wording.short_date(span.day)}"
       "{lawyer.title} is {away.duty.whereabouts} {when}, during this case’s hearing. Move the hearing, or free that time, first."
     }
   }

@@ -156,7 +156,7 @@ fn make_offer(diary: Diary, wish: Wish, asked_for: Day, hearing: Hearing) -> Off
     number: wish.number,
     hearing,
     days_left,
-    notes: margin.notes(diary, wish, asked_for, span),
+    notes: margin.skipped(diary, wish, asked_for, span),
     last_day_in_time: if would_sooner_help {
       search.latest_day(diary, wish, span.day + days_left)
     } else {

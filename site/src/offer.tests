@@ -152,7 +152,9 @@ test "over many sittings, each offer is the model's, is explained, and books unl
           expect made.notes.any(note => note.day == skipped)
         }
 
-        expect made.notes.all(note => note.obstacle != :passed_over and not note.text.is_empty())
+        expect made.notes.all(
+          note => note.remark != :passed_over and not note.remark.text().is_empty()
+        )
         expect (reply.objection is none) == (diary.refusal(made.number, made.hearing) is none)
         if reply.objection is none { diary.book(made.number, made.hearing, Draft {}) }
       }

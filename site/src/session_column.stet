@@ -51,7 +51,7 @@ view AwayLane(lawyer: Lawyer?, day: Day, session: Session, ...div) {
 
   <div class="lane away" aria-hidden="true" ...>
     for index, away in @engagements key index {
-      <Bar span={away.span} session={session} title={margin.absence(away, session)}/>
+      <Bar span={away.span} session={session} title={margin.mention(away, session).text()}/>
     }
   </div>
 }

@@ -1,7 +1,7 @@
 // How dates, times and orders are written and spoken. The court speaks English, whatever the
 // device.
 import zone
-import ./calendar { Day, Minute, Span, date_of }
+import ./calendar { Day, Minute, date_of }
 import ./cases { Case, CaseNumber, Hearing }
 import ./diary { Change, Diary }
 import ./listings { Listing }
@@ -28,7 +28,7 @@ pub fn long_date(day: Day, today: Day) -> Text {
 
 pub fn clock(minute: Minute) -> Text { "{(minute / 60 + 11) % 12 + 1}:{(minute % 60).zero_pad(2)}" }
 
-pub fn hours_of(span: Span) -> Text { "{clock(span.start)}–{clock(span.end)}" }
+pub fn time_range(start: Minute, end: Minute) -> Text { "{clock(start)}–{clock(end)}" }
 
 pub fn spoken_time(minute: Minute) -> Text {
   "{clock(minute)} in the {if minute < 12 * 60 { "morning" } else { "afternoon" }}"
