@@ -96,8 +96,8 @@ test "the offer is pencilled in among the other hearings, over its lawyers' enga
   expect shown(tab, ".offered li")
     == ["9:30 Harlow 420 15m", "10:15 Hartley 412 1h30", "12:00 Voss 433 30m"]
   expect tab.attribute(css("i.pencilled"), "style") == "left: 25%; width: 50%;"
-  expect tab.attribute(css(".away.defense i"), "style") == "left: 0%; width: 25%;"
-  expect tab.count(css(".away.prosecution i")) == 0
+  expect tab.attribute(css(".engaged.defense i"), "style") == "left: 0%; width: 25%;"
+  expect tab.count(css(".engaged.prosecution i")) == 0
   expect shown(tab, ".legend .prosecution") == ["Ms. Adeyemi away"]
   expect shown(tab, ".legend .defense") == ["Mr. Pike away"]
 }
@@ -122,12 +122,12 @@ test "what a bar tells the mouse is also in the margin, once, whether or not its
     tab.type(line, typed)
     written = on_day(tab, "Tue Jan 12", ".note")
     for session in ["morning", "afternoon"] {
-      bar = css(".{session} .away i")
+      bar = css(".{session} .engaged i")
       if tab.count(bar) == 0 { continue }
       expect tab.attribute(bar, "title") is some(title) and written.any(it => it.contains(title))
     }
 
-    expect 1 <= written.count(it => it.contains("on leave")) <= tab.count(css(".away i"))
+    expect 1 <= written.count(it => it.contains("on leave")) <= tab.count(css(".engaged i"))
     expect not written.any(it => it.contains("Quill"))
   }
 }
@@ -136,7 +136,7 @@ test "a hearing that would be moved is struck through" {
   tab = open_with(small_diary())
   enter(tab, "412 3w 30")
   tab.type(line, "412 jan26 45")
-  expect on_day(tab, "Fri Jan 29", ".vacated") == ["9:30 Hartley 412 30m"]
+  expect on_day(tab, "Fri Jan 29", ".would-move") == ["9:30 Hartley 412 30m"]
 }
 
 test "an absence is in the margin like any engagement, and once however often it was noted" {
@@ -149,7 +149,7 @@ test "an absence is in the margin like any engagement, and once however often it
   expect on_day(tab, "Mon Jan 11", ".note") == ["Mr. Pike away"]
   expect on_day(tab, "Tue Jan 12", ".note") == ["Mr. Pike on leave; Mr. Pike away"]
   expect on_day(tab, "Wed Jan 13", ".note") == ["Morning: Mr. Pike away"]
-  expect tab.attribute(css("[aria-label='Wed Jan 13'] .away i"), "title") == "Mr. Pike away"
+  expect tab.attribute(css("[aria-label='Wed Jan 13'] .engaged i"), "title") == "Mr. Pike away"
 }
 
 test "the book shows a lawyer's engagements while a notice is typed, and once it's noted" {
@@ -158,11 +158,11 @@ test "the book shows a lawyer's engagements while a notice is typed, and once it
   enter(tab, "away brandt jan25 jan26")
   expect shown(tab, ".note") == ["Mr. Brandt away", "Mr. Brandt away"]
   tab.type(line, "free brandt jan26 pm")
-  expect tab.count(css(".away.prosecution i")) == 4
+  expect tab.count(css(".engaged.prosecution i")) == 4
   tab.press("enter")
   expect shown(tab, ".note") == ["Mr. Brandt away", "Mr. Brandt away 9:00–1:00"]
   tab.type(line, "412 jan25 30")
-  expect shown(tab, ".note").is_empty() and tab.count(css(".away i")) == 0
+  expect shown(tab, ".note").is_empty() and tab.count(css(".engaged i")) == 0
 }
 
 test "the margin shows an absence in each session that it covers, whatever else is in the way" {

@@ -43,7 +43,7 @@ test "a click on a case starts its line" {
 test "today's hearing isn't struck through when its case is offered a next date" {
   tab = open_with(monday_call())
   tab.type(line, "412 2d 30")
-  expect on_day(tab, "Mon Jan 11", "li:not(.vacated)")
+  expect on_day(tab, "Mon Jan 11", "li:not(.would-move)")
     == ["9:30 Ferreira 415 30m", "10:00 Hartley 412 30m"]
 }
 

@@ -72,7 +72,9 @@ pub type Diary {
   // No lawyer is due here while engaged elsewhere.
   // allow(slow-guard): As above.
   claim every _, case in @cases {
-    every away in @engagements { not (case.needs(away.lawyer) and holds(case, away.span)) }
+    every engagement in @engagements {
+      not (case.needs(engagement.lawyer) and holds(case, engagement.span))
+    }
   }
   // No lawyer has two engagements at once, unless one is an absence that the clerk noted.
   // allow(slow-guard): As above.
@@ -108,7 +110,9 @@ pub fn Diary.has_room(self, number: CaseNumber, span: Span) -> Bool {
 }
 
 pub fn Diary.are_lawyers_free(self, case: Case, span: Span) -> Bool {
-  not @engagements.any(away => away.span.overlaps(span) and case.needs(away.lawyer))
+  not @engagements.any(
+    engagement => engagement.span.overlaps(span) and case.needs(engagement.lawyer)
+  )
 }
 
 pub fn Diary.is_workable(self, number: CaseNumber, span: Span) -> Bool {
@@ -191,7 +195,7 @@ fn reinstate(edit cases: Map<CaseNumber, Case>, numbers: [CaseNumber]) {
 
 // Takes these times out of a lawyer's engagements. Returns false if they have none then.
 pub fn Diary.free(edit self, period: Period, draft: Draft) -> Bool {
-  claim result == any away in old @engagements { period.touches(away) }
+  claim result == any engagement in old @engagements { period.touches(engagement) }
   claim if not result { identical(self, old self) }
   claim @today == old @today and identical(@cases, old @cases)
 
@@ -225,7 +229,9 @@ proof fn pieces_are_apart(period: Period, engagements: [Engagement]) {
 
 // What would keep a lawyer from the case's next hearing.
 fn Diary.conflict(self, case: Case, lawyer: Lawyer) -> Engagement? {
-  @engagements.first_where(away => away.lawyer == lawyer and holds(case, away.span))
+  @engagements.first_where(
+    engagement => engagement.lawyer == lawyer and holds(case, engagement.span)
+  )
 }
 
 // Why a lawyer can't take a case over, or none if they can.
@@ -292,8 +298,8 @@ fn Diary.go_back_to(edit self, cases: Map<CaseNumber, Case>, engagements: [Engag
   claim @today == old @today and @orders == old @orders
 
   if not cases.all((number, _) => can_stand(number, @today, cases, engagements)) { return false }
-  for at, away in engagements {
-    if engagements[..at].any(other => clash(other, away)) { return false }
+  for at, engagement in engagements {
+    if engagements[..at].any(other => clash(other, engagement)) { return false }
   }
 
   @cases = cases
@@ -313,7 +319,9 @@ fn can_stand(
   hearing.span.day > today
     and hearing.span.is_in_session()
     and cases.all((other_number, other) => other_number == number or not holds(other, hearing.span))
-    and not engagements.any(away => case.needs(away.lawyer) and holds(case, away.span))
+    and not engagements.any(
+      engagement => case.needs(engagement.lawyer) and holds(case, engagement.span)
+    )
     and (case.days_left(today) >= 0 or hearing.override is not none)
 }
 
@@ -405,26 +413,39 @@ pub fn Diary.file(edit self, number: CaseNumber, case: Case) -> Bool {
 }
 
 // Notes that a lawyer will be elsewhere. Returns false if they're already spoken for.
-pub fn Diary.engage(edit self, away: Engagement) -> Bool {
-  spec is_engaged = any other in old @engagements { clash(other, away) }
-  spec is_due = any _, case in old @cases { case.needs(away.lawyer) and holds(case, away.span) }
-  spec may_be_due = any order in old @orders { (old self).would_block_undo(away, order) }
+pub fn Diary.engage(edit self, engagement: Engagement) -> Bool {
+  spec is_engaged = any other in old @engagements { clash(other, engagement) }
+  spec is_due = any _, case in old @cases {
+    case.needs(engagement.lawyer) and holds(case, engagement.span)
+  }
+
+  spec may_be_due = any order in old @orders { (old self).would_block_undo(engagement, order) }
   claim result == not (is_engaged or is_due or may_be_due)
-  claim if result { @engagements == old @engagements + [away] } else { identical(self, old self) }
+  claim if result {
+    @engagements == old @engagements + [engagement]
+  } else {
+    identical(self, old self)
+  }
+
   claim @today == old @today and identical(@cases, old @cases) and @orders == old @orders
 
-  if @engagements.any(other => clash(other, away)) { return false }
-  if @cases.any((_, case) => case.needs(away.lawyer) and holds(case, away.span)) { return false }
-  if @orders.any(order => @would_block_undo(away, order)) { return false }
-  @engagements.push(away)
+  if @engagements.any(other => clash(other, engagement)) { return false }
+  if @cases.any((_, case) => case.needs(engagement.lawyer) and holds(case, engagement.span)) {
+    return false
+  }
+
+  if @orders.any(order => @would_block_undo(engagement, order)) { return false }
+  @engagements.push(engagement)
   true
 }
 
 // A hearing that was moved today may yet be put back, so its lawyers have to stay free for that.
 // So may a lawyer who was replaced, and the other orders are undone by counting on the engagements
 // being just as they left them.
-fn Diary.would_block_undo(self, away: Engagement, order: Order) -> Bool {
+fn Diary.would_block_undo(self, engagement: Engagement, order: Order) -> Bool {
   :booking(number, replaced) = order.change else return true
   case = @cases.get(number) else return false
-  case.needs(away.lawyer) and replaced is some(hearing) and hearing.span.overlaps(away.span)
+  case.needs(engagement.lawyer)
+    and replaced is some(hearing)
+    and hearing.span.overlaps(engagement.span)
 }

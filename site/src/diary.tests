@@ -71,7 +71,7 @@ test "a saved diary is checked against each of the court's rules" {
   expect json.try_decode<Diary>(saved) == diary
 
   (sound, broken) = each(
-    (`"start":660`, `"start":595`),  // Ms. Quill is away during her hearing.
+    (`"start":660`, `"start":595`),  // Ms. Quill is engaged during her hearing.
     (`"start":780`, `"start":715`),  // She has two engagements at once.
     (`"start":570`, `"start":565`),  // The hearing starts before its session.
     (`"agreed"`, "null"),

@@ -11,18 +11,19 @@ spec fn is_sitting(day: Day, minute: Int) -> Bool {
     or (14 * 60 <= minute < 16 * 60 + 30 and closure(day, :afternoon) is none)
 }
 
-// Whether the court is sitting and idle in this minute, with neither of the case's lawyers away.
+// Whether the court is sitting and idle in this minute, with neither lawyer engaged.
 spec fn is_minute_free(diary: Diary, number: CaseNumber, day: Day, minute: Int) -> Bool {
   case = diary.cases.get(number) else return false
   is_idle = every other_number, other in diary.cases {
     other_number == number or not is_being_heard(other, day, minute)
   }
 
-  is_lawyer_away = any away in diary.engagements {
-    attends(case.prosecutor, away, day, minute) or attends(case.defender, away, day, minute)
+  is_lawyer_engaged = any engagement in diary.engagements {
+    attends(case.prosecutor, engagement, day, minute)
+      or attends(case.defender, engagement, day, minute)
   }
 
-  day > diary.today and is_sitting(day, minute) and is_idle and not is_lawyer_away
+  day > diary.today and is_sitting(day, minute) and is_idle and not is_lawyer_engaged
 }
 
 spec fn is_free(diary: Diary, number: CaseNumber, span: Span) -> Bool {
@@ -80,10 +81,10 @@ proof fn free_time_is_workable(diary: Diary, number: CaseNumber, span: Span) {
     }
   }
 
-  prove every away in diary.engagements {
-    not (away.span.overlaps(span) and diary.cases[number].needs(away.lawyer))
+  prove every engagement in diary.engagements {
+    not (engagement.span.overlaps(span) and diary.cases[number].needs(engagement.lawyer))
   } by {
-    free_at(diary, number, span, max(span.start, away.span.start))
+    free_at(diary, number, span, max(span.start, engagement.span.start))
   }
 }
 

@@ -32,7 +32,7 @@ test "a full session is told apart from one whose gaps are too short" {
     == ["11 morning: Session full", "11 afternoon: Longest gap is 20m"]
 }
 
-test "a gap that's just long enough isn't blamed, when a lawyer is away for it" {
+test "a gap that's just long enough isn't blamed, when a lawyer is engaged for it" {
   var diary = small_diary()
   book(edit diary, 420, span(jan(11), 930, 1200))
   expect engage(edit diary, :pike, span(jan(11), 900, 1300))
@@ -52,7 +52,7 @@ test "only the engagements that spoil a gap are blamed" {
   ]
 }
 
-test "a whole day's absence is one note" {
+test "a whole day's engagement is one note" {
   var diary = small_diary()
   expect engage(edit diary, :pike, span(jan(11), 900, 1700))
   expect written(skipped(diary, half_hour, jan(11), span(jan(12), 930, 1000)))
@@ -125,7 +125,9 @@ fn expect_whole_truth(diary: Diary, day: Day, searched: [Note]) {
     for lawyer in lawyers {
       for duty in Duty.all {
         is_there = diary.engagements.any(
-          away => away.lawyer == lawyer and away.duty == duty and away.span.overlaps(moment)
+          engagement => engagement.lawyer == lawyer
+            and engagement.duty == duty
+            and engagement.span.overlaps(moment)
         )
         told = phrases.count(((session, phrase)) => says(phrase, session, lawyer, duty, moment))
         expect told == if is_there { 1 } else { 0 }

@@ -41,7 +41,9 @@ pub view EarlierNotes() {
     </p>
     <ul class="earlier" aria-label="Skipped before this week">
       for index, run in @runs key index {
-        <li class="note" class.routine={is_routine(run.note)}><b>"{dates_of(run)}: "</b>{run.note.remark.text()}</li>
+        <li class="note" class.routine={is_routine(run.note)}>
+          <b>"{dates_of(run)}: "</b>{run.note.remark.text()}
+        </li>
       }
     </ul>
   }

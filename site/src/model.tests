@@ -44,9 +44,9 @@ data World { diary: Diary, model: Model, earlier: List<(Diary, Model)> = [] }
 
 fn busy_hours(diary: Diary) -> Set<(Lawyer, Int, Int)> {
   var busy = Set<(Lawyer, Int, Int)>()
-  for away in diary.engagements {
-    for hour in away.span.start / 60..away.span.end / 60 {
-      busy.add((away.lawyer, away.span.day, hour))
+  for engagement in diary.engagements {
+    for hour in engagement.span.start / 60..engagement.span.end / 60 {
+      busy.add((engagement.lawyer, engagement.span.day, hour))
     }
   }
 

@@ -35,8 +35,8 @@ pub fn change_just_that_lawyer(
 
 spec fn would_be_in_two_places(diary: Diary, case: Case, lawyer: Lawyer) -> Bool {
   span = case.next?.span else return false
-  any away in diary.engagements {
-    any minute in span.start..span.end { attends(lawyer, away, span.day, minute) }
+  any engagement in diary.engagements {
+    any minute in span.start..span.end { attends(lawyer, engagement, span.day, minute) }
   }
 }
 
@@ -65,8 +65,8 @@ pub fn refuse_only_with_cause(
   // An engagement that overlaps the hearing shares a minute with it, when the later of them starts.
   proof if diary.cases.get(number) is some(case)
       and case.next?.span is some(span)
-      and diary.counsel_refusal(case, lawyer) is some(:engaged(away)) {
-    prove attends(lawyer, away, span.day, max(span.start, away.span.start))
+      and diary.counsel_refusal(case, lawyer) is some(:engaged(engagement)) {
+    prove attends(lawyer, engagement, span.day, max(span.start, engagement.span.start))
   }
 
   diary.change_counsel(number, lawyer, draft)

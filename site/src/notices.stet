@@ -159,7 +159,7 @@ fn Times.fill_in(edit self, diary: Diary, words: [Str]) -> Period {
 }
 
 fn freeing(diary: Diary, period: Period) -> Request {
-  if diary.engagements.any(away => period.touches(away)) { return :free(period) }
+  if diary.engagements.any(engagement => period.touches(engagement)) { return :free(period) }
   fail Objection("{period.lawyer.title} has no engagement at any of those times.")
 }
 
@@ -188,10 +188,10 @@ fn explain(refusal: CounselRefusal, case: Case, lawyer: Lawyer) -> Text {
   match refusal {
     :reached_trial => "{case.title()} has reached trial, and can’t change counsel."
     :has_the_case => "{lawyer.title} already has this case."
-    :engaged(away) => {
-      span = away.span
+    :engaged(engagement) => {
+      span = engagement.span
       when = "{wording.time_range(span.start, span.end)} on {wording.short_date(span.day)}"
-      "{lawyer.title} is {away.duty.whereabouts} {when}, during this case’s hearing. Move the hearing, or free that time, first."
+      "{lawyer.title} is {engagement.duty.whereabouts} {when}, during this case’s hearing. Move the hearing, or free that time, first."
     }
   }
 }

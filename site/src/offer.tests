@@ -100,7 +100,7 @@ type Which = Int where 0 <= it <= 3
 
 type Step =
   | adjourn(which: Which, days: Few, half_hours: Few, is_counted: Bool, is_overridden: Bool)
-  | send_away(lawyer: Lawyer, days: Few, hours: Few)
+  | engage(lawyer: Lawyer, days: Few, hours: Few)
   | undo
   | rise
 
@@ -113,7 +113,7 @@ fn is_minute_free(diary: Diary, number: CaseNumber, day: Day, minute: Int) -> Bo
   lawyers = [diary.cases[number].prosecutor, diary.cases[number].defender]
   is_sitting
     and not diary.engagements.any(
-      away => lawyers.has(away.lawyer) and away.span.covers(day, minute)
+      engagement => lawyers.has(engagement.lawyer) and engagement.span.covers(day, minute)
     )
     and not diary.cases.any(
       (other, case) => other != number and case.next?.span.covers(day, minute) == true
@@ -158,7 +158,7 @@ test "over many sittings, each offer is the model's, is explained, and books unl
         expect (reply.objection is none) == (diary.refusal(made.number, made.hearing) is none)
         if reply.objection is none { diary.book(made.number, made.hearing, Draft {}) }
       }
-      :send_away(lawyer, days, hours) => {
+      :engage(lawyer, days, hours) => {
         _ = engage(edit diary, lawyer, span(diary.today + days, 1000, 1000 + hours * 100))
       }
       :undo => {

@@ -27,67 +27,68 @@ pub fn Period.hits(self, case: Case) -> Bool {
   case.needs(@lawyer) and case.next is some(hearing) and @overlaps(hearing.span)
 }
 
-spec fn Period.has_absence(self, away: Engagement) -> Bool {
-  @first <= away.span.day <= @last
-    and away == Engagement { lawyer: @lawyer, span: @span_on(away.span.day), duty: :absence }
+spec fn Period.has_absence(self, engagement: Engagement) -> Bool {
+  @first <= engagement.span.day <= @last
+    and engagement
+      == Engagement { lawyer: @lawyer, span: @span_on(engagement.span.day), duty: :absence }
 }
 
 pub spec fn Period.is_noted_on(self, day: Int, engagements: [Engagement]) -> Bool {
-  any away in engagements {
-    away.lawyer == @lawyer
-      and away.span.day == day
-      and away.span.start <= @hours.start
-      and @hours.end <= away.span.end
+  any engagement in engagements {
+    engagement.lawyer == @lawyer
+      and engagement.span.day == day
+      and engagement.span.start <= @hours.start
+      and @hours.end <= engagement.span.end
   }
 }
 
 // An absence for each day, unless one that's noted has those hours already.
 pub fn Period.new_absences(self, noted: [Engagement]) -> List<Engagement> {
-  claim every away in result { @has_absence(away) }
+  claim every engagement in result { @has_absence(engagement) }
   claim every day in @first..=@last { @is_noted_on(day, noted) or @is_noted_on(day, result) }
 
   var found = List<Engagement>()
   for day in @first..=@last {
-    away = Engagement { lawyer: @lawyer, span: @span_on(day), duty: :absence }
-    if not noted.any(other => other.includes(away)) { found.push(away) }
+    absence = Engagement { lawyer: @lawyer, span: @span_on(day), duty: :absence }
+    if not noted.any(other => other.includes(absence)) { found.push(absence) }
   }
 
   found
 }
 
-pub fn Period.touches(self, away: Engagement) -> Bool {
-  away.lawyer == @lawyer and @overlaps(away.span)
+pub fn Period.touches(self, engagement: Engagement) -> Bool {
+  engagement.lawyer == @lawyer and @overlaps(engagement.span)
 }
 
 // This is `rest_of` for proofs, which can't count on a list's being built.
-pub spec fn Period.pieces_of(self, away: Engagement) -> List<Engagement> {
-  if not @touches(away) { return [away] }
-  early: List<Engagement> = if away.span.start < @hours.start {
-    [Engagement { ..away, span: Span { ..away.span, end: @hours.start } }]
+pub spec fn Period.pieces_of(self, engagement: Engagement) -> List<Engagement> {
+  if not @touches(engagement) { return [engagement] }
+  early: List<Engagement> = if engagement.span.start < @hours.start {
+    [Engagement { ..engagement, span: Span { ..engagement.span, end: @hours.start } }]
   } else {
     []
   }
 
-  if away.span.end <= @hours.end { return early }
-  early + [Engagement { ..away, span: Span { ..away.span, start: @hours.end } }]
+  if engagement.span.end <= @hours.end { return early }
+  early + [Engagement { ..engagement, span: Span { ..engagement.span, start: @hours.end } }]
 }
 
 pub spec fn Period.all_pieces(self, engagements: [Engagement]) -> [Engagement] {
-  engagements.flat_map(away => @pieces_of(away))
+  engagements.flat_map(engagement => @pieces_of(engagement))
 }
 
 // What's left of an engagement once these times are taken out of it.
-pub fn Period.rest_of(self, away: Engagement) -> List<Engagement> {
-  claim result == @pieces_of(away)
+pub fn Period.rest_of(self, engagement: Engagement) -> List<Engagement> {
+  claim result == @pieces_of(engagement)
 
-  if not @touches(away) { return [away] }
+  if not @touches(engagement) { return [engagement] }
   var rest = List<Engagement>()
-  if away.span.start < @hours.start {
-    rest.push(Engagement { ..away, span: Span { ..away.span, end: @hours.start } })
+  if engagement.span.start < @hours.start {
+    rest.push(Engagement { ..engagement, span: Span { ..engagement.span, end: @hours.start } })
   }
 
-  if @hours.end < away.span.end {
-    rest.push(Engagement { ..away, span: Span { ..away.span, start: @hours.end } })
+  if @hours.end < engagement.span.end {
+    rest.push(Engagement { ..engagement, span: Span { ..engagement.span, start: @hours.end } })
   }
 
   rest
@@ -96,7 +97,7 @@ pub fn Period.rest_of(self, away: Engagement) -> List<Engagement> {
 pub fn Period.taken_out_of(self, engagements: [Engagement]) -> List<Engagement> {
   claim result == @all_pieces(engagements)
 
-  engagements.flat_map(away => @rest_of(away))
+  engagements.flat_map(engagement => @rest_of(engagement))
 }
 
 // An engagement as it was before a freeing, and its place in the list.
@@ -111,7 +112,7 @@ spec fn Period.put_back(self, pieces: [Engagement], cuts: [Cut]) -> [Engagement]
 }
 
 pub fn Period.cuts_in(self, engagements: [Engagement]) -> List<Cut> {
-  claim result.is_empty() == every away in engagements { not @touches(away) }
+  claim result.is_empty() == every engagement in engagements { not @touches(engagement) }
   claim @put_back(@all_pieces(engagements), result) == engagements
 
   var cuts = List<Cut>()

@@ -43,7 +43,7 @@ test "an absence may overlap other engagements, and noting it twice adds nothing
     diary.note_absence(period(:pike, jan(11), jan(11), hours: hours), Draft {})
   }
 
-  expect diary.engagements.map(away => (away.span, away.duty))
+  expect diary.engagements.map(engagement => (engagement.span, engagement.duty))
     == [(span(jan(11), 1100, 1500), :leave), (span(jan(11), 900, 1700), :absence)]
   expect json.try_decode<Diary>(json.encode(diary)) == diary
 }
@@ -103,7 +103,7 @@ test "a freeing takes just its times out of an engagement, and undo puts that ba
 
   expect diary.free(period(:pike, jan(12), jan(13), hours: hours), Draft {})
   left = [12, 13].flat_map(day => rest.map(part => span(jan(day), part.0, part.1)))
-  expect diary.engagements.map(away => away.span)
+  expect diary.engagements.map(engagement => engagement.span)
     == [span(jan(11), from, to)] + left + [span(jan(14), from, to), span(jan(12), from, to)]
   diary = json.decode<Diary>(json.encode(diary))
   expect diary.undo() is not none and diary == was

@@ -13,8 +13,8 @@ spec fn appears_in(lawyer: Lawyer, case: Case, day: Int, minute: Int) -> Bool {
   (case.prosecutor == lawyer or case.defender == lawyer) and is_being_heard(case, day, minute)
 }
 
-pub spec fn attends(lawyer: Lawyer, away: Engagement, day: Int, minute: Int) -> Bool {
-  away.lawyer == lawyer and away.span.covers(day, minute)
+pub spec fn attends(lawyer: Lawyer, engagement: Engagement, day: Int, minute: Int) -> Bool {
+  engagement.lawyer == lawyer and engagement.span.covers(day, minute)
 }
 
 pub proof fn no_lawyer_is_in_two_places(diary: Diary, lawyer: Lawyer, day: Int, minute: Int) {
@@ -25,8 +25,8 @@ pub proof fn no_lawyer_is_in_two_places(diary: Diary, lawyer: Lawyer, day: Int, 
   }
 
   claim every _, case in diary.cases {
-    every away in diary.engagements {
-      not (appears_in(lawyer, case, day, minute) and attends(lawyer, away, day, minute))
+    every engagement in diary.engagements {
+      not (appears_in(lawyer, case, day, minute) and attends(lawyer, engagement, day, minute))
     }
   }
 

@@ -116,7 +116,9 @@ fn Builder.add_case(edit self, span: Span) {
 }
 
 fn Builder.free_lawyer(edit self, side: [Lawyer], span: Span) -> Lawyer? {
-  busy = @diary.engagements.filter(away => away.span.overlaps(span)).map(away => away.lawyer)
+  busy = @diary.engagements
+    .filter(engagement => engagement.span.overlaps(span))
+    .map(engagement => engagement.lawyer)
   free = side.filter(lawyer => not busy.has(lawyer))
   if free.is_empty() { none } else { @pick(free) }
 }

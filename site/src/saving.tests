@@ -108,6 +108,7 @@ test "a diary that was saved before there were changes of counsel opens, and eac
     expect tab.value(line) == typed
   }
 
-  expect saved_diary(tab).engagements.map(away => away.span) == [span(jan(11), 900, 1700)]
+  expect saved_diary(tab).engagements.map(engagement => engagement.span)
+    == [span(jan(11), 900, 1700)]
   expect saved_diary(tab).cases[415] == small_diary().cases[415] and tab.is_disabled("Undo")
 }

@@ -81,7 +81,7 @@ em {
   content: "↳";
 }
 
-.lane.away {
+.lane.engaged {
   height: 3px;
   margin-top: 1px;
 }
@@ -105,6 +105,6 @@ li.pencilled {
   outline: 1px dashed var(--green-ink);
 }
 
-.vacated {
+.would-move {
   text-decoration: line-through var(--red-ink);
 }

@@ -30,8 +30,8 @@ pub view SessionColumn(day: Day, session: Session, listed: List<Listing>) {
           <Bar span={listing.hearing.span} session={session} class="pencilled"/>
         }
       </div>
-      <AwayLane lawyer={open_week.prosecutor} day={day} session={session} class="prosecution"/>
-      <AwayLane lawyer={open_week.defender} day={day} session={session} class="defense"/>
+      <EngagedLane lawyer={open_week.prosecutor} day={day} session={session} class="prosecution"/>
+      <EngagedLane lawyer={open_week.defender} day={day} session={session} class="defense"/>
       <Lines listed={listed} pencilled={@pencilled}/>
     }
   </div>
@@ -45,13 +45,18 @@ fn pencilled_in(day: Day, session: Session) -> Listing? {
 }
 
 // Marks the times at which a lawyer is elsewhere.
-view AwayLane(lawyer: Lawyer?, day: Day, session: Session, ...div) {
-  live engagements =
-    desk.diary.engagements.filter(away => away.span.day == day and away.lawyer == lawyer)
+view EngagedLane(lawyer: Lawyer?, day: Day, session: Session, ...div) {
+  live engagements = desk.diary.engagements.filter(
+    engagement => engagement.span.day == day and engagement.lawyer == lawyer
+  )
 
-  <div class="lane away" aria-hidden="true" ...>
-    for index, away in @engagements key index {
-      <Bar span={away.span} session={session} title={margin.mention(away, session).text()}/>
+  <div class="lane engaged" aria-hidden="true" ...>
+    for index, engagement in @engagements key index {
+      <Bar
+        span={engagement.span}
+        session={session}
+        title={margin.mention(engagement, session).text()}
+      />
     }
   </div>
 }
@@ -72,7 +77,7 @@ view InkedLine(listing: Listing) {
 
   <Line
     listing={listing}
-    class.vacated={is_upcoming and listing.number == drafting.answer.offer?.number}
+    class.would-move={is_upcoming and listing.number == drafting.answer.offer?.number}
     class.fresh={is_upcoming and listing.number == desk.last_booking?.number}
   />
 }

@@ -15,7 +15,7 @@ spec fn is_within(period: Period, lawyer: Lawyer, day: Int, minute: Int) -> Bool
 }
 
 spec fn is_engaged(engagements: [Engagement], lawyer: Lawyer, day: Int, minute: Int) -> Bool {
-  any away in engagements { attends(lawyer, away, day, minute) }
+  any engagement in engagements { attends(lawyer, engagement, day, minute) }
 }
 
 spec fn has_hearing_within(period: Period, case: Case) -> Bool {
