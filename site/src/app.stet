@@ -30,6 +30,10 @@ claim never uses saving.save except [
   recording.rise,
 ]
 
+// Cases and engagements are only made up for a new diary.
+claim never uses Diary.file except [sample.diary_for]
+claim never uses Diary.engage except [sample.diary_for]
+
 view Page() {
   <div class="desk light" on.keydown={keys.press(event)}>
     <header class="masthead">

@@ -1,9 +1,10 @@
 // The court's diary. Its claims are the rules of the court, and only this file can change one.
 import json { Json }
 import ./calendar { Day, Span }
-import ./cases { Case, CaseNumber, Hearing, has_lost_next, has_same_particulars }
-import ./lawyers { Engagement, Lawyer }
-import ./periods { Cut, Period }
+import ./cases { Case, CaseNumber, Hearing, has_same_particulars }
+import ./lawyers { Engagement, Lawyer, are_apart, clash }
+import ./periods { Cut, Period, pieces_are_apart }
+import ./vacating { reinstate, vacate }
 
 const days_ahead = 366
 
@@ -98,10 +99,6 @@ fn holds(case: Case, span: Span) -> Bool {
   case.next is some(hearing) and hearing.span.overlaps(span)
 }
 
-fn clash(a: Engagement, b: Engagement) -> Bool {
-  a.duty != :absence and b.duty != :absence and a.lawyer == b.lawyer and a.span.overlaps(b.span)
-}
-
 // Whether the court could hear a case then. Its own booking is no obstacle, since that would move.
 pub fn Diary.has_room(self, number: CaseNumber, span: Span) -> Bool {
   span.day > @today
@@ -159,40 +156,6 @@ pub fn Diary.note_absence(edit self, period: Period, draft: Draft) {
   @engagements += period.new_absences(@engagements)
 }
 
-fn vacate(edit cases: Map<CaseNumber, Case>, period: Period) {
-  claim cases.keys() == (old cases).keys()
-  claim every number, was in old cases {
-    cases.get(number) is some(case)
-      and if period.hits(was) { has_lost_next(was, case) } else { case == was }
-  }
-
-  for _, edit case in cases {
-    if period.hits(case) { case.vacate() }
-  }
-}
-
-pub spec fn is_reinstated(
-  earlier: Map<CaseNumber, Case>,
-  numbers: [CaseNumber],
-  cases: Map<CaseNumber, Case>,
-) -> Bool {
-  cases.keys() == earlier.keys() and every number, was in earlier {
-    if numbers.has(number) and was.vacated() is not none {
-      cases.get(number) is some(case) and has_lost_next(case, was)
-    } else {
-      cases.get(number) == was
-    }
-  }
-}
-
-fn reinstate(edit cases: Map<CaseNumber, Case>, numbers: [CaseNumber]) {
-  claim is_reinstated(old cases, numbers, cases)
-
-  for number, edit case in cases {
-    if numbers.has(number) { case.reinstate() }
-  }
-}
-
 // Takes these times out of a lawyer's engagements. Returns false if they have none then.
 pub fn Diary.free(edit self, period: Period, draft: Draft) -> Bool {
   claim result == any engagement in old @engagements { period.touches(engagement) }
@@ -205,26 +168,6 @@ pub fn Diary.free(edit self, period: Period, draft: Draft) -> Bool {
   proof pieces_are_apart(period, @engagements)
   @engagements = period.taken_out_of(@engagements)
   true
-}
-
-spec fn are_apart(engagements: [Engagement]) -> Bool {
-  every later in 0..engagements.size {
-    every earlier in 0..later { not clash(engagements[earlier], engagements[later]) }
-  }
-}
-
-// A piece lies within its engagement, so it can only clash with what that did.
-proof fn pieces_are_apart(period: Period, engagements: [Engagement]) {
-  require are_apart(engagements)
-  claim are_apart(period.all_pieces(engagements))
-
-  if engagements.is_empty() { return }
-  (others, last) = (engagements[..engagements.size - 1], engagements[engagements.size - 1])
-  pieces_are_apart(period, others)
-
-  // The last engagement's pieces come after all the others.
-  prove period.all_pieces(engagements) == period.all_pieces(others) + period.pieces_of(last)
-  prove every piece in period.all_pieces(others) { not clash(piece, last) }
 }
 
 // What would keep a lawyer from the case's next hearing.
@@ -400,6 +343,9 @@ pub fn Diary.rise(edit self) -> Bool {
   true
 }
 
+// The clerk can't do the rest. Only the made-up county and the tests file cases and engage lawyers,
+// which app.stet claims of the page.
+
 // Adds a case that has no date yet. Returns false if it has one, or if its number is taken.
 pub fn Diary.file(edit self, number: CaseNumber, case: Case) -> Bool {
   claim result == (not (old @cases).has(number) and case.next is none)
@@ -439,13 +385,20 @@ pub fn Diary.engage(edit self, engagement: Engagement) -> Bool {
   true
 }
 
-// A hearing that was moved today may yet be put back, so its lawyers have to stay free for that.
-// So may a lawyer who was replaced, and the other orders are undone by counting on the engagements
-// being just as they left them.
+// Whether this order could no longer be undone, once the engagement had been added.
 fn Diary.would_block_undo(self, engagement: Engagement, order: Order) -> Bool {
-  :booking(number, replaced) = order.change else return true
-  case = @cases.get(number) else return false
-  case.needs(engagement.lawyer)
-    and replaced is some(hearing)
-    and hearing.span.overlaps(engagement.span)
+  match order.change {
+    // The undo would put the replaced hearing back, so its lawyers have to be free then.
+    :booking(number, replaced) => {
+      case = @cases.get(number) else return false
+      case.needs(engagement.lawyer)
+        and replaced is some(hearing)
+        and hearing.span.overlaps(engagement.span)
+    }
+    // These are undone by their places in the list of engagements, which mustn't change meanwhile.
+    :absence(_, _, _) | :freeing(_, _) => true
+    // The undo would bring the outgoing lawyer back. Refusing them all is the simplest way to
+    // keep that lawyer free.
+    :counsel(_, _, _) => true
+  }
 }

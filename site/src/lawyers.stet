@@ -51,3 +51,14 @@ pub fn Engagement.includes(self, other: Engagement) -> Bool {
     and @span.start <= other.span.start
     and other.span.end <= @span.end
 }
+
+// An absence only says that a lawyer isn't here, so it may overlap anything.
+pub fn clash(a: Engagement, b: Engagement) -> Bool {
+  a.duty != :absence and b.duty != :absence and a.lawyer == b.lawyer and a.span.overlaps(b.span)
+}
+
+pub spec fn are_apart(engagements: [Engagement]) -> Bool {
+  every later in 0..engagements.size {
+    every earlier in 0..later { not clash(engagements[earlier], engagements[later]) }
+  }
+}

@@ -2,7 +2,7 @@
 import json { Json }
 import ./calendar { Day, Minute, Span }
 import ./cases { Case }
-import ./lawyers { Engagement, Lawyer }
+import ./lawyers { Engagement, Lawyer, are_apart, clash }
 
 pub table Hours | start: Minute | end: Minute {
   whole_day     | 9 * 60        | 17 * 60
@@ -98,6 +98,20 @@ pub fn Period.taken_out_of(self, engagements: [Engagement]) -> List<Engagement> 
   claim result == @all_pieces(engagements)
 
   engagements.flat_map(engagement => @rest_of(engagement))
+}
+
+// A piece lies within its engagement, so it can only clash with what that did.
+pub proof fn pieces_are_apart(period: Period, engagements: [Engagement]) {
+  require are_apart(engagements)
+  claim are_apart(period.all_pieces(engagements))
+
+  if engagements.is_empty() { return }
+  (others, last) = (engagements[..engagements.size - 1], engagements[engagements.size - 1])
+  pieces_are_apart(period, others)
+
+  // The last engagement's pieces come after all the others.
+  prove period.all_pieces(engagements) == period.all_pieces(others) + period.pieces_of(last)
+  prove every piece in period.all_pieces(others) { not clash(piece, last) }
 }
 
 // An engagement as it was before a freeing, and its place in the list.

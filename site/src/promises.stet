@@ -106,7 +106,9 @@ pub fn book_and_undo(edit diary: Diary, number: CaseNumber, hearing: Hearing, dr
 // A trial that was put off is still on the record, but doesn't excuse its case from having a date.
 pub proof fn no_untried_case_is_left_without_a_date(diary: Diary) {
   claim every _, case in diary.cases {
-    if diary.can_rise() and case.next is none { case.heard.last()?.purpose == :trial }
+    if diary.can_rise() and case.next is none {
+      case.heard.last()?.purpose == :trial and case.lost.is_empty()
+    }
   }
 }
 

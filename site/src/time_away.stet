@@ -1,10 +1,11 @@
 // What an absence and a freeing do, minute by minute, worded apart from the code that does it.
 // These functions are never called, and are only here for their claims.
 import ./cases { Case, CaseNumber }
-import ./diary { Diary, Draft, is_reinstated }
+import ./diary { Diary, Draft }
 import ./lawyers { Engagement, Lawyer }
 import ./periods { Period }
 import ./promises { attends }
+import ./vacating { is_reinstated }
 
 // The hours are written out again, so that a slip in their table can't hide here too.
 spec fn is_within(period: Period, lawyer: Lawyer, day: Int, minute: Int) -> Bool {
