@@ -2,7 +2,7 @@
 import json { Json }
 import ./calendar { Day, Span }
 import ./cases { Case, CaseNumber, Hearing, has_same_particulars }
-import ./lawyers { Engagement, Lawyer, are_apart, clash }
+import ./lawyers { Engagement, Lawyer, are_apart, clash, has_clash }
 import ./periods { Cut, Period, pieces_are_apart }
 import ./vacating { reinstate, vacate }
 
@@ -99,31 +99,52 @@ fn holds(case: Case, span: Span) -> Bool {
   case.next is some(hearing) and hearing.span.overlaps(span)
 }
 
+// The parts of a diary that say whether a hearing can be booked. They needn't keep the diary's
+// claims, so an undo can try what it would put back by the very rules that a booking goes by.
+data Docket { today: Day, cases: read Map<CaseNumber, Case>, engagements: [Engagement] }
+
 // Whether the court could hear a case then. Its own booking is no obstacle, since that would move.
-pub fn Diary.has_room(self, number: CaseNumber, span: Span) -> Bool {
+fn Docket.has_room(self, number: CaseNumber, span: Span) -> Bool {
   span.day > @today
     and span.is_in_session()
     and @cases.all((other_number, other) => other_number == number or not holds(other, span))
 }
 
-pub fn Diary.are_lawyers_free(self, case: Case, span: Span) -> Bool {
-  not @engagements.any(
-    engagement => engagement.span.overlaps(span) and case.needs(engagement.lawyer)
-  )
-}
-
-pub fn Diary.is_workable(self, number: CaseNumber, span: Span) -> Bool {
+fn Docket.is_workable(self, number: CaseNumber, span: Span) -> Bool {
   case = @cases.get(number) else return false
-  @has_room(number, span) and @are_lawyers_free(case, span)
+  @has_room(number, span)
+    and not @engagements.any(one => one.span.overlaps(span) and case.needs(one.lawyer))
 }
 
 // Why a hearing can't be booked, or none if it can.
-pub fn Diary.refusal(self, number: CaseNumber, hearing: Hearing) -> Refusal? {
+fn Docket.refusal(self, number: CaseNumber, hearing: Hearing) -> Refusal? {
   case = @cases.get(number) else return :no_such_case
   if case.has_reached_trial(@today) { return :reached_trial }
   if not @is_workable(number, hearing.span) { return :not_free }
   days_left = case.days_left_on(hearing.span.day, @today, hearing.is_counted)
   if days_left < 0 and hearing.override is none { :beyond_allowance } else { none }
+}
+
+// Whether the case's next hearing, if it has one, could be booked just as it is.
+fn Docket.can_stand(self, number: CaseNumber) -> Bool {
+  hearing = @cases[number].next else return true
+  @refusal(number, hearing) is none
+}
+
+fn Diary.docket(self) -> Docket {
+  Docket { today: @today, cases: @cases, engagements: @engagements }
+}
+
+pub fn Diary.has_room(self, number: CaseNumber, span: Span) -> Bool {
+  @docket().has_room(number, span)
+}
+
+pub fn Diary.is_workable(self, number: CaseNumber, span: Span) -> Bool {
+  @docket().is_workable(number, span)
+}
+
+pub fn Diary.refusal(self, number: CaseNumber, hearing: Hearing) -> Refusal? {
+  @docket().refusal(number, hearing)
 }
 
 // Gives a case its next hearing, in place of any that it had.
@@ -199,73 +220,66 @@ pub fn Diary.change_counsel(edit self, number: CaseNumber, lawyer: Lawyer, draft
 pub fn Diary.undo(edit self) -> Order? {
   claim if result is none { identical(self, old self) }
 
-  order = copy try @orders.last()
+  // Only a saved diary that has been tampered with could have an order that fails either step.
+  (cases, engagements) = try @before((try @orders.last()).change)
+  if @go_back_to(cases, engagements) { @orders.pop() } else { none }
+}
 
-  // Only a saved diary that has been tampered with could have an order that fails these tests.
-  match order.change {
+// The cases and engagements as they were before a change. It's none if the change doesn't fit them.
+fn Diary.before(self, change: Change) -> (Map<CaseNumber, Case>, List<Engagement>)? {
+  var cases = copy @cases, engagements = copy @engagements
+  match change {
     :booking(number, replaced) => {
-      if not @cases.has(number) { return none }
-      if replaced is some(hearing) and @refusal(number, hearing) is not none { return none }
-      @cases[number].next = replaced
+      is_over = (try cases.get(number)).has_reached_trial(@today)
+      if is_over and replaced is not none { return none }
+      cases[number].next = replaced
     }
     :absence(_, vacated, engagements_before) => {
-      if engagements_before > @engagements.size { return none }
-      var cases = copy @cases
+      if engagements_before > engagements.size { return none }
       reinstate(edit cases, vacated)
-      if not @go_back_to(cases, copy @engagements[..engagements_before]) { return none }
+      engagements.truncate(engagements_before)
     }
-    :freeing(period, cuts) => {
-      engagements = try period.mended(@engagements, cuts)
-      if not @go_back_to(copy @cases, engagements) { return none }
-    }
+    :freeing(period, cuts) => engagements = try period.mended(engagements, cuts)
     :counsel(number, incoming, outgoing) => {
-      if @conflict(try @cases.get(number), outgoing) is not none { return none }
-      @cases[number].assign(incoming.side(), outgoing)
+      if not cases.has(number) { return none }
+      cases[number].assign(incoming.side(), outgoing)
     }
   }
 
-  @orders.pop()
+  (cases, engagements)
 }
 
 // Takes these in place of its own, unless they would break one of the court's rules.
-fn Diary.go_back_to(edit self, cases: Map<CaseNumber, Case>, engagements: [Engagement]) -> Bool {
+fn Diary.go_back_to(
+  edit self,
+  take cases: Map<CaseNumber, Case>,
+  take engagements: List<Engagement>,
+) -> Bool {
+  spec wanted = Docket { today: old @today, cases: old cases, engagements: old engagements }
   claim result
-    == (are_apart(engagements)
-      and every number, _ in cases { can_stand(number, @today, cases, engagements) })
+    == (are_apart(wanted.engagements)
+      and every number, _ in wanted.cases { wanted.can_stand(number) })
   claim if result {
-    identical(@cases, cases) and @engagements == engagements
+    identical(@cases, old cases) and @engagements == old engagements
   } else {
     identical(self, old self)
   }
 
   claim @today == old @today and @orders == old @orders
 
-  if not cases.all((number, _) => can_stand(number, @today, cases, engagements)) { return false }
-  for at, engagement in engagements {
-    if engagements[..at].any(other => clash(other, engagement)) { return false }
-  }
+  // What the diary has now keeps the rules, so unless an engagement comes back, only the cases that
+  // differ need checking.
+  is_none_back = @engagements.starts_with(engagements)
+  if not is_none_back and has_clash(engagements) { return false }
+  docket = Docket { today: @today, cases, engagements }
+  is_sound = cases.all(
+    (number, case) => (is_none_back and @cases.get(number) == case) or docket.can_stand(number)
+  )
+  if not is_sound { return false }
 
   @cases = cases
   @engagements = engagements
   true
-}
-
-// Whether a case's next hearing, if it has one, keeps the court's rules among these others.
-fn can_stand(
-  number: CaseNumber,
-  today: Day,
-  cases: Map<CaseNumber, Case>,
-  engagements: [Engagement],
-) -> Bool {
-  case = cases[number]
-  hearing = case.next else return true
-  hearing.span.day > today
-    and hearing.span.is_in_session()
-    and cases.all((other_number, other) => other_number == number or not holds(other, hearing.span))
-    and not engagements.any(
-      engagement => case.needs(engagement.lawyer) and holds(case, engagement.span)
-    )
-    and (case.days_left(today) >= 0 or hearing.override is not none)
 }
 
 // The next day on which anything is to be heard.

@@ -92,6 +92,16 @@ test "an order that has been edited by hand can't undo a hearing into another's 
   expect diary.cases[412].next?.span == span(jan(12), 1100, 1130)
 }
 
+test "nor can it give a date to a case that's unknown, or has reached trial" {
+  var diary = small_diary()
+  trial = Hearing { span: span(jan(7), 930, 1130), purpose: :trial }
+  expect diary.file(441, Case { ..diary.cases[420], heard: [trial] })
+  for day in [jan(11), jan(12)] { book(edit diary, 412, span(day, 930, 1000)) }
+  edited = json.encode(diary).replace(`"booking":[412,{`, "\"booking\":[{each(441, 999)},\{")
+  diary = json.decode<Diary>(edited)
+  expect diary.undo() is none and json.encode(diary) == edited
+}
+
 test "undo takes back each order in turn, and puts a moved hearing where it was" {
   var diary = small_diary()
   book(edit diary, 412, span(jan(29), 930, 1230))

@@ -62,3 +62,13 @@ pub spec fn are_apart(engagements: [Engagement]) -> Bool {
     every earlier in 0..later { not clash(engagements[earlier], engagements[later]) }
   }
 }
+
+pub fn has_clash(engagements: [Engagement]) -> Bool {
+  claim result == not are_apart(engagements)
+
+  for at, engagement in engagements {
+    if engagements[..at].any(other => clash(other, engagement)) { return true }
+  }
+
+  false
+}
