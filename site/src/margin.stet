@@ -93,9 +93,8 @@ fn why_skipped(diary: Diary, wish: Wish, day: Day, session: Session) -> Remark {
 
   // Only the engagements that spoil a long enough gap are to blame.
   (case, usable) = (diary.cases[wish.number], gaps.filter(gap => gap.minutes() >= wish.length))
-  blamed = diary.engagements.filter(
-    one => case.needs(one.lawyer) and usable.any(gap => gap.overlaps(one.span))
-  )
+  blamed = engagements_on(diary, day, [case.prosecutor, case.defender])
+    .filter(one => usable.any(gap => gap.overlaps(one.span)))
   :engaged(without_repeats(blamed).map(one => mention(one, session)))
 }
 
@@ -134,8 +133,7 @@ fn note_on(mentions: [Mention], day: Day, session: Session?) -> List<Note> {
 // A note for each engagement of these lawyers that the day's other notes leave untold. It's about
 // the whole day, unless they have told of one of its sessions.
 pub fn asides(diary: Diary, lawyers: [Lawyer], day: Day, written: [Note]) -> List<Note> {
-  engagements = diary.engagements.filter(one => one.span.day == day and lawyers.has(one.lawyer))
-  without_repeats(engagements).filter_map(engagement => {
+  without_repeats(engagements_on(diary, day, lawyers)).filter_map(engagement => {
     reached = sessions_reached(engagement.span)
     untold = reached.filter(session => not written.any(note => note.tells_of(engagement, session)))
     if untold.is_empty() { return none }
@@ -158,6 +156,10 @@ fn Note.tells_of(self, engagement: Engagement, session: Session) -> Bool {
   is_about_session = @session is none or @session == session
   mentions.has(with_hours(engagement))
     or (is_about_session and mentions.has(mention(engagement, session)))
+}
+
+fn engagements_on(diary: Diary, day: Day, lawyers: [Lawyer]) -> List<Engagement> {
+  diary.engagements.filter(one => one.span.day == day and lawyers.has(one.lawyer))
 }
 
 // A morning's absence needn't be told once the whole day's has been noted too, and a freeing can
