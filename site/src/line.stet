@@ -5,7 +5,6 @@ import ./desk
 import ./drafting
 import ./keys
 import ./listings
-import ./recording
 
 pub view Line() {
   live matches = listings.named(desk.diary, drafting.draft.line)
@@ -18,35 +17,13 @@ pub view Line() {
       @list.pick(index)
     } else if @list.press(event) {
       event.stop_propagation()
-    } else if shortcuts.keys_of(event) == "mod+z" {
-      // Taking back a name that she picked offers the names again.
+    } else if keys.is_ctrl_z(event) {
+      // The key goes on to `keys.press`. If that takes back a name, the names are offered again.
       @list.start_over()
     }
   }
 
-  // The desk's history of the line stands in for the browser's, which has pieces of earlier lines.
-  fn use_own_history(event: TextEvent) {
-    if event.input_type is not "historyUndo" | "historyRedo" { return }
-    event.prevent_default()
-
-    // The browser's Undo may come from its menu, but also from a sheet that lies over the desk.
-    has_focus = Window.find("#line", "id").has(("line", true))
-    if event.input_type == "historyUndo" and has_focus { drafting.take_back() }
-  }
-
-  fn submit() {
-    recording.submit()
-    Window.focus("line")
-  }
-
-  // The Tab that lets her scroll lands on the ruling's button, and her Enter is meant for the line.
-  fn press_on_ruling(event: KeyEvent) {
-    if event.key != "Enter" { return }
-    event.prevent_default()
-    submit()
-  }
-
-  <form on.submit={submit()}>
+  <form on.submit={keys.run(:submit)}>
     <input
       id="line"
       aria-label="Case, interval and length"
@@ -65,7 +42,7 @@ pub view Line() {
         drafting.type_line(value, after_caret: value[event.selection?.1 else value.size..])
         @list.start_over()
       }
-      on.beforeinput={use_own_history(event)}
+      on.beforeinput={keys.replace_browser_history(event)}
       on.keydown={press(event)}
       on.blur={@list.close()}
     />
@@ -78,7 +55,7 @@ pub view Line() {
       class.excluded={not drafting.draft.is_counted}
       disabled={drafting.notice is not none}
       on.click={keys.run(:toggle_counting)}
-      on.keydown={press_on_ruling(event)}
+      on.keydown={keys.press_on_ruling(event)}
     >
       if drafting.draft.is_counted { "Delay counts" } else { "Delay excluded" }
       <kbd aria-hidden="true">
@@ -94,10 +71,10 @@ pub view Line() {
       class="undo"
       aria-label="Undo"
       disabled={desk.last_change is none}
-      on.click={keys.run(:undo)}
+      on.click={keys.run(:undo_entry)}
     >
       "Undo"
-      if not drafting.has_new_text { <shortcuts.KeyCaps keys="mod+z"/> }
+      if not drafting.has_new_text { <shortcuts.KeyCaps keys={keys.ctrl_z}/> }
     </button>
   </form>
 }
