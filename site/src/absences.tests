@@ -1,7 +1,8 @@
 // The clerk notes that a lawyer is away, or free. A new diary opens on Monday, March 1, 2027.
-import json
 import test_tabs { css, open_tab }
-import ./clerk { enter, line, offered, on_day, open_with, saved_diary, shown, type_more }
+import ./clerk {
+  Way, enter, line, offered, on_day, open_with, save_unheard, saved_diary, shown, submit, type_more,
+}
 import ./fixtures { book, day, jan, small_diary, span }
 import ./sample
 
@@ -105,9 +106,7 @@ test "however she enters a notice, it takes no ruling and passes none on" {
   type_more(tab, "=away pike 1w 2w am=")
   tab.press("f8")
   expect tab.is_disabled("Delay counts")
-  way = each("enter", "button", "enter after a stray click")
-  if way == "enter after a stray click" { tab.click(css(".week h2")) }
-  if way == "button" { tab.click("Note") } else { tab.press("enter") }
+  submit(tab, each(Way.all), "Note")
   expect shown(tab, ".sentence strong")
     == ["Friday, January 15, through Friday, January 22, in the mornings"]
   expect tab.is_enabled("Delay counts")
@@ -122,7 +121,7 @@ test "an absence doesn't vacate a hearing that this tab never showed" {
   expect shown(tab, ".outcome") == ["This would vacate no hearings."]
   var elsewhere = small_diary()
   book(edit elsewhere, 412, span(jan(29), 930, 1000))
-  tab.store(:unsent, "diary", json.encode(elsewhere), is_heard: false)
+  save_unheard(tab, elsewhere)
   tab.press("enter")
   expect saved_diary(tab) == elsewhere and tab.value(line) == "away pike jan29"
   expect shown(tab, ".outcome, .refusal") == [

@@ -1,9 +1,8 @@
 // Enter books exactly the hearing that the slip shows, or nothing. No claim says what a view draws
 // or which key runs what, so these tests read the slip, and compare it with the diary that's saved.
-import json
 import test_tabs { BrowserTab, css, open_tab }
 import ./cases { Case }
-import ./clerk { line, on_day, open_with, saved_diary, shown, type_more }
+import ./clerk { Way, line, on_day, open_with, save_unheard, saved_diary, shown, submit, type_more }
 import ./fixtures { book, jan, overdue_diary, span }
 import ./wording
 
@@ -33,12 +32,9 @@ fn slip_for(case: Case, today: Int) -> List<Text> {
   parts
 }
 
-type Way = enter | button | enter_after_stray_click
-
 fn book_and_compare(tab: BrowserTab, way: Way) {
   (slip, earlier) = (read_slip(tab), saved_diary(tab))
-  if way == :enter_after_stray_click { tab.click(css(".week h2")) }
-  if way == :button { tab.click("Book") } else { tab.press("enter") }
+  submit(tab, way, "Book")
 
   diary = saved_diary(tab)
   if diary == earlier {
@@ -101,7 +97,7 @@ type Steps = List<Step> where it.size <= 8
 
 test "each way of booking gives each kind of line what the slip shows, after many steps down" {
   set_time_limit(120s)
-  (way, is_excluded) = (each(Way.enter, :button, :enter_after_stray_click), each(false, true))
+  (way, is_excluded) = (each(Way.all), each(false, true))
   tab = open_with(overdue_diary())
   for index, typed in Typed.all {
     tab.type(line, typed.line)
@@ -132,7 +128,7 @@ test "whatever keys came before, Enter books what the slip shows, or nothing" (
       :enter_when_stale => {
         var elsewhere = saved_diary(tab)
         book(edit elsewhere, 433, span(jan(11), 1625, 1630))
-        tab.store(:unsent, "diary", json.encode(elsewhere), is_heard: false)
+        save_unheard(tab, elsewhere)
         book_and_compare(tab, :enter)
       }
     }

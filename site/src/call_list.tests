@@ -1,7 +1,7 @@
 import test_tabs { BrowserTab, css, open_tab, wait }
 import ./clerk { enter, finish_call, line, on_day, open_with, saved_diary, shown, type_more }
 import ./diary { Diary }
-import ./fixtures { book, jan, small_diary, span }
+import ./fixtures { book, day, jan, small_diary, span }
 import ./sample
 
 with test_tabs
@@ -103,7 +103,7 @@ test "a year's absence makes a long call, which leaves the line, the sentence an
   tab.type(line, "415 1d 30")
   expect shown(tab, ".date, #prompt") == ["No session in the coming year suits that."]
   for key in ["escape", "ctrl+z"] { tab.press(key) }
-  expect saved_diary(tab) == sample.diary_for(fixtures.day("2027-03-01"))
+  expect saved_diary(tab) == sample.diary_for(day("2027-03-01"))
 }
 
 test "a long call scrolls to the case at hand, but never takes the line out of view" {

@@ -1,6 +1,6 @@
 import json
 import test_tabs { css }
-import ./clerk { enter, line, on_day, open_with, shown }
+import ./clerk { enter, line, on_day, open_with }
 import ./fixtures { small_diary }
 
 with test_tabs

@@ -1,5 +1,5 @@
 import test_tabs { BrowserTab, css }
-import ./clerk { enter, line, open_with, shown, type_more }
+import ./clerk { click_astray, enter, line, open_with, outcome_of, shown, type_more }
 import ./fixtures { small_diary }
 
 with test_tabs
@@ -104,10 +104,10 @@ test "turning the pages leaves the offer alone, and Escape clears the line" {
 test "typing and Enter still reach the line after a stray click" {
   tab = open_with(small_diary())
   tab.type(line, "412 3w 3")
-  tab.click(css(".week h2"))
+  click_astray(tab)
   tab.press("0")
   expect tab.value(line) == "412 3w 30" and tab.is_focused(line)
-  tab.click(css(".week h2"))
+  click_astray(tab)
   tab.press("enter")
   expect tab.is_visible("Booked. Read to the room")
 }
@@ -116,28 +116,17 @@ test "a space or a correction still reaches the line after a stray click" {
   (begun, key, rest) = each(("412 3d", "space", "30"), ("412 1", "backspace", "3d 30"))
   tab = open_with(small_diary())
   tab.type(line, begun)
-  tab.click(css(".week h2"))
+  click_astray(tab)
   tab.press(key)
   type_more(tab, rest)
   expect tab.value(line) == "412 3d 30"
-}
-
-// The line, her ruling and the reply, once she has pressed one more key.
-fn slip_after(begun: Str, key: Str, has_strayed: Bool) -> (Text, List<Text>) {
-  tab = open_with(small_diary())
-  type_more(tab, begun)
-  if has_strayed { tab.click(css(".week h2")) }
-  tab.press(key)
-  slip = (tab.value(line), shown(tab, ".counting, .reply"))
-  tab.close()
-  slip
 }
 
 test "a key does the same after a stray click as it does on the line" {
   set_time_limit(120s)
   begun = each("", "412 3w", "415 3w 30 ! René")
   key = each("4", "w", "!", "é", "space", "backspace", "enter", "=", "f8", "down", "up", "escape")
-  expect slip_after(begun, key, true) == slip_after(begun, key, false)
+  expect outcome_of(begun, :astray, key) == outcome_of(begun, :on_the_line, key)
 }
 
 test "the desk's keys do nothing while a sheet or a question lies over it" {

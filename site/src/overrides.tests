@@ -1,6 +1,6 @@
 // An override stays noted beside its date, wherever the page shows that date.
 import test_tabs { BrowserTab }
-import ./clerk { enter, line, on_day, open_with, rise, shown, type_more }
+import ./clerk { enter, line, look_up, on_day, open_with, rise, shown, type_more }
 import ./fixtures { book, feb, overdue_diary, span }
 
 with test_tabs
@@ -13,13 +13,6 @@ fn open_for_szabo() -> BrowserTab {
   }
 
   open_with(diary)
-}
-
-fn in_register(tab: BrowserTab) -> List<Text> {
-  tab.press("f2")
-  noted = shown(tab, "tbody .wrap").filter(text => text.contains("Override"))
-  tab.press("escape")
-  noted
 }
 
 test "an override is asked for, read out and noted, whether the delay is counted or excluded" {
@@ -42,7 +35,7 @@ test "an override is asked for, read out and noted, whether the delay is counted
   expect shown(tab, ".ruling")
     == ["The delay of 4 days {ruling}, which the court allows: witness abroad."]
   expect on_day(tab, "Tue Jan 12", "li") == [noted]
-  expect in_register(tab) == ["Status, Tue Jan 12 Override: witness abroad"]
+  expect look_up(tab, "override", ".wrap") == ["Status, Tue Jan 12 Override: witness abroad"]
 }
 
 test "each override stays beside its own date, on its day and afterward" {
@@ -53,22 +46,22 @@ test "each override stays beside its own date, on its day and afterward" {
   rise(tab)
   expect shown(tab, ".call .override") == ["Override: witness abroad"]
   expect on_day(tab, "Tue Jan 12", ".override") == ["Override: witness abroad"]
-  expect in_register(tab) == ["Needs a date Override: witness abroad"]
+  expect look_up(tab, "override", ".wrap") == ["Needs a date Override: witness abroad"]
 
   if not is_counted { tab.press("=") }
   enter(tab, "441 jan14 2h trial ! counsel ill")
   expect shown(tab, ".call .detail") == ["✓ Thu Jan 14, 9:30", "Override: counsel ill"]
-  expect in_register(tab) == ["Trial, Thu Jan 14 Override: counsel ill"]
+  expect look_up(tab, "override", ".wrap") == ["Trial, Thu Jan 14 Override: counsel ill"]
 
   rise(tab)
   expect on_day(tab, "Tue Jan 12", ".override") == ["Override: witness abroad"]
   expect on_day(tab, "Thu Jan 14", ".override") == ["Override: counsel ill"]
-  expect in_register(tab) == ["On trial, Thu Jan 14 Override: counsel ill"]
+  expect look_up(tab, "override", ".wrap") == ["On trial, Thu Jan 14 Override: counsel ill"]
 
   if not is_counted { tab.press("=") }
   enter(tab, "441 1d 2h ! no jury")
   expect on_day(tab, "Thu Jan 14", "li") == ["9:30 Szabo 441 trial 2h Override: counsel ill"]
-  expect in_register(tab) == ["Trial, Fri Jan 15 Override: no jury"]
+  expect look_up(tab, "override", ".wrap") == ["Trial, Fri Jan 15 Override: no jury"]
 }
 
 test "an override stays while another case is booked, and comes back when a move is undone" {

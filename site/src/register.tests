@@ -1,7 +1,7 @@
-import test_tabs { BrowserTab, css, open_tab }
+import test_tabs { BrowserTab, css, open_tab, wait }
 import ./cases { Hearing }
+import ./clerk { enter, line, open_with, search_register, shown, type_more }
 import ./diary { Draft }
-import ./clerk { enter, line, open_with, shown, type_more }
 import ./fixtures { book, jan, overdue_diary, small_diary, span }
 
 with test_tabs
@@ -25,7 +25,7 @@ test "it opens ready to search, and picking a case starts its line" {
   tab = open_with(small_diary())
   tab.press("f2")
   type_more(tab, "ms. nakamura")
-  test_tabs.wait(1s)
+  wait(1s)
   expect tab.count(css("tbody tr")) == 1
   tab.click("Voss, Nora")
   expect tab.value(line) == "433 " and tab.is_focused(line)
@@ -54,11 +54,11 @@ test "a case's row gives its next hearing or its trial, and not one that's over"
     == ["On trial, Mon Jan 11", "Status, Mon Jan 25", "Needs a date", "Needs a date"]
 }
 
+fn surnames_in(names: [Text]) -> List<Text> { names.map(name => "{name.cut(',').0}") }
+
 // The surnames in the rows that a search finds, in alphabetical order.
-fn search(tab: BrowserTab, typed: Str) -> List<Text> {
-  tab.type("Search", typed)
-  test_tabs.wait(1s)
-  shown(tab, "tbody .link").map(name => "{name.cut(',').0}").sorted()
+fn found_by(tab: BrowserTab, typed: Str) -> List<Text> {
+  surnames_in(search_register(tab, typed, ".link")).sorted()
 }
 
 test "a month and day find just the rows that show that date" {
@@ -66,11 +66,11 @@ test "a month and day find just the rows that show that date" {
   tab = open_tab("/")
   tab.press("f2")
   for typed in ["Mon Mar 8", "mar 8", " MON  MAR 8 "] {
-    expect search(tab, typed) == ["Navarro", "Sato", "Vance", "Whitlock"]
+    expect found_by(tab, typed) == ["Navarro", "Sato", "Vance", "Whitlock"]
   }
 
-  expect search(tab, "Mar 2") == ["Kaplan", "Rhodes"]
-  expect search(tab, "Tue Mar 8").is_empty() and tab.has_text(css("dialog"), "No results")
+  expect found_by(tab, "Mar 2") == ["Kaplan", "Rhodes"]
+  expect found_by(tab, "Tue Mar 8").is_empty() and tab.has_text(css("dialog"), "No results")
 }
 
 test "any other search finds the rows that show its words" {
@@ -78,8 +78,8 @@ test "any other search finds the rows that show its words" {
   tab = open_tab("/")
   enter(tab, "415 3w 30 ! lab late")
   tab.press("f2")
-  for typed in ["over", "lab late", "11 Days Over"] { expect search(tab, typed) == ["Ferreira"] }
-  for typed in ["412", "hartley"] { expect search(tab, typed) == ["Hartley"] }
+  for typed in ["over", "lab late", "11 Days Over"] { expect found_by(tab, typed) == ["Ferreira"] }
+  for typed in ["412", "hartley"] { expect found_by(tab, typed) == ["Hartley"] }
 }
 
 // A row of each kind, with dates that begin alike, and a reason that has a date of its own.
@@ -113,7 +113,7 @@ test "each word that any row shows finds just the rows that show it, as do those
   set_time_limit(120s)
   tab = open_varied_register()
   rows = shown(tab, "tbody tr").map(row => row.lower_ascii())
-  surnames = shown(tab, "tbody .link").map(name => "{name.cut(',').0}")
+  surnames = surnames_in(shown(tab, "tbody .link"))
   var searches = Set.of<Text>(["2027", "-33", "feb 412", "feb 2 plea", "left vacated"])
   for word in rows.join(" ").words() { searches.add(word) }
   for typed in searches {
@@ -123,7 +123,7 @@ test "each word that any row shows finds just the rows that show it, as do those
         row => row.starts_with(surname.lower_ascii()) and words.all(it => row.contains(it))
       )
     )
-    expect search(tab, typed.upper_ascii()) == showing.sorted()
+    expect found_by(tab, typed.upper_ascii()) == showing.sorted()
   }
 }
 
@@ -142,7 +142,7 @@ test "a date finds no row that only has its pieces" {
     ("Feb 22", ["Ferreira"]),
     ("Feb 4", []),
   ]
-  for (typed, showing) in searches { expect search(tab, typed) == showing }
+  for (typed, showing) in searches { expect found_by(tab, typed) == showing }
 }
 
 test "the hearings sort by their dates, and not by the words that are shown" {
@@ -150,7 +150,7 @@ test "the hearings sort by their dates, and not by the words that are shown" {
   tab.press("f2")
   for (first, second) in [("Rhodes", "Kaplan"), ("Ramsey", "Doyle")] {
     tab.click("Hearing")
-    expect shown(tab, "tbody .link")[..2].map(name => "{name.cut(',').0}") == [first, second]
+    expect surnames_in(shown(tab, "tbody .link")[..2]) == [first, second]
   }
 }
 
@@ -158,11 +158,10 @@ test "the rows that a date finds can be sorted, and all the pages are back once 
   set_time_limit(120s)
   tab = open_tab("/")
   tab.press("f2")
-  expect search(tab, "mar 8").size == 4
+  expect found_by(tab, "mar 8").size == 4
   tab.click("Defendant")
-  expect shown(tab, "tbody .link").map(name => "{name.cut(',').0}")
-    == ["Navarro", "Sato", "Vance", "Whitlock"]
-  expect search(tab, "").size == 25
+  expect surnames_in(shown(tab, "tbody .link")) == ["Navarro", "Sato", "Vance", "Whitlock"]
+  expect found_by(tab, "").size == 25
   tab.click("Next page")
   expect tab.has_text(css("dialog"), "26–50 of 146")
 }

@@ -1,6 +1,6 @@
 // The ruling on the delay changes when the clerk means it to, and never as she types a reason.
 import test_tabs { css, open_tab }
-import ./clerk { enter, line, on_day, open_with, shown, type_more }
+import ./clerk { click_astray, enter, line, on_day, open_with, shown, type_more }
 import ./fixtures { small_diary }
 
 with test_tabs
@@ -25,7 +25,7 @@ test "each character of a reason is only text, even after a stray click" {
   type_more(tab, typed)
   for code in 32..127 {
     character = "{Char(u8(code))}"
-    if has_strayed { tab.click(css(".week h2")) }
+    if has_strayed { click_astray(tab) }
     type_more(tab, character)
     typed += character
     expect tab.is_visible(ruling) and tab.value(line) == typed

@@ -1,6 +1,6 @@
 // She scrolls with Tab and the arrows, as the guide says, and then presses Enter.
 import test_tabs { open_tab }
-import ./clerk { line, open_with, saved_diary, shown, type_more }
+import ./clerk { line, open_with, outcome_of, saved_diary, shown, type_more }
 import ./fixtures { small_diary }
 
 with test_tabs
@@ -30,28 +30,12 @@ test "after scrolling, a late date is refused, and its delay still counts" {
   expect tab.value(line) == "415 3w 30" and tab.is_visible("Delay counts")
 }
 
-// What Enter leaves behind: the diary that's saved, the line, the ruling, the reply and the focus.
-fn after_enter(typed: Str, scrolling: [Str], enter: Str) -> (Text?, Text, List<Text>, Bool) {
-  tab = open_with(small_diary())
-  type_more(tab, typed)
-  for key in scrolling { tab.press(key) }
-  tab.press(enter)
-  seen = (
-    tab.stored(:unsent, "diary"),
-    tab.value(line),
-    shown(tab, ".counting, .reply"),
-    tab.is_focused(line),
-  )
-  tab.close()
-  seen
-}
-
 test "on any kind of line, with either ruling, Enter does the same after scrolling as on the line" {
   set_time_limit(120s)
   kind = each("", "412 3w", "412 3w 30", "415 3w 30", "415 3w 30 ! ill", "away p 1w", "free p 1w")
   typed = each("", "=") + kind
-  enter = each("enter", "shift+enter")
-  expect after_enter(typed, ["tab", "down", "down", "up"], enter) == after_enter(typed, [], "enter")
+  key = each("enter", "shift+enter")
+  expect outcome_of(typed, :scrolling, key) == outcome_of(typed, :on_the_line, "enter")
 }
 
 test "Space still works the ruling's button, and Enter the buttons after it" {

@@ -1,6 +1,6 @@
 import json
 import test_tabs { css, open_tab, role }
-import ./clerk { enter, line, on_day, open_with, shown, type_more }
+import ./clerk { Way, enter, line, on_day, open_with, save_unheard, shown, submit, type_more }
 import ./fixtures { book, feb, jan, overdue_diary, small_diary, span }
 
 with test_tabs
@@ -68,9 +68,7 @@ test "however she tries to book, a refusal keeps her ruling and her session, and
   tab = open_with(overdue_diary())
   tab.type(line, "441 3w 30")
   for key in ["=", "down"] { tab.press(key) }
-  way = each("enter", "button", "enter after a stray click")
-  if way == "enter after a stray click" { tab.click(css(".week h2")) }
-  if way == "button" { tab.click("Book") } else { tab.press("enter") }
+  submit(tab, each(Way.all), "Book")
   expect tab.has_text(role(:alert), "Not booked.")
 
   type_more(tab, " ! agreed")
@@ -114,7 +112,7 @@ test "a time that another tab took unheard is refused, and a new one is offered"
   tab.type(line, "412 3w 30")
   var elsewhere = small_diary()
   book(edit elsewhere, 420, span(jan(29), 930, 1000))
-  tab.store(:unsent, "diary", json.encode(elsewhere), is_heard: false)
+  save_unheard(tab, elsewhere)
   tab.press("enter")
   expect tab.has_text(role(:alert), "The diary has just changed.")
   expect tab.value(line) == "412 3w 30"
@@ -127,7 +125,7 @@ test "losing a time to another tab keeps her ruling, and turns the diary back to
   for key in ["=", "down", "pagedown"] { tab.press(key) }
   var elsewhere = small_diary()
   book(edit elsewhere, 420, span(feb(1), 930, 1000))
-  tab.store(:unsent, "diary", json.encode(elsewhere), is_heard: false)
+  save_unheard(tab, elsewhere)
   tab.press("enter")
   expect tab.stored(:unsent, "diary") == json.encode(elsewhere)
   expect tab.is_visible("Delay excluded")

@@ -2,7 +2,7 @@
 import json
 import test_tabs { BrowserTab, css, open_tab }
 import ./cases { Hearing }
-import ./clerk { enter, line, open_with, shown }
+import ./clerk { enter, line, open_with, save_unheard, shown }
 import ./diary { Diary, Draft }
 import ./fixtures { book, feb, jan, small_diary, span }
 
@@ -31,7 +31,7 @@ test "undo doesn't take back a booking that this tab never showed" {
   tab = open_with(finished_call())
   var elsewhere = finished_call()
   book(edit elsewhere, 420, span(feb(1), 930, 1000))
-  tab.store(:unsent, "diary", json.encode(elsewhere), is_heard: false)
+  save_unheard(tab, elsewhere)
   tab.press("ctrl+z")
   expect shown(tab, ".sentence strong") == ["Monday, February 1, at 9:30 in the morning"]
 }
@@ -41,7 +41,7 @@ test "a booking doesn't replace a trial that this tab never showed" {
   tab.type(line, "412 3w 30")
   var elsewhere = small_diary()
   elsewhere.book(412, Hearing { span: span(feb(1), 930, 1200), purpose: :trial }, Draft {})
-  tab.store(:unsent, "diary", json.encode(elsewhere), is_heard: false)
+  save_unheard(tab, elsewhere)
   tab.press("enter")
   expect shown(tab, ".moving") == ["Already set for Mon Feb 1 at 9:30. Booking moves it."]
 }
@@ -70,7 +70,7 @@ test "whatever another tab did unheard, her first try only shows her that, and h
     }
   }
 
-  tab.store(:unsent, "diary", json.encode(elsewhere), is_heard: false)
+  save_unheard(tab, elsewhere)
   deed = each("Book", "Undo", "Rise")
   act(tab, deed)
   expect tab.stored(:unsent, "diary") == json.encode(elsewhere)
@@ -87,7 +87,7 @@ test "if another tab's change makes her date late, the slip shows the override t
   expect shown(tab, ".slip .override").is_empty()
   var elsewhere = small_diary()
   book(edit elsewhere, 420, span(jan(20), 930, 1000))
-  tab.store(:unsent, "diary", json.encode(elsewhere), is_heard: false)
+  save_unheard(tab, elsewhere)
   tab.press("enter")
   expect shown(tab, ".slip :is(.refusal, .override)") == [
     "Not booked. The diary has just changed. Check this date, and press Enter again.",

@@ -1,7 +1,7 @@
 // Ctrl+Z takes back what's new on the line, whoever wrote it, and only then undoes an entry.
 import test_tabs { BrowserTab, css, open_tab }
 import ./cases { Hearing }
-import ./clerk { enter, line, open_with, saved_diary, shown, type_more }
+import ./clerk { click_astray, enter, line, open_with, saved_diary, shown, type_more }
 import ./diary { Draft }
 import ./fixtures { book, jan, period, small_diary, span }
 
@@ -72,16 +72,16 @@ test "Ctrl+Z takes back a click on another case, and her ruling and her session 
 }
 
 // Each way in which text can reach the line, or leave it.
-type Way = typing | backspace | space | up | click | name | stray_typing
+type Writing = typing | backspace | space | up | click | name | stray_typing
 
-fn write(tab: BrowserTab, way: Way) {
+fn write(tab: BrowserTab, way: Writing) {
   match way {
     :typing => type_more(tab, "7")
     :backspace | :space | :up => tab.press(way.name)
     :click => tab.click(css(".call li:nth-child(1) button"))
     :name => type_more(tab, "v ")
     :stray_typing => {
-      tab.click(css(".week h2"))
+      click_astray(tab)
       type_more(tab, "7")
     }
   }
@@ -107,7 +107,7 @@ test "however the line was written, Ctrl+Z goes back to a clear line, and only t
   tab = open_at_clear_line(each(false, true))
   (clear, entries) = (tab.value(line), saved_diary(tab).orders.size)
   var passed = List<Text>()
-  for way in [each(Way.all), each(Way.all)] {
+  for way in [each(Writing.all), each(Writing.all)] {
     passed.push(tab.value(line))
     write(tab, way)
   }
@@ -131,7 +131,7 @@ test "however the line was written, no key for redo brings in pieces of an earli
   tab = open_at_clear_line(false)
   type_more(tab, "433 2w 45")
   tab.press("escape")
-  write(tab, each(Way.all))
+  write(tab, each(Writing.all))
   var passed: List<Text> = [tab.value(line)]
   for _ in 0..3 { passed.push(line_after(tab, "ctrl+z")) }
   for key in ["ctrl+shift+z", "ctrl+y", "ctrl+shift+z"] { expect passed.has(line_after(tab, key)) }

@@ -1,24 +1,15 @@
 // The clerk notes that a lawyer is taking a case over. A new diary opens on Monday, March 1, 2027.
 import json
-import test_tabs { BrowserTab, css, open_tab, wait }
+import test_tabs { css, open_tab }
 import ./clerk {
-  enter, finish_call, line, offered, on_day, open_with, rise, saved_diary, shown, type_more,
+  enter, finish_call, line, look_up, offered, on_day, open_with, rise, save_unheard, saved_diary,
+  shown, type_more,
 }
 import ./diary { Draft }
 import ./fixtures { book, day, engage, jan, small_diary, span }
 import ./sample
 
 with test_tabs
-
-// The cells of a case's row in the register, from its lawyers on.
-fn registered(tab: BrowserTab, surname: Str) -> List<Text> {
-  tab.press("f2")
-  type_more(tab, surname)
-  wait(1s)
-  cells = shown(tab, "tbody td")
-  tab.click("Close")
-  cells[cells.size - 3..]
-}
 
 test "the slip and the sentence give the case and both names, and searches go by the new lawyer" {
   set_time_limit(120s)
@@ -51,7 +42,8 @@ test "the register has the new lawyer, and the case keeps its place and still ne
   tab = open_tab("/")
   enter(tab, "counsel 412 n")
   expect tab.has_text(css(".sentence"), "Ms. Nakamura replaces Mr. Pike for the defense.")
-  expect registered(tab, "hartley") == ["Ms. Adeyemi, Ms. Nakamura", "Needs a date", "72 days left"]
+  expect look_up(tab, "hartley", "td")[3..]
+    == ["Ms. Adeyemi, Ms. Nakamura", "Needs a date", "72 days left"]
   expect shown(tab, ".call li:not(.settled)")[0]
     == "412 Hartley 72 days left Receiving stolen goods"
   expect offered(tab, "412 3w 30") == "Wednesday, March 24 at 3:15"
@@ -163,7 +155,7 @@ test "a lawyer whom this tab never showed isn't replaced" {
   tab.type(line, "counsel 412 quill")
   var elsewhere = small_diary()
   expect elsewhere.change_counsel(412, :mehta, Draft {})
-  tab.store(:unsent, "diary", json.encode(elsewhere), is_heard: false)
+  save_unheard(tab, elsewhere)
   tab.press("enter")
   expect saved_diary(tab) == elsewhere and tab.value(line) == "counsel 412 quill"
   expect shown(tab, ".date strong, .refusal") == [

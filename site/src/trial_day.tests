@@ -1,6 +1,6 @@
 // A trial can be put off on its own day, until the court rises.
-import test_tabs { BrowserTab, css, open_tab, wait }
-import ./clerk { enter, finish_call, line, open_with, rise, shown, type_more }
+import test_tabs { BrowserTab, css, open_tab }
+import ./clerk { enter, finish_call, line, look_up, open_with, rise, shown, type_more }
 import ./diary { Diary }
 import ./fixtures { case, jan }
 
@@ -76,10 +76,7 @@ test "if the court rises without giving it a date, the case has reached trial" {
   enter(tab, "144 4w 2h")
   expect shown(tab, ".refusal")
     == ["Not booked. State v. Rhodes has reached trial, and needs no more dates."]
-  tab.press("f2")
-  type_more(tab, "rhodes")
-  wait(1s)
-  expect shown(tab, "tbody .wrap") == ["Reached trial, Tue Mar 2"]
+  expect look_up(tab, "rhodes", ".wrap") == ["Reached trial, Tue Mar 2"]
 }
 
 test "a trial can be put off again and again, and only its excluded delays cost nothing" {
