@@ -3,7 +3,7 @@ import test_tabs { BrowserTab, css, open_tab }
 import ./clerk {
   enter, finish_call, line, offered, on_day, open_with, rise, saved_diary, shown, type_more,
 }
-import ./fixtures { small_diary }
+import ../fixtures { small_diary }
 
 with test_tabs
 

@@ -1,8 +1,8 @@
 // The steps that page tests share.
 import json
 import test_tabs { BrowserTab, css, open_tab, wait }
-import ./diary { Diary }
-import ./fixtures { small_diary }
+import ../diary { Diary }
+import ../fixtures { small_diary }
 
 pub fn open_with(diary: Diary) -> BrowserTab {
   tab = open_tab("/")

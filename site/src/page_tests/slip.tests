@@ -1,7 +1,7 @@
 import json
 import test_tabs { css, open_tab, role }
 import ./clerk { Way, enter, line, on_day, open_with, save_unheard, shown, submit, type_more }
-import ./fixtures { book, feb, jan, overdue_diary, small_diary, span }
+import ../fixtures { book, feb, jan, overdue_diary, small_diary, span }
 
 with test_tabs
 

@@ -1,6 +1,6 @@
 import test_tabs { BrowserTab, css }
 import ./clerk { click_astray, enter, line, open_with, outcome_of, shown, type_more }
-import ./fixtures { small_diary }
+import ../fixtures { small_diary }
 
 with test_tabs
 

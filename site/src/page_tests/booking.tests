@@ -1,10 +1,10 @@
 // Enter books exactly the hearing that the slip shows, or nothing. No claim says what a view draws
 // or which key runs what, so these tests read the slip, and compare it with the diary that's saved.
 import test_tabs { BrowserTab, css, open_tab }
-import ./cases { Case }
+import ../cases { Case }
 import ./clerk { Way, line, on_day, open_with, save_unheard, saved_diary, shown, submit, type_more }
-import ./fixtures { book, jan, overdue_diary, span }
-import ./wording
+import ../fixtures { book, jan, overdue_diary, span }
+import ../wording
 
 with test_tabs
 

@@ -1,7 +1,7 @@
 import json
 import test_tabs { css }
 import ./clerk { enter, line, on_day, open_with }
-import ./fixtures { small_diary }
+import ../fixtures { small_diary }
 
 with test_tabs
 

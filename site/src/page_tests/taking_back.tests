@@ -1,9 +1,9 @@
 // Ctrl+Z takes back what's new on the line, whoever wrote it, and only then undoes an entry.
 import test_tabs { BrowserTab, css, open_tab }
-import ./cases { Hearing }
+import ../cases { Hearing }
 import ./clerk { click_astray, enter, line, open_with, saved_diary, shown, type_more }
-import ./diary { Draft }
-import ./fixtures { book, jan, period, small_diary, span }
+import ../diary { Draft }
+import ../fixtures { book, jan, period, small_diary, span }
 
 with test_tabs
 

@@ -1,7 +1,7 @@
 // The ruling on the delay changes when the clerk means it to, and never as she types a reason.
 import test_tabs { css, open_tab }
 import ./clerk { click_astray, enter, line, on_day, open_with, shown, type_more }
-import ./fixtures { small_diary }
+import ../fixtures { small_diary }
 
 with test_tabs
 

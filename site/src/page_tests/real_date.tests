@@ -2,7 +2,7 @@
 import json
 import test_tabs { css, open_blank_tab, open_tab, wait }
 import ./clerk { enter, line, open_with, rise, shown }
-import ./fixtures { day, diary_on }
+import ../fixtures { day, diary_on }
 
 with test_tabs
 

@@ -1,7 +1,7 @@
 // She scrolls with Tab and the arrows, as the guide says, and then presses Enter.
 import test_tabs { open_tab }
 import ./clerk { line, open_with, outcome_of, saved_diary, shown, type_more }
-import ./fixtures { small_diary }
+import ../fixtures { small_diary }
 
 with test_tabs
 

@@ -1,10 +1,10 @@
 // What she does is meant for the diary that she was shown, which another tab may have changed.
 import json
 import test_tabs { BrowserTab, css, open_tab }
-import ./cases { Hearing }
+import ../cases { Hearing }
 import ./clerk { enter, line, open_with, save_unheard, shown }
-import ./diary { Diary, Draft }
-import ./fixtures { book, feb, jan, small_diary, span }
+import ../diary { Diary, Draft }
+import ../fixtures { book, feb, jan, small_diary, span }
 
 with test_tabs
 

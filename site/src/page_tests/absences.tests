@@ -3,8 +3,8 @@ import test_tabs { css, open_tab }
 import ./clerk {
   Way, enter, line, offered, on_day, open_with, save_unheard, saved_diary, shown, submit, type_more,
 }
-import ./fixtures { book, day, jan, small_diary, span }
-import ./sample
+import ../fixtures { book, day, jan, small_diary, span }
+import ../sample
 
 with test_tabs
 

@@ -1,8 +1,8 @@
 import test_tabs { BrowserTab, css, open_tab, wait }
 import ./clerk { enter, finish_call, line, on_day, open_with, saved_diary, shown, type_more }
-import ./diary { Diary }
-import ./fixtures { book, day, jan, small_diary, span }
-import ./sample
+import ../diary { Diary }
+import ../fixtures { book, day, jan, small_diary, span }
+import ../sample
 
 with test_tabs
 

@@ -5,9 +5,9 @@ import ./clerk {
   enter, finish_call, line, look_up, offered, on_day, open_with, rise, save_unheard, saved_diary,
   shown, type_more,
 }
-import ./diary { Draft }
-import ./fixtures { book, day, engage, jan, small_diary, span }
-import ./sample
+import ../diary { Draft }
+import ../fixtures { book, day, engage, jan, small_diary, span }
+import ../sample
 
 with test_tabs
 

@@ -1,6 +1,6 @@
 import test_tabs { BrowserTab, css, open_tab }
 import ./clerk { enter, line, on_day, open_with, shown }
-import ./fixtures { book, engage, feb, jan, small_diary, span }
+import ../fixtures { book, engage, feb, jan, small_diary, span }
 
 with test_tabs
 

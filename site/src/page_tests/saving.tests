@@ -1,7 +1,7 @@
 import json
 import test_tabs { open_blank_tab, open_tab }
 import ./clerk { enter, line, on_day, saved_diary, shown }
-import ./fixtures { book, jan, small_diary, span }
+import ../fixtures { book, jan, small_diary, span }
 
 with test_tabs
 
