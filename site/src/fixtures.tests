@@ -51,6 +51,18 @@ pub fn overdue_diary() -> Diary {
   diary
 }
 
+// The small diary on Monday, January 11, with Ferreira and Hartley on the call. Each case has used
+// three more days.
+pub fn monday_call() -> Diary {
+  var diary = small_diary()
+  book(edit diary, 412, span(jan(11), 1000, 1030))
+  book(edit diary, 415, span(jan(11), 930, 1000))
+  book(edit diary, 420, span(jan(26), 930, 1000))
+  book(edit diary, 433, span(jan(26), 1000, 1030))
+  _ = diary.rise()
+  diary
+}
+
 pub fn book(edit diary: Diary, number: CaseNumber, span: Span, is_counted: Bool = true) {
   diary.book(number, Hearing { span, is_counted }, Draft {})
 }

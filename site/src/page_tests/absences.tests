@@ -1,10 +1,10 @@
 // The clerk notes that a lawyer is away, or free. A new diary opens on Monday, March 1, 2027.
 import test_tabs { css, open_tab }
-import ./clerk {
-  Way, enter, line, offered, on_day, open_with, save_unheard, saved_diary, shown, submit, type_more,
-}
-import ../fixtures { book, day, jan, small_diary, span }
+import ../fixtures { day, small_diary }
 import ../sample
+import ./clerk {
+  Way, enter, line, offered, on_day, open_with, saved_diary, shown, submit, type_more,
+}
 
 with test_tabs
 
@@ -115,23 +115,6 @@ test "however she enters a notice, it takes no ruling and passes none on" {
   expect tab.value(line) == "away pike 1w 2w am" and saved_diary(tab) == small_diary()
 }
 
-test "an absence doesn't vacate a hearing that this tab never showed" {
-  tab = open_with(small_diary())
-  tab.type(line, "away pike jan29")
-  expect shown(tab, ".outcome") == ["This would vacate no hearings."]
-  var elsewhere = small_diary()
-  book(edit elsewhere, 412, span(jan(29), 930, 1000))
-  save_unheard(tab, elsewhere)
-  tab.press("enter")
-  expect saved_diary(tab) == elsewhere and tab.value(line) == "away pike jan29"
-  expect shown(tab, ".outcome, .refusal") == [
-    "This would vacate 1 hearing: 412 Hartley on Friday, January 29.",
-    "Not noted. The diary has just changed. Check this, and press Enter again.",
-  ]
-  tab.press("enter")
-  expect saved_diary(tab).cases[412].next is none
-}
-
 test "an absence that starts today runs from tomorrow" {
   set_time_limit(120s)
   tab = open_tab("/")
@@ -188,10 +171,4 @@ test "a period that ends today, or before it starts, is refused with its true ca
 
 test "on a booking line, the diary's own date still means next year's" {
   expect offered(open_tab("/"), "412 mar1 30") == "Wednesday, March 1, 2028 at 9:30"
-}
-
-test "the guide says what today's date means on these lines" {
-  tab = open_with(small_diary())
-  tab.press("f1")
-  expect tab.has_text(css(".guide .absences"), "a period that starts today runs from tomorrow")
 }

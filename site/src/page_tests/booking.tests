@@ -2,9 +2,9 @@
 // or which key runs what, so these tests read the slip, and compare it with the diary that's saved.
 import test_tabs { BrowserTab, css, open_tab }
 import ../cases { Case }
-import ./clerk { Way, line, on_day, open_with, save_unheard, saved_diary, shown, submit, type_more }
 import ../fixtures { book, jan, overdue_diary, span }
 import ../wording
+import ./clerk { Way, line, on_day, open_with, save_unheard, saved_diary, shown, submit, type_more }
 
 with test_tabs
 

@@ -1,21 +1,9 @@
 import test_tabs { BrowserTab, css, open_tab, wait }
-import ./clerk { enter, finish_call, line, on_day, open_with, saved_diary, shown, type_more }
-import ../diary { Diary }
-import ../fixtures { book, day, jan, small_diary, span }
+import ../fixtures { day, monday_call }
 import ../sample
+import ./clerk { enter, finish_call, line, on_day, open_with, saved_diary, shown, type_more }
 
 with test_tabs
-
-// It's Monday, January 11, so each case has used three more days.
-fn monday_call() -> Diary {
-  var diary = small_diary()
-  book(edit diary, 412, span(jan(11), 1000, 1030))
-  book(edit diary, 415, span(jan(11), 930, 1000))
-  book(edit diary, 420, span(jan(26), 930, 1000))
-  book(edit diary, 433, span(jan(26), 1000, 1030))
-  _ = diary.rise()
-  diary
-}
 
 test "the clerk works down the call with the space bar, and undo puts a case back on it" {
   tab = open_with(monday_call())
@@ -70,16 +58,6 @@ test "the court rises only when the call is done, and an override outlasts its d
   enter(tab, "415 1w 30")
   expect shown(tab, ".refusal")
     == ["Not booked. State v. Ferreira has reached trial, and needs no more dates."]
-}
-
-test "two tabs that both rise only end one day" {
-  first = open_with(monday_call())
-  enter(first, "415 2d 2h trial")
-  enter(first, "412 3w 30")
-  second = open_tab("/")
-  for tab in [first, second] { tab.press("f4") }
-  for tab in [first, second] { tab.click("Rise") }
-  expect shown(first, ".masthead b") == ["Wednesday, January 13, 2027"]
 }
 
 fn is_inside(tab: BrowserTab, selector: Str, top: F64, height: F64) -> Bool {

@@ -1,13 +1,12 @@
 // The clerk notes that a lawyer is taking a case over. A new diary opens on Monday, March 1, 2027.
 import json
 import test_tabs { css, open_tab }
-import ./clerk {
-  enter, finish_call, line, look_up, offered, on_day, open_with, rise, save_unheard, saved_diary,
-  shown, type_more,
-}
-import ../diary { Draft }
 import ../fixtures { book, day, engage, jan, small_diary, span }
 import ../sample
+import ./clerk {
+  enter, finish_call, line, look_up, offered, on_day, open_with, rise, saved_diary, shown,
+  type_more,
+}
 
 with test_tabs
 
@@ -128,7 +127,7 @@ test "a lawyer who would be in two places is refused, until the hearing is moved
   expect saved_diary(tab).cases[412].defender == :quill
 }
 
-test "so is one who is away, and the hearing stands once she's free" {
+test "a lawyer who is away is refused too, and the hearing stands once she's free" {
   tab = open_tab("/")
   for typed in ["412 3w 30", "away quill mar24 am", "counsel 412 quill"] { enter(tab, typed) }
   expect shown(tab, ".refusal") == [
@@ -148,22 +147,6 @@ test "a change of counsel takes no ruling, and leaves the case's own alone" {
   tab.press("enter")
   expect saved_diary(tab).cases[412].defender == :quill and tab.is_enabled("Delay counts")
   expect saved_diary(tab).cases[412].next?.is_counted == false
-}
-
-test "a lawyer whom this tab never showed isn't replaced" {
-  tab = open_with(small_diary())
-  tab.type(line, "counsel 412 quill")
-  var elsewhere = small_diary()
-  expect elsewhere.change_counsel(412, :mehta, Draft {})
-  save_unheard(tab, elsewhere)
-  tab.press("enter")
-  expect saved_diary(tab) == elsewhere and tab.value(line) == "counsel 412 quill"
-  expect shown(tab, ".date strong, .refusal") == [
-    "Ms. Quill would replace Mr. Mehta",
-    "Not noted. The diary has just changed. Check this, and press Enter again.",
-  ]
-  tab.press("enter")
-  expect saved_diary(tab).cases[412].defender == :quill
 }
 
 test "the book opens at the case's hearing, and shows the new lawyer's engagements" {

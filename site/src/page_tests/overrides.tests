@@ -1,7 +1,7 @@
 // An override stays noted beside its date, wherever the page shows that date.
 import test_tabs { BrowserTab }
-import ./clerk { enter, line, look_up, on_day, open_with, rise, shown, type_more }
 import ../fixtures { book, feb, overdue_diary, span }
+import ./clerk { enter, line, look_up, on_day, open_with, rise, shown, type_more }
 
 with test_tabs
 

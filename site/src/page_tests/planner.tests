@@ -1,6 +1,6 @@
 import test_tabs { css, open_tab }
-import ./clerk { enter, line, open_with, shown }
 import ../fixtures { small_diary }
+import ./clerk { enter, line, open_with, shown }
 
 with test_tabs
 

@@ -1,8 +1,8 @@
 // The page warns while the diary's date is behind the real one.
 import json
 import test_tabs { css, open_blank_tab, open_tab, wait }
-import ./clerk { enter, line, open_with, rise, shown }
 import ../fixtures { day, diary_on }
+import ./clerk { enter, line, open_with, rise, shown }
 
 with test_tabs
 

@@ -1,8 +1,8 @@
 import test_tabs { BrowserTab, css, open_tab, wait }
 import ../cases { Hearing }
-import ./clerk { enter, line, open_with, search_register, shown, type_more }
 import ../diary { Draft }
 import ../fixtures { book, jan, overdue_diary, small_diary, span }
+import ./clerk { enter, line, open_with, search_register, shown, type_more }
 
 with test_tabs
 

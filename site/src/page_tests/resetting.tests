@@ -1,9 +1,9 @@
 // A vacated case joins the call, and is given a new date. A new diary opens on March 1, 2027.
 import test_tabs { BrowserTab, css, open_tab }
+import ../fixtures { small_diary }
 import ./clerk {
   enter, finish_call, line, offered, on_day, open_with, rise, saved_diary, shown, type_more,
 }
-import ../fixtures { small_diary }
 
 with test_tabs
 

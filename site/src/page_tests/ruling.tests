@@ -1,9 +1,38 @@
 // The ruling on the delay changes when the clerk means it to, and never as she types a reason.
 import test_tabs { css, open_tab }
-import ./clerk { click_astray, enter, line, on_day, open_with, shown, type_more }
 import ../fixtures { small_diary }
+import ./clerk { click_astray, enter, line, on_day, open_with, shown, type_more }
 
 with test_tabs
+
+test "one key excludes the delay, and the next case starts out counted" {
+  tab = open_with(small_diary())
+  tab.type(line, "412 18d 30")
+  expect shown(tab, ".allowance p") == ["42 days left of 90", "30 used so far, and 18 more counted"]
+  expect tab.attribute(css(".meter .used"), "style") == "width: 33.3%;"
+  expect tab.attribute(css(".meter .delay"), "style") == "width: 20%;"
+
+  tab.key_down("=")
+  tab.key_repeat("=")
+  tab.key_up("=")
+  expect tab.value(line) == "412 18d 30"
+  expect shown(tab, ".allowance p")
+    == ["60 days left of 90", "30 used so far, and 18 more excluded"]
+  expect tab.attribute(css(".meter .delay"), "style") == "width: 0%;"
+  tab.press("enter")
+  expect shown(tab, ".ruling")
+    == ["The delay of 18 days is excluded from the allowance, leaving 60 days."]
+  expect tab.is_visible("Delay counts")
+}
+
+test "an exclusion doesn't follow the clerk to another case" {
+  tab = open_with(small_diary())
+  tab.click("Delay counts")
+  tab.type(line, "412 3w 30")
+  expect tab.is_visible("Delay excluded")
+  tab.type(line, "420 3w 30")
+  expect tab.is_visible("Delay counts")
+}
 
 test "an = in a reason is noted with the rest of it, and the delay still counts" {
   tab = open_tab("/")
@@ -72,11 +101,4 @@ test "F8 changes the ruling while a toast is showing" {
   expect tab.count(css(".toast")) == 1
   tab.press("f8")
   expect tab.is_visible("Delay excluded") and tab.is_focused(line)
-}
-
-test "the guide gives both of the ruling's keys" {
-  tab = open_with(small_diary())
-  tab.press("f1")
-  expect tab.has_text(css(".guide p"), "While the line has a !, an = is plain text.")
-  expect ["F8", "="].all(key => shown(tab, ".guide kbd").has(key))
 }

@@ -1,7 +1,7 @@
 import json
 import test_tabs { open_blank_tab, open_tab }
-import ./clerk { enter, line, on_day, saved_diary, shown }
 import ../fixtures { book, jan, small_diary, span }
+import ./clerk { enter, line, on_day, saved_diary, shown }
 
 with test_tabs
 
@@ -111,4 +111,13 @@ test "a diary that was saved before there were changes of counsel opens, and eac
   expect saved_diary(tab).engagements.map(engagement => engagement.span)
     == [span(jan(11), 900, 1700)]
   expect saved_diary(tab).cases[415] == small_diary().cases[415] and tab.is_disabled("Undo")
+}
+
+test "a saved diary that can't be read is reported, and a copy of it is kept" {
+  tab = open_tab("/")
+  tab.store(:unsent, "diary", "torn pages")
+  tab.reload()
+  expect tab.is_visible("The saved diary couldn’t be read, so this is a new one.")
+  enter(tab, "412 3w 30")
+  expect tab.stored(:unsent, "diary.unread") == "torn pages"
 }

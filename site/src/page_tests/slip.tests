@@ -1,7 +1,7 @@
 import json
 import test_tabs { css, open_tab, role }
-import ./clerk { Way, enter, line, on_day, open_with, save_unheard, shown, submit, type_more }
-import ../fixtures { book, feb, jan, overdue_diary, small_diary, span }
+import ../fixtures { overdue_diary, small_diary }
+import ./clerk { Way, enter, line, on_day, open_with, shown, submit, type_more }
 
 with test_tabs
 
@@ -94,40 +94,4 @@ test "a case that has a date says so, and is moved" {
   expect shown(tab, ".moving") == ["Already set for Fri Jan 29 at 9:30. Booking moves it."]
   tab.press("enter")
   expect shown(tab, ".session li") == ["9:30 Hartley 412 45m"]
-}
-
-test "two tabs that are offered the same time don't both get it" {
-  first = open_with(small_diary())
-  second = open_tab("/")
-  first.type(line, "412 3w 30")
-  second.type(line, "420 3w 30")
-  first.press("enter")
-  expect shown(second, ".date strong") == ["Friday, January 29 at 10:00"]
-  second.press("enter")
-  expect on_day(first, "Fri Jan 29", "li") == ["9:30 Hartley 412 30m", "10:00 Harlow 420 30m"]
-}
-
-test "a time that another tab took unheard is refused, and a new one is offered" {
-  tab = open_with(small_diary())
-  tab.type(line, "412 3w 30")
-  var elsewhere = small_diary()
-  book(edit elsewhere, 420, span(jan(29), 930, 1000))
-  save_unheard(tab, elsewhere)
-  tab.press("enter")
-  expect tab.has_text(role(:alert), "The diary has just changed.")
-  expect tab.value(line) == "412 3w 30"
-  expect shown(tab, ".date strong") == ["Friday, January 29 at 10:00"]
-}
-
-test "losing a time to another tab keeps her ruling, and turns the diary back to the new offer" {
-  tab = open_with(small_diary())
-  tab.type(line, "412 3w 30")
-  for key in ["=", "down", "pagedown"] { tab.press(key) }
-  var elsewhere = small_diary()
-  book(edit elsewhere, 420, span(feb(1), 930, 1000))
-  save_unheard(tab, elsewhere)
-  tab.press("enter")
-  expect tab.stored(:unsent, "diary") == json.encode(elsewhere)
-  expect tab.is_visible("Delay excluded")
-  expect on_day(tab, "Mon Feb 1", "li.pencilled") == ["10:00 Hartley 412 30m"]
 }

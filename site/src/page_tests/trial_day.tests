@@ -1,8 +1,8 @@
 // A trial can be put off on its own day, until the court rises.
 import test_tabs { BrowserTab, css, open_tab }
-import ./clerk { enter, finish_call, line, look_up, open_with, rise, shown, type_more }
 import ../diary { Diary }
 import ../fixtures { case, jan }
+import ./clerk { enter, finish_call, line, look_up, open_with, rise, shown, type_more }
 
 with test_tabs
 

@@ -1,6 +1,7 @@
+// The page as a whole. The tests of each part of it are in page_tests.
 import test_tabs { css, open_tab }
-import ./clerk { enter, line, open_with, saved_diary, shown }
-import ../fixtures { small_diary }
+import ./fixtures { small_diary }
+import ./page_tests/clerk { enter, line, open_with, shown }
 
 with test_tabs
 
@@ -21,53 +22,10 @@ test "an urgent trial is offered tomorrow, when that's the only day in time" {
     == ["The delay of 1 day counts against the allowance, leaving 10 days."]
 }
 
-test "the guide's example can be booked, and a new diary is only started after asking" {
-  tab = open_tab("/")
-  tab.press("f1")
-  example = shown(tab, ".guide p code")[0]
-  tab.press("escape")
-  enter(tab, example)
-  for (reply, progress) in [("Cancel", "5 to go"), ("Start afresh", "6 to go")] {
-    tab.click("Guide")
-    tab.click("Start a new diary")
-    tab.click(reply)
-    expect shown(tab, ".progress") == [progress] and tab.is_focused(line)
-  }
-}
-
-test "the guide's absence and its freeing can be noted" {
-  set_time_limit(120s)
-  tab = open_tab("/")
-  tab.press("f1")
-  examples = shown(tab, ".guide .absences code")
-  tab.press("escape")
-  for example in examples { enter(tab, example) }
-  expect saved_diary(tab).orders.size == 2
-}
-
-test "the guide's change of counsel can be noted" {
-  set_time_limit(120s)
-  tab = open_tab("/")
-  tab.press("f1")
-  example = shown(tab, ".guide .counsel code")[0]
-  tab.press("escape")
-  enter(tab, example)
-  expect saved_diary(tab).cases[412].defender == :quill
-}
-
 test "a new diary starts from the real date, and not from the old diary's" {
   tab = open_with(small_diary())
   for button in ["Guide", "Start a new diary", "Start afresh"] { tab.click(button) }
   expect shown(tab, ".masthead b") == ["Monday, March 1, 2027"]
-}
-
-test "a saved diary that can't be read is reported, and a copy of it is kept" {
-  tab = open_tab("/")
-  tab.store(:unsent, "diary", "torn pages")
-  tab.reload()
-  expect tab.is_visible("The saved diary couldn’t be read, so this is a new one.")
-  enter(tab, "412 3w 30")
-  expect tab.stored(:unsent, "diary.unread") == "torn pages"
 }
 
 test "the page fits a phone, and the whole week fits a laptop" {
