@@ -29,7 +29,6 @@ test "a new diary starts from the real date, and not from the old diary's" {
 }
 
 test "the page fits a phone, and the whole week fits a laptop" {
-  set_time_limit(120s)
   tab = open_tab("/")
   tab.resize(1366, 768)
   tab.type(line, "412 3w 30")
@@ -42,7 +41,6 @@ test "the page fits a phone, and the whole week fits a laptop" {
 }
 
 test "a clerk can work through several days' calls, with the storage full on the last" {
-  set_time_limit(120s)
   tab = open_tab("/")
   for sitting in 1..=3 {
     tab.set_storage_full(sitting == 3)
@@ -56,7 +54,7 @@ test "a clerk can work through several days' calls, with the storage full on the
 }
 
 test "nothing that's clicked or typed at random makes the page panic" {
-  set_time_limit(120s)
+  set_time_limit(120s)  // It takes sixty steps in Chromium, on a full diary.
   tab = open_tab("/")
   enter(tab, "412 3w 30")
   tab.run_random_steps(60)

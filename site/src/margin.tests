@@ -141,7 +141,6 @@ test "whatever was entered and asked for, the margin says where each lawyer is, 
   is_friday: Bool,
   crowded: Session?,
 ) {
-  set_time_limit(120s)
   day = if is_friday { jan(15) } else { jan(12) }
   var diary = small_diary()
   for one in entered {

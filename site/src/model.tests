@@ -189,7 +189,6 @@ fn World.compare(self) {
 test "the diary agrees with the model at each step, and the day can be undone to its start" (
   steps: Steps,
 ) {
-  set_time_limit(120s)
   var world = World()
   for step in steps {
     match step {

@@ -137,7 +137,6 @@ fn slow_search(diary: Diary, number: CaseNumber, first: Day, length: Int) -> Spa
 test "over many sittings, each offer is the model's, is explained, and books unless it's objected to" (
   steps: List<Step>,
 ) {
-  set_time_limit(120s)
   var diary = small_diary()
   for step in steps {
     match step {

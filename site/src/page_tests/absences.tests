@@ -9,7 +9,6 @@ import ./clerk {
 with test_tabs
 
 test "the slip lists what an absence would vacate, and Enter vacates just that" {
-  set_time_limit(120s)
   tab = open_tab("/")
   hearings = "3 hearings: 131 Vance on Monday, March 8; 228 Farrow on Tuesday, March 9; and 238 Bowen on Thursday, March 11."
   type_more(tab, "away pike mar8 mar12")
@@ -48,7 +47,6 @@ test "the sentence names five hearings and counts the rest, and the undo counts 
 }
 
 test "half a day's absence leaves the other half alone" {
-  set_time_limit(120s)
   (half, outcome, time) = each(
     ("am", "morning. That vacates 1 hearing: 319 Novak on Wednesday, March 24.", "3:15"),
     ("pm", "afternoon. That vacates no hearings.", "11:00"),
@@ -60,7 +58,6 @@ test "half a day's absence leaves the other half alone" {
 }
 
 test "a freeing opens just its own times, until it's undone" {
-  set_time_limit(120s)
   tab = open_tab("/")
   tab.type(line, "free adeyemi mar23")
   expect shown(tab, ".proposal p") == ["Ms. Adeyemi free", "Tuesday, March 23", "Enter notes it."]
@@ -82,7 +79,6 @@ test "a freeing opens just its own times, until it's undone" {
 }
 
 test "a refused notice gives its cause, keeps the line and changes nothing" {
-  set_time_limit(120s)
   tab = open_tab("/")
   for (typed, cause) in [
     ("away smith mar8", "There is no lawyer “smith”."),
@@ -116,7 +112,6 @@ test "however she enters a notice, it takes no ruling and passes none on" {
 }
 
 test "an absence that starts today runs from tomorrow" {
-  set_time_limit(120s)
   tab = open_tab("/")
   began = sample.diary_for(day("2027-03-01"))
   (days, hearing) =
@@ -135,7 +130,6 @@ test "an absence that starts today runs from tomorrow" {
 }
 
 test "so does a freeing" {
-  set_time_limit(120s)
   tab = open_tab("/")
   enter(tab, "away pike mar2 mar4")
   enter(tab, "free pike mar2 mar5")
@@ -147,7 +141,6 @@ test "so does a freeing" {
 }
 
 test "a period that ends today, or before it starts, is refused with its true cause" {
-  set_time_limit(120s)
   tab = open_tab("/")
   on_record = "Today is already on the record, so the last day has to be later."
   for (typed, cause) in [

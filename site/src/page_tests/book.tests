@@ -59,7 +59,6 @@ test "a hearing that would be moved is struck through" {
 }
 
 test "the book shows a lawyer's engagements while a notice is typed, and once it's noted" {
-  set_time_limit(120s)
   tab = open_with(small_diary())
   enter(tab, "away brandt jan25 jan26")
   expect shown(tab, ".note") == ["Mr. Brandt away", "Mr. Brandt away"]

@@ -96,7 +96,7 @@ type Step =
 type Steps = List<Step> where it.size <= 8
 
 test "each way of booking gives each kind of line what the slip shows, after many steps down" {
-  set_time_limit(120s)
+  set_time_limit(120s)  // Each run steps through thirty sessions, and searches at each.
   (way, is_excluded) = (each(Way.all), each(false, true))
   tab = open_with(overdue_diary())
   for index, typed in Typed.all {
@@ -114,7 +114,7 @@ test "whatever keys came before, Enter books what the slip shows, or nothing" (
   steps: Steps,
   last: Way,
 ) {
-  set_time_limit(120s)
+  set_time_limit(120s)  // A run may press some fifty keys, and search the diary at each.
   tab = open_with(overdue_diary())
   tab.type(line, first.line)
   for step in steps {

@@ -66,7 +66,6 @@ fn is_inside(tab: BrowserTab, selector: Str, top: F64, height: F64) -> Bool {
 }
 
 test "a year's absence makes a long call, which leaves the line, the sentence and the week in view" {
-  set_time_limit(120s)
   tab = open_tab("/")
   tab.resize(1280, 800)
   height = tab.bounding_box(css(".book")).height
@@ -85,7 +84,7 @@ test "a year's absence makes a long call, which leaves the line, the sentence an
 }
 
 test "a long call scrolls to the case at hand, but never takes the line out of view" {
-  set_time_limit(120s)
+  set_time_limit(120s)  // Each run lays out a call of 44 cases in Chromium.
   (width, height) = each((1280, 800), (1280, 500), (800, 600))
   tab = open_tab("/")
   tab.resize(width, height)
@@ -114,7 +113,7 @@ fn shows_more(tab: BrowserTab) -> Bool {
 }
 
 test "a call says that there are more cases just while some lie below its edge" {
-  set_time_limit(120s)
+  set_time_limit(120s)  // It works a whole call in Chromium, at several sizes.
   tab = open_tab("/")
   tab.resize(1280, 800)
   expect not shows_more(tab)

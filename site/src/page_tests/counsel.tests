@@ -11,7 +11,6 @@ import ./clerk {
 with test_tabs
 
 test "the slip and the sentence give the case and both names, and searches go by the new lawyer" {
-  set_time_limit(120s)
   tab = open_tab("/")
   type_more(tab, "counsel 412 castillo")
   expect shown(tab, ".proposal p") == [
@@ -37,7 +36,6 @@ test "the slip and the sentence give the case and both names, and searches go by
 }
 
 test "the register has the new lawyer, and the case keeps its place and still needs a date" {
-  set_time_limit(120s)
   tab = open_tab("/")
   enter(tab, "counsel 412 n")
   expect tab.has_text(css(".sentence"), "Ms. Nakamura replaces Mr. Pike for the defense.")
@@ -49,7 +47,6 @@ test "the register has the new lawyer, and the case keeps its place and still ne
 }
 
 test "the case keeps its date and its override, and absences go by the new lawyer" {
-  set_time_limit(120s)
   tab = open_tab("/")
   for typed in ["415 3w 30 ! lab late", "counsel 415 mehta"] { enter(tab, typed) }
   expect shown(tab, ".call .settled")
@@ -61,7 +58,6 @@ test "the case keeps its date and its override, and absences go by the new lawye
 }
 
 test "a vacated case can go back to its day with a new lawyer, and all of it can be undone" {
-  set_time_limit(120s)
   tab = open_tab("/")
   for typed in ["away pike mar8 mar12", "counsel 131 quill"] { enter(tab, typed) }
   expect shown(tab, ".call li")[6] == "131 Vance 16 days left Vacated, Mon Mar 8"
@@ -76,7 +72,6 @@ test "a vacated case can go back to its day with a new lawyer, and all of it can
 }
 
 test "a refused change gives its cause, keeps the line and changes nothing" {
-  set_time_limit(120s)
   tab = open_tab("/")
   for (typed, cause) in [
     ("counsel 999 quill", "There is no case 999."),
@@ -93,7 +88,6 @@ test "a refused change gives its cause, keeps the line and changes nothing" {
 }
 
 test "a case may change counsel while it's on trial, but not once it has reached trial" {
-  set_time_limit(120s)
   tab = open_tab("/")
   finish_call(tab)
   rise(tab)

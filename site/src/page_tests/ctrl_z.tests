@@ -76,7 +76,6 @@ test "a line that she types afresh is new typing, even if an undo once gave back
 }
 
 test "Ctrl+Z takes back the case that Space called, and then the booking" {
-  set_time_limit(120s)
   tab = open_tab("/")
   enter(tab, "412 3w 30")
   expect line_after(tab, "space") == "415 "
@@ -86,7 +85,6 @@ test "Ctrl+Z takes back the case that Space called, and then the booking" {
 }
 
 test "Ctrl+Shift+Z brings in no piece of the line that was booked" {
-  set_time_limit(120s)
   tab = open_tab("/")
   enter(tab, "412 3w 30")
   for key in ["space", "ctrl+z"] { tab.press(key) }
@@ -94,7 +92,6 @@ test "Ctrl+Shift+Z brings in no piece of the line that was booked" {
 }
 
 test "nor of one that was cleared, however often she has pressed Ctrl+Z" {
-  set_time_limit(120s)
   tab = open_tab("/")
   type_more(tab, "420 3w 30")
   for key in ["escape", "space", "ctrl+z", "ctrl+z", "ctrl+z", "ctrl+z"] { tab.press(key) }
@@ -102,7 +99,6 @@ test "nor of one that was cleared, however often she has pressed Ctrl+Z" {
 }
 
 test "Ctrl+Z takes back the date that the up arrow wrote, then her words, and then the booking" {
-  set_time_limit(120s)
   tab = open_tab("/")
   enter(tab, "412 3w 30")
   type_more(tab, "415 3w 30")
@@ -113,7 +109,6 @@ test "Ctrl+Z takes back the date that the up arrow wrote, then her words, and th
 }
 
 test "Ctrl+Z takes back a picked name, and she can pick again" {
-  set_time_limit(120s)
   tab = open_with(small_diary())
   type_more(tab, "har ")
   expect tab.value(line) == "420 "
@@ -123,7 +118,6 @@ test "Ctrl+Z takes back a picked name, and she can pick again" {
 }
 
 test "Ctrl+Z takes back a click on another case, and her ruling and her session come back too" {
-  set_time_limit(120s)
   tab = open_with(small_diary())
   type_more(tab, "412 3w 30=")
   tab.press("down")
@@ -166,7 +160,6 @@ fn open_at_clear_line(is_returned: Bool) -> BrowserTab {
 }
 
 test "however the line was written, Ctrl+Z goes back to a clear line, and only then undoes" {
-  set_time_limit(120s)
   tab = open_at_clear_line(each(false, true))
   (clear, entries) = (tab.value(line), saved_diary(tab).orders.size)
   var passed = List<Text>()
@@ -190,7 +183,7 @@ test "however the line was written, Ctrl+Z goes back to a clear line, and only t
 }
 
 test "however the line was written, no key for redo brings in pieces of an earlier one" {
-  set_time_limit(120s)
+  set_time_limit(120s)  // Each run needs Chromium, since only that has keys for redo.
   tab = open_at_clear_line(false)
   type_more(tab, "433 2w 45")
   tab.press("escape")
@@ -224,7 +217,6 @@ test "held down, Ctrl+Z goes back to a clear line and no further" {
 }
 
 test "after Ctrl+Z she types on where she was, even in the middle of the line" {
-  set_time_limit(120s)
   tab = open_with(small_diary())
   type_more(tab, "415 3w 30")
   for key in ["up", "tab", "ctrl+z"] { tab.press(key) }
@@ -235,7 +227,6 @@ test "after Ctrl+Z she types on where she was, even in the middle of the line" {
 }
 
 test "Ctrl+Z in the register's search leaves the line alone" {
-  set_time_limit(120s)
   tab = open_with(small_diary())
   type_more(tab, "412 3w")
   for key in ["f2", "v", "ctrl+z", "ctrl+z", "ctrl+z", "escape"] { tab.press(key) }

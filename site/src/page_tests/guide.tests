@@ -20,7 +20,6 @@ test "the guide's example can be booked, and a new diary is only started after a
 }
 
 test "the guide's absence and its freeing can be noted" {
-  set_time_limit(120s)
   tab = open_tab("/")
   tab.press("f1")
   examples = shown(tab, ".guide .absences code")
@@ -30,7 +29,6 @@ test "the guide's absence and its freeing can be noted" {
 }
 
 test "the guide's change of counsel can be noted" {
-  set_time_limit(120s)
   tab = open_tab("/")
   tab.press("f1")
   example = shown(tab, ".guide .counsel code")[0]

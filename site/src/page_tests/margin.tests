@@ -66,7 +66,6 @@ test "she can read why an empty morning's offer is at 11:00, without a mouse" {
 }
 
 test "what a bar tells the mouse is also in the margin, once, whether or not its day was skipped" {
-  set_time_limit(120s)
   (from, to) = each((900, 1100), (900, 1300), (900, 1500), (1100, 1500), (1300, 1700), (900, 1700))
   var diary = small_diary()
   expect engage(edit diary, each(:adeyemi, :pike), span(jan(12), from, to))
@@ -87,7 +86,6 @@ test "what a bar tells the mouse is also in the margin, once, whether or not its
 }
 
 test "an absence is in the margin like any engagement, and once however often it was noted" {
-  set_time_limit(120s)
   var diary = small_diary()
   expect engage(edit diary, :pike, span(jan(12), 900, 1700))
   tab = open_with(diary)
@@ -100,7 +98,6 @@ test "an absence is in the margin like any engagement, and once however often it
 }
 
 test "the margin shows an absence in each session that it covers, whatever else is in the way" {
-  set_time_limit(120s)
   (halves, afternoon) = each<(List<Text>, List<Text>)>(
     ([""], ["Afternoon: Mr. Pike away"]),
     (["am", "pm"], ["Mr. Pike away 1:00–5:00"]),
@@ -115,7 +112,6 @@ test "the margin shows an absence in each session that it covers, whatever else 
 }
 
 test "the margin gives a morning's absence once, after a freeing has left two of it" {
-  set_time_limit(120s)
   tab = open_tab("/")
   for typed in ["away pike mar24 am", "away pike mar24", "free pike mar24 pm"] { enter(tab, typed) }
   expect on_day(tab, "Wed Mar 24", ".note") == ["Mr. Pike away 9:00–1:00"]

@@ -7,7 +7,6 @@ import ./clerk { click_astray, line, open_with, outcome_of, saved_diary, shown, 
 with test_tabs
 
 test "after scrolling, the first Enter books the hearing with her ruling" {
-  set_time_limit(120s)
   (typed, ruling) = each(
     ("412 3w 30", "counts against the allowance, leaving 49 days."),
     ("412 3w 30=", "is excluded from the allowance, leaving 72 days."),
@@ -21,7 +20,6 @@ test "after scrolling, the first Enter books the hearing with her ruling" {
 }
 
 test "after scrolling, a late date is refused, and its delay still counts" {
-  set_time_limit(120s)
   tab = open_tab("/")
   type_more(tab, "415 3w 30")
   for key in ["tab", "down", "enter"] { tab.press(key) }
@@ -32,7 +30,6 @@ test "after scrolling, a late date is refused, and its delay still counts" {
 }
 
 test "on any kind of line, with either ruling, Enter does the same after scrolling as on the line" {
-  set_time_limit(120s)
   kind = each("", "412 3w", "412 3w 30", "415 3w 30", "415 3w 30 ! ill", "away p 1w", "free p 1w")
   typed = each("", "=") + kind
   key = each("enter", "shift+enter")
@@ -56,7 +53,6 @@ fn is_in_view(tab: BrowserTab, day: Str, window_height: F64) -> Bool {
 }
 
 test "when the page is zoomed in, the keyboard can bring each day into view" {
-  set_time_limit(120s)
   tab = open_with(small_diary())
   tab.resize(683, 384)
   tab.type(line, "412 3w 30")
@@ -96,7 +92,6 @@ test "a space or a correction still reaches the line after a stray click" {
 }
 
 test "a key does the same after a stray click as it does on the line" {
-  set_time_limit(120s)
   begun = each("", "412 3w", "415 3w 30 ! René")
   key = each("4", "w", "!", "é", "space", "backspace", "enter", "=", "f8", "down", "up", "escape")
   expect outcome_of(begun, :astray, key) == outcome_of(begun, :on_the_line, key)

@@ -28,8 +28,6 @@ test "a diary that's left behind says so, and still books a day that has passed"
 }
 
 test "each warning shows just when its day is before the real date, where she is" {
-  set_time_limit(120s)
-
   // It will be just after 11:00 UTC on Wednesday, March 3.
   (zone, real_date) = each(("Etc/GMT+12", "2027-03-02"), ("Pacific/Kiritimati", "2027-03-04"))
   days_behind = each(-1, 0, 1, 2)

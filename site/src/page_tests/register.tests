@@ -62,7 +62,6 @@ fn found_by(tab: BrowserTab, typed: Str) -> List<Text> {
 }
 
 test "a month and day find just the rows that show that date" {
-  set_time_limit(120s)
   tab = open_tab("/")
   tab.press("f2")
   for typed in ["Mon Mar 8", "mar 8", " MON  MAR 8 "] {
@@ -74,7 +73,6 @@ test "a month and day find just the rows that show that date" {
 }
 
 test "any other search finds the rows that show its words" {
-  set_time_limit(120s)
   tab = open_tab("/")
   enter(tab, "415 3w 30 ! lab late")
   tab.press("f2")
@@ -110,7 +108,7 @@ fn open_varied_register() -> BrowserTab {
 }
 
 test "each word that any row shows finds just the rows that show it, as do those that none shows" {
-  set_time_limit(120s)
+  set_time_limit(120s)  // It searches for every word in the register.
   tab = open_varied_register()
   rows = shown(tab, "tbody tr").map(row => row.lower_ascii())
   surnames = surnames_in(shown(tab, "tbody .link"))
@@ -128,7 +126,6 @@ test "each word that any row shows finds just the rows that show it, as do those
 }
 
 test "a date finds no row that only has its pieces" {
-  set_time_limit(120s)
   tab = open_varied_register()
   searches: List<(Text, List<Text>)> = [
     ("Jan 11", ["Voss"]),
@@ -155,7 +152,6 @@ test "the hearings sort by their dates, and not by the words that are shown" {
 }
 
 test "the rows that a date finds can be sorted, and all the pages are back once it's cleared" {
-  set_time_limit(120s)
   tab = open_tab("/")
   tab.press("f2")
   expect found_by(tab, "mar 8").size == 4

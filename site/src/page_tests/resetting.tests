@@ -15,7 +15,6 @@ fn can_rise(tab: BrowserTab) -> Bool {
 }
 
 test "vacated cases follow the call, are reset with Space and Enter, and can all be undone" {
-  set_time_limit(120s)
   tab = open_tab("/")
   finish_call(tab)
   before_absence = saved_diary(tab)
@@ -52,7 +51,6 @@ test "vacated cases follow the call, are reset with Space and Enter, and can all
 }
 
 test "a case that's on the call keeps its place, and loses its override until that's undone" {
-  set_time_limit(120s)
   tab = open_tab("/")
   enter(tab, "415 3w 30 ! lab late")
   enter(tab, "away quill mar23 pm")
@@ -73,7 +71,6 @@ test "a case that's on the call keeps its place, and loses its override until th
 }
 
 test "a trial that was put off today and then vacated doesn't go back on trial" {
-  set_time_limit(120s)
   tab = open_tab("/")
   finish_call(tab)
   rise(tab)
@@ -99,7 +96,6 @@ fn open_with_two_vacated() -> BrowserTab {
 }
 
 test "the call has the earliest lost date first, and a case that's vacated again keeps its place" {
-  set_time_limit(120s)
   tab = open_with_two_vacated()
   expect shown(tab, ".call code") == ["420", "412"]
   for typed in ["420 feb2 1h bail", "away castillo feb2"] { enter(tab, typed) }
@@ -109,7 +105,6 @@ test "the call has the earliest lost date first, and a case that's vacated again
 }
 
 test "a click fills in a vacated case's line, counted, and its name leaves her to type on" {
-  set_time_limit(120s)
   tab = open_with_two_vacated()
   tab.type(line, "hart 2w 30=")
   tab.press("down")
@@ -121,7 +116,6 @@ test "a click fills in a vacated case's line, counted, and its name leaves her t
 }
 
 test "the register marks a vacated case until it's booked" {
-  set_time_limit(120s)
   tab = open_with_two_vacated()
   for key in ["space", "enter", "f2"] { tab.press(key) }
   expect shown(tab, "tbody .wrap")
@@ -129,7 +123,6 @@ test "the register marks a vacated case until it's booked" {
 }
 
 test "a vacated case takes none of today's time, and leaves the call when the court rises" {
-  set_time_limit(120s)
   tab = open_with_two_vacated()
   for _ in 0..3 { tab.press("pageup") }
   expect on_day(tab, "Fri Jan 8", ":is(.room, li)") == ["3h free"]

@@ -46,7 +46,7 @@ test "an = in a reason is noted with the rest of it, and the delay still counts"
 }
 
 test "each character of a reason is only text, even after a stray click" {
-  set_time_limit(120s)
+  set_time_limit(120s)  // Each run types 95 characters, and redraws the page for each.
   (ruling, has_strayed) = (each("Delay counts", "Delay excluded"), each(false, true))
   tab = open_with(small_diary())
   var typed = "415 3w 30 !"

@@ -52,7 +52,6 @@ fn act(tab: BrowserTab, deed: Str) {
 }
 
 test "whatever another tab did unheard, her first try only shows her that, and her second works" {
-  set_time_limit(120s)
   tab = open_with(finished_call())
   tab.type(line, "412 3w 30")
   tab.press("=")
