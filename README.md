@@ -196,6 +196,7 @@ her surname will do. Adeyemi, Brandt, Castillo and Dunmore prosecute, and the ot
   Each booking, absence, freeing and change of counsel is one step, and undoing it leaves the diary
   exactly as it was, with every ruling and override.
 - All of the day's entries can be undone, latest first and even after a reload, until the court rises.
+  The Undo button undoes one too, and leaves any new text on the line.
 
 ### The book, the call and the register
 

@@ -3,8 +3,8 @@ import json
 import ./cases { CaseNumber, Hearing }
 import ./diary { Diary, Draft, Refusal }
 import ./fixtures { book, case, engage, jan, period, small_diary, span }
-import ./periods { Hours }
 import ./lawyers { Lawyer }
+import ./periods { Hours }
 
 fn vacated_in(diary: Diary) -> List<CaseNumber> {
   diary.cases.keys().filter(number => diary.cases[number].vacated() is not none)
